@@ -1,0 +1,30 @@
+// The stretches where spans may lie.
+
+import ./cover { Cover, are_in_order }
+import ./span { Span, covers }
+
+pub type Ground { cover: Cover }
+
+// Returns the `allowed` stretches less the `forbidden` ones, which may come in any order. Allowed
+// stretches that overlap become one. Those that only touch stay apart, so no span is placed across
+// the point where they meet.
+pub fn Ground.new(allowed: [Span], forbidden: [Span] = []) -> Ground {
+  claim every track: Int {
+    every at: Int {
+      covers(result.stretches(), track, at)
+        == (covers(allowed, track, at) and not covers(forbidden, track, at))
+    }
+  }
+
+  Ground { cover: Cover.of(allowed).without(Cover.of(forbidden)) }
+}
+
+// Returns the stretches, by track and then by start. No two overlap.
+pub fn Ground.stretches(self) -> [Span] {
+  claim are_in_order(result)
+
+  @cover.spans
+}
+
+// Returns the index of the stretch that holds the whole of `span`, if one does.
+pub fn Ground.find_stretch(self, span: Span) -> Size? { @cover.find_containing(span) }
