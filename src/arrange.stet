@@ -5,6 +5,8 @@
 // So the slots are dealt fairly, and each span grows back, pushing along those that come after it.
 // (Drawing each gap in turn, or sorting n random cuts, would make some placements likelier.)
 
+part fairness
+
 import ./span { Length }
 
 // Returns each span's offset from the start of a stretch of `size` units. There is one draw for
