@@ -2,11 +2,51 @@
 
 pub module
 
-import ./src/ground
-import ./src/span
+import ./src/failures
+import ./src/ground as grounds
+import ./src/homes { check_lengths, check_room, own_homes }
+import ./src/layout { lay_out }
+import ./src/source as sources
+import ./src/span as spans { none_overlap }
 
-pub type Span = span.Span
-pub type Position = span.Position
-pub type Length = span.Length
-pub type InvalidSpan = span.InvalidSpan
-pub type Ground = ground.Ground
+pub type Span = spans.Span
+pub type Position = spans.Position
+pub type Length = spans.Length
+pub type Ground = grounds.Ground
+pub trait Source = sources.Source
+
+pub type InvalidSpan = spans.InvalidSpan
+pub type TooLong = failures.TooLong
+pub type OffGround = failures.OffGround
+pub type Overfull = failures.Overfull
+
+// Moves each span to a random place in the stretch that it's in, and returns them in the order that
+// they were given. All the placements in which no two overlap are equally likely.
+pub fn shuffle_within(ground: Ground, spans: [Span], edit source: any Source) -> List<Span>
+    fails TooLong | OffGround | Overfull {
+  claim if succeeds { is_layout(result, ground, spans.map(span => span.length())) }
+  claim if succeeds {
+    every stretch in ground.stretches() {
+      every i, span in spans { stretch.contains(result[i]) == stretch.contains(span) }
+    }
+  }
+
+  claim (fails TooLong) == any span in spans { ground.is_too_short_for(span.length()) }
+  claim if fails TooLong(named) {
+    spans.get(named.index) is some(span) and ground.is_too_short_for(span.length())
+  }
+
+  lengths = spans.map(span => span.length())
+  check_lengths(ground, lengths)
+  homes = own_homes(ground, spans)
+  check_room(ground.stretches(), lengths, homes)
+  lay_out(ground.stretches(), lengths, homes, edit source)
+}
+
+// Each span has the length at its index, lies inside a stretch, and overlaps no other.
+pub spec fn is_layout(layout: [Span], ground: Ground, lengths: [Length]) -> Bool {
+  layout.size == lengths.size
+    and (every i, span in layout { span.length() == lengths[i] })
+    and ground.holds(layout)
+    and none_overlap(layout)
+}

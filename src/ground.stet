@@ -28,3 +28,15 @@ pub fn Ground.stretches(self) -> [Span] {
 
 // Returns the index of the stretch that holds the whole of `span`, if one does.
 pub fn Ground.find_stretch(self, span: Span) -> Size? { @cover.find_containing(span) }
+
+// Whether a span of this length is too long for every stretch.
+pub spec fn Ground.is_too_short_for(self, length: Int) -> Bool {
+  every stretch in @stretches() { stretch.length() < length }
+}
+
+// Whether every span lies wholly inside a stretch.
+pub spec fn Ground.holds(self, spans: [Span]) -> Bool {
+  every span in spans {
+    any stretch in @stretches() { stretch.contains(span) }
+  }
+}

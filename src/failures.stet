@@ -1,0 +1,28 @@
+// The reasons why spans can't be placed. An `index` is a position in the caller's list, from 0.
+
+import ./span { Length, Span }
+
+// The first span that's too long for every stretch. `longest` is 0 if there are no stretches.
+pub data TooLong { index: Size, length: Length, longest: Int }
+
+// The first span that isn't wholly inside one stretch.
+pub data OffGround { index: Size }
+
+// The spans in this stretch overlap each other, and are too long in all to be pulled apart there.
+pub data Overfull { stretch: Span }
+
+TooLong is Shown {
+  fn text(self) -> Text {
+    "span {@index} is too long for every stretch: its length is {@length}, and the longest is {@longest}"
+  }
+}
+
+OffGround is Shown {
+  fn text(self) -> Text { "span {@index} isn't wholly inside one stretch" }
+}
+
+Overfull is Shown {
+  fn text(self) -> Text {
+    "the spans in {@stretch.start}..{@stretch.end} on track {@stretch.track} can't all fit there without overlap"
+  }
+}

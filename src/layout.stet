@@ -1,0 +1,81 @@
+// Turns a choice of stretch for each span, which is its home, into a random layout.
+
+import ./arrange { arrange, are_draws }
+import ./cover { are_in_order }
+import ./source { Source, draw_below }
+import ./span { Length, Span, none_overlap }
+
+// Returns a span for each length, inside the stretch that `homes` gives for it. Each stretch is
+// shuffled by draws of its own, and has to have room for its spans.
+pub fn lay_out(
+  stretches: [Span],
+  lengths: [Length],
+  homes: [Size],
+  edit source: any Source,
+) -> List<Span> {
+  proved require are_in_order(stretches)
+  proved require homes.size == lengths.size and every home in homes { home < stretches.size }
+  claim result.size == lengths.size and none_overlap(result)
+  claim every i, span in result {
+    span.length() == lengths[i] and stretches[homes[i]].contains(span)
+  }
+
+  // Each span starts as its whole stretch, until that stretch has its turn.
+  var layout = homes.map(home => stretches[home])
+  groups = members_by_home(homes)
+  for home, members in groups {
+    invariant layout.size == homes.size
+    invariant every i, span in layout { stretches[homes[i]].contains(span) }
+    invariant every i, span in layout { _rest.has(homes[i]) or span.length() == lengths[i] }
+    invariant every i in 0..layout.size {
+      every j in 0..layout.size {
+        i == j or homes[i] != homes[j] or _rest.has(homes[i]) or not layout[i].overlaps(layout[j])
+      }
+    }
+
+    spec before = layout
+    placed = place_in(stretches[home], members.map(i => lengths[i]), edit source)
+    for done, member in members {
+      invariant layout.size == homes.size
+      invariant every k in 0..done { layout[members[k]] == placed[k] }
+      invariant every i in 0..layout.size { homes[i] == home or layout[i] == before[i] }
+
+      layout[member] = placed[done]
+    }
+  }
+
+  layout
+}
+
+// Returns the indexes of the spans in each stretch that has any.
+pub fn members_by_home(homes: [Size]) -> Map<Size, List<Int>> {
+  claim every home in homes { result.has(home) }
+  claim every home, members in result {
+    members.size > 0
+      and members.all_distinct(i => i)
+      and (every i in members { 0 <= i < homes.size and homes[i] == home })
+      and every i in 0..homes.size { homes[i] != home or members.has(i) }
+  }
+
+  List.filled_by(homes.size, i => i).group_by(i => homes[i])
+}
+
+fn place_in(stretch: Span, lengths: [Length], edit source: any Source) -> List<Span> {
+  require lengths.sum() <= stretch.length()
+  claim result.size == lengths.size and none_overlap(result)
+  claim every i, span in result { span.length() == lengths[i] and stretch.contains(span) }
+
+  slack = stretch.length() - lengths.sum()
+  var draws = List<Int>()
+  for i in 0..lengths.size {
+    invariant draws.size == i and are_draws(draws, slack)
+
+    draws.push(draw_below(edit source, slack + i + 1))
+  }
+
+  offsets = arrange(stretch.length(), lengths, draws)
+  List.filled_by(lengths.size, i => {
+    start = stretch.start + offsets[i]
+    Span { track: stretch.track, start, end: start + lengths[i] }
+  })
+}

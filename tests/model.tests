@@ -1,0 +1,62 @@
+// Slow, plain answers to check the package against. They use nothing of it but its types.
+
+import scatter { Source, Span }
+
+// Lists every way to put spans of these lengths in the stretches, by trying each start for each.
+pub fn all_layouts(stretches: [Span], lengths: [Int]) -> List<List<Span>> {
+  var layouts: List<List<Span>> = [[]]
+  for length in lengths {
+    var longer = List<List<Span>>()
+    for layout in layouts {
+      for stretch in stretches {
+        for start in stretch.start..=stretch.end - length {
+          span = Span { track: stretch.track, start, end: start + length }
+          if layout.all(other => shared_units(span, other) == 0) { longer.push(layout + [span]) }
+        }
+      }
+    }
+
+    layouts = longer
+  }
+
+  layouts
+}
+
+pub fn shared_units(a: Span, b: Span) -> Int {
+  var shared = 0
+  for at in a.start..a.end { shared += Int(a.track == b.track and b.start <= at < b.end) }
+  shared
+}
+
+// A source that goes through every possible sequence of answers, one sequence for each run.
+pub type Odometer { answers: List<Int> = [], limits: List<Int> = [] }
+
+pub Odometer is Source {
+  fn below(edit self, n: Int) -> Int {
+    if @limits.size == @answers.size { @answers.push(0) }
+    @limits.push(n)
+    @answers[@limits.size - 1]
+  }
+}
+
+pub fn Odometer.new() -> Odometer { Odometer {} }
+
+// Fair numbers would give this run's answers once in this many runs.
+pub fn Odometer.odds(self) -> Int {
+  var odds = 1
+  for limit in @limits { odds *= limit }
+  odds
+}
+
+// Moves on to the next sequence, or returns false if that was the last.
+pub fn Odometer.advance(edit self) -> Bool {
+  while @answers.pop() is some(answer) {
+    if answer + 1 < @limits[@answers.size] {
+      @answers.push(answer + 1)
+      @limits.clear()
+      return true
+    }
+  }
+
+  false
+}
