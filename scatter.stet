@@ -4,7 +4,7 @@ pub module
 
 import ./src/failures
 import ./src/ground as grounds
-import ./src/homes { check_lengths, check_room, own_homes }
+import ./src/homes { check_lengths, check_room, check_total, draw_homes, own_homes }
 import ./src/layout { lay_out }
 import ./src/source as sources
 import ./src/span as spans { none_overlap }
@@ -19,6 +19,53 @@ pub type InvalidSpan = spans.InvalidSpan
 pub type TooLong = failures.TooLong
 pub type OffGround = failures.OffGround
 pub type Overfull = failures.Overfull
+pub type NoRoom = failures.NoRoom
+pub type RetriesExhausted = failures.RetriesExhausted
+
+pub const default_retries = 100
+
+// Returns a random layout with a span for each length, in the same order. The longest span goes
+// first, and picks a stretch in proportion to the places where it could start in the room that's
+// left. If a span finds no room, they all start again, up to `retries` more times. The spans that
+// share a stretch then have an equal chance of every placement there.
+pub fn place(
+  ground: Ground,
+  lengths: [Length],
+  edit source: any Source,
+  retries: Size = default_retries,
+) -> List<Span> fails TooLong | NoRoom | RetriesExhausted {
+  claim if succeeds { is_layout(result, ground, lengths) }
+  claim (fails TooLong) == any length in lengths { ground.is_too_short_for(length) }
+  claim if fails TooLong(named) {
+    lengths.get(named.index) is some(length) and ground.is_too_short_for(length)
+  }
+
+  claim if fails NoRoom(_) {
+    lengths.sum() > ground.stretches().sum(stretch => stretch.length())
+  }
+
+  check_lengths(ground, lengths)
+  check_total(ground.stretches(), lengths)
+  homes = draw_homes(ground.stretches(), lengths, edit source, retries)
+  lay_out(ground.stretches(), lengths, homes, edit source)
+}
+
+// Moves each span to a random place in any stretch, on any track, as `place` does for its length.
+// It doesn't matter where the spans are now, even if that's forbidden ground.
+pub fn shuffle_across(
+  ground: Ground,
+  spans: [Span],
+  edit source: any Source,
+  retries: Size = default_retries,
+) -> List<Span> fails TooLong | NoRoom | RetriesExhausted {
+  claim if succeeds { is_layout(result, ground, spans.map(span => span.length())) }
+  claim (fails TooLong) == any span in spans { ground.is_too_short_for(span.length()) }
+  claim if fails TooLong(named) {
+    spans.get(named.index) is some(span) and ground.is_too_short_for(span.length())
+  }
+
+  place(ground, spans.map(span => span.length()), edit source, retries)
+}
 
 // Moves each span to a random place in the stretch that it's in, and returns them in the order that
 // they were given. All the placements in which no two overlap are equally likely.

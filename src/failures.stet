@@ -11,6 +11,12 @@ pub data OffGround { index: Size }
 // The spans in this stretch overlap each other, and are too long in all to be pulled apart there.
 pub data Overfull { stretch: Span }
 
+// The spans are longer in all than the stretches are, so no number of retries would help.
+pub data NoRoom { needed: i128, available: i128 }
+
+// Every attempt left some span without room. A layout may still exist.
+pub data RetriesExhausted { retries: Size }
+
 TooLong is Shown {
   fn text(self) -> Text {
     "span {@index} is too long for every stretch: its length is {@length}, and the longest is {@longest}"
@@ -24,5 +30,17 @@ OffGround is Shown {
 Overfull is Shown {
   fn text(self) -> Text {
     "the spans in {@stretch.start}..{@stretch.end} on track {@stretch.track} can't all fit there without overlap"
+  }
+}
+
+NoRoom is Shown {
+  fn text(self) -> Text {
+    "the spans need {@needed} units, and the stretches have {@available}"
+  }
+}
+
+RetriesExhausted is Shown {
+  fn text(self) -> Text {
+    "no layout was found in one attempt and {@retries.with_noun("retry", "retries")}, though one may exist"
   }
 }

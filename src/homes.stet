@@ -1,7 +1,9 @@
 // Decides which stretch each span will lie in, or why it can't have one.
 
-import ./failures { OffGround, Overfull, TooLong }
+import ./failures { NoRoom, OffGround, Overfull, RetriesExhausted, TooLong }
 import ./ground { Ground }
+import ./rooms { Rooms }
+import ./source { Source }
 import ./span { Length, Span }
 
 // Names the first span that no stretch could hold, even by itself.
@@ -37,4 +39,55 @@ pub fn check_room(stretches: [Span], lengths: [Length], homes: [Size]) fails Ove
     if room < lengths[i] { fail Overfull { stretch: stretches[home] } }
     room -= lengths[i]
   }
+}
+
+pub fn check_total(stretches: [Span], lengths: [Length]) fails NoRoom {
+  claim fails == (lengths.sum() > stretches.sum(stretch => stretch.length()))
+
+  needed = lengths.sum(length => i128(length))
+  available = stretches.sum(stretch => i128(stretch.length()))
+  if needed > available { fail NoRoom { needed, available } }
+}
+
+// Returns a random stretch for each length, such that every stretch has room for its spans.
+pub fn draw_homes(
+  stretches: [Span],
+  lengths: [Length],
+  edit source: any Source,
+  retries: Size,
+) -> List<Size> fails RetriesExhausted {
+  claim if succeeds {
+    result.size == lengths.size and every home in result { home < stretches.size }
+  }
+
+  var longest_first = List.filled_by(lengths.size, i => i)
+  longest_first.sort_by_int(i => -lengths[i])
+  for _ in 0..=retries {
+    if attempt(stretches, lengths, longest_first, edit source) is some(homes) { return homes }
+  }
+
+  fail RetriesExhausted { retries }
+}
+
+fn attempt(
+  stretches: [Span],
+  lengths: [Length],
+  longest_first: [Int],
+  edit source: any Source,
+) -> List<Size>? {
+  proved require longest_first.size == lengths.size
+  claim if result is some(homes) {
+    homes.size == lengths.size and every home in homes { home < stretches.size }
+  }
+
+  first = longest_first.first() else return []
+  var rooms = Rooms(stretches, lengths[first]), homes = List.filled(lengths.size, Size(0))
+  for i in longest_first {
+    invariant rooms.stretch_count() == stretches.size
+    invariant homes.size == lengths.size and every home in homes { home < stretches.size }
+
+    homes[i] = try rooms.reserve(lengths[i], edit source)
+  }
+
+  homes
 }

@@ -7,6 +7,7 @@ import ./span { Length, Span }
 // node 1, node i's children are 2i and 2i + 1, and the second half of the nodes are the leaves.
 // `length` is the last one that was asked for, and a stretch is open if it has that much room.
 pub type Rooms { nodes: List<Node>, length: Length }
+  claim @nodes.size % 2 == 0
 
 // Totals for the stretches below a node.
 data Node { open_count: Size = 0, open_room: i128 = 0, most_shut_room: Int = 0 }
@@ -14,6 +15,7 @@ data Node { open_count: Size = 0, open_room: i128 = 0, most_shut_room: Int = 0 }
 // Starts with empty stretches, for spans that are no longer than `longest`.
 pub fn Rooms.new(stretches: [Span], longest: Length) -> Rooms {
   require not stretches.is_empty()
+  claim result.stretch_count() == stretches.size
 
   var nodes = List.filled(stretches.size, Node {})
   for stretch in stretches { nodes.push(Node.leaf(stretch.length(), longest)) }
@@ -26,13 +28,15 @@ pub fn Rooms.new(stretches: [Span], longest: Length) -> Rooms {
 // Spans have to come longest first, since a shorter one can then only open more stretches.
 pub fn Rooms.reserve(edit self, length: Length, edit source: any Source) -> Size? {
   require length <= @length
+  claim @stretch_count() == (old self).stretch_count()
+  claim if result is some(index) { index < @stretch_count() }
 
   @length = length
   while @nodes[1].most_shut_room >= length { @open_one() }
   if @nodes[1].open_count == 0 { return none }
 
   var pick = draw_wide(edit source, @nodes[1].starts(length)), at = 1
-  while at < @first_leaf() {
+  while at < @stretch_count() {
     at *= 2
     left_starts = @nodes[at].starts(length)
     if pick >= left_starts {
@@ -42,15 +46,16 @@ pub fn Rooms.reserve(edit self, length: Length, edit source: any Source) -> Size
   }
 
   @set_room(at, Int(@nodes[at].open_room) - length)
-  at - @first_leaf()
+  at - @stretch_count()
 }
 
-fn Rooms.first_leaf(self) -> Size { @nodes.size / 2 }
+// This is also the first leaf's index.
+pub fn Rooms.stretch_count(self) -> Size { @nodes.size / 2 }
 
 // Opens one of the shut stretches that now have enough room.
 fn Rooms.open_one(edit self) {
   var at = 1
-  while at < @first_leaf() { at = 2 * at + Int(@nodes[2 * at].most_shut_room < @length) }
+  while at < @stretch_count() { at = 2 * at + Int(@nodes[2 * at].most_shut_room < @length) }
   @set_room(at, @nodes[at].most_shut_room)
 }
 

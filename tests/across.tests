@@ -1,0 +1,131 @@
+import random
+import scatter { Ground, NoRoom, RetriesExhausted, Source, Span, TooLong, place, shuffle_across }
+import ../src/samples { Sample, spans_of, units_of }
+import ./model { Odometer, all_layouts }
+
+// Returns the exact chance of each layout that one attempt can give.
+fn chances(ground: Ground, lengths: [scatter.Length]) -> Map<List<Span>, F64> {
+  var source = Odometer.new(), found = Map<List<Span>, F64>()
+  loop {
+    layout = some(place(ground, lengths, edit source, retries: 0)) catch RetriesExhausted(_) {
+      none
+    }
+
+    if layout is some(spans) { found.get_or_insert(spans, 0.0) += 1.0 / F64(source.odds()) }
+    if not source.advance() { return found }
+  }
+}
+
+const uneven = [
+  Span { track: 0, start: 0, end: 5 },
+  Span { track: 0, start: 5, end: 7 },
+  Span { track: 1, start: 0, end: 3 },
+]
+
+test "one span is equally likely to be anywhere that it fits" {
+  length = each(1..=5)
+  found = chances(Ground(uneven), [length])
+  valid = all_layouts(uneven, [length])
+  expect found.size == valid.size
+  for layout in valid { expect (found[layout] - 1.0 / F64(valid.size)).abs() < 1e-12 }
+}
+
+test "every layout can come up, and those that use the stretches alike are equally likely" {
+  ground = Ground(uneven)
+  (a, b, c) = (each(1..=3), each(1..=3), each(1..=2))
+  found = chances(ground, [a, b, c])
+  expect Set.of(found.keys()) == Set.of(all_layouts(uneven, [a, b, c]))
+
+  var by_homes = Map<List<Size?>, F64>()
+  for layout, chance in found {
+    homes = layout.map(span => ground.find_stretch(span))
+    expect (by_homes.get_or_insert(homes, chance) - chance).abs() < 1e-12
+  }
+}
+
+test "a layout keeps the lengths, and uses each permitted unit at most once" (
+  allowed: List<Sample>,
+  forbidden: List<Sample>,
+  moved: List<Sample>,
+  seed: Int,
+) {
+  var rng = random.new(seed)
+  spans = spans_of(moved.first_items(4))
+  ground = Ground(spans_of(allowed), spans_of(forbidden.first_items(2)))
+  layout = shuffle_across(ground, spans, edit rng) catch problem {
+    if problem is not RetriesExhausted { .. } {
+      expect all_layouts(ground.stretches(), spans.map(span => span.end - span.start)).is_empty()
+    }
+
+    return
+  }
+
+  units = Set.of(units_of(layout))
+  expect layout.map(span => span.end - span.start) == spans.map(span => span.end - span.start)
+  expect units.size == units_of(spans).size
+  expect Set.of(units_of(spans_of(allowed))).has_all(units)
+  expect not units.has_any(Set.of(units_of(spans_of(forbidden.first_items(2)))))
+}
+
+const two_tens = [Span { track: 0, start: 0, end: 10 }, Span { track: 1, start: 0, end: 10 }]
+
+test "too long, no room and out of retries are three different failures" {
+  var rng = random.new(1)
+  ground = Ground(two_tens)
+  expect place(ground, [3, 11, 12], edit rng) fails TooLong { index: 1, length: 11, longest: 10 }
+  expect place(Ground([]), [1], edit rng) fails TooLong { index: 0, length: 1, longest: 0 }
+  expect place(ground, [7, 7, 7], edit rng) fails NoRoom { needed: 21, available: 20 }
+  expect place(ground, [6, 6, 6], edit rng) fails RetriesExhausted { retries: 100 }
+  expect place(Ground([]), [], edit rng) == []
+}
+
+test "each failure says what went wrong" {
+  var rng = random.new(1)
+  (lengths, message) = each(
+    ([3, 1, 11], "span 2 is too long for every stretch: its length is 11, and the longest is 10"),
+    ([7, 7, 7], "the spans need 21 units, and the stretches have 20"),
+    ([6, 6, 6], "no layout was found in one attempt and 1 retry, though one may exist"),
+  )
+  expect place(
+    Ground(two_tens),
+    lengths.map(n => scatter.Length(n)),
+    edit rng,
+    retries: 1,
+  ) fails problem and "{problem}" == message
+}
+
+type Zeros { calls: Int = 0 }
+
+Zeros is Source {
+  fn below(edit self, _n: Int) -> Int {
+    @calls += 1
+    0
+  }
+}
+
+test "there is one attempt, and then exactly as many retries as were asked for" {
+  var source = Zeros {}
+  retries = each(0, 1, 7)
+  expect shuffle_across(
+    Ground(two_tens),
+    List.filled(3, Span(0, 0, 6)),
+    edit source,
+    retries,
+  ) fails RetriesExhausted { .. }
+
+  // Each attempt finds a stretch for two of the three spans.
+  expect source.calls == 2 * (retries + 1)
+}
+
+test "retries find a tight packing that one attempt misses" {
+  var rng = random.new(1), misses = 0
+  for _ in 0..50 {
+    _ = place(Ground(two_tens), [3, 5, 4, 5, 3], edit rng, retries: 0) catch RetriesExhausted(_) {
+      misses += 1
+    }
+
+    expect place(Ground(two_tens), [3, 5, 4, 5, 3], edit rng) succeeds
+  }
+
+  expect misses > 25
+}
