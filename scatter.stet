@@ -8,12 +8,15 @@ import ./src/homes { check_lengths, check_room, check_total, draw_homes, own_hom
 import ./src/layout { lay_out }
 import ./src/source as sources
 import ./src/span as spans { none_overlap }
+import ./src/targets as measuring { Targets }
 
 pub type Span = spans.Span
 pub type Position = spans.Position
 pub type Length = spans.Length
 pub type Ground = grounds.Ground
 pub trait Source = sources.Source
+pub type Nearness = measuring.Nearness
+pub type Totals = measuring.Totals
 
 pub type InvalidSpan = spans.InvalidSpan
 pub type TooLong = failures.TooLong
@@ -88,6 +91,12 @@ pub fn shuffle_within(ground: Ground, spans: [Span], edit source: any Source) ->
   homes = own_homes(ground, spans)
   check_room(ground.stretches(), lengths, homes)
   lay_out(ground.stretches(), lengths, homes, edit source)
+}
+
+// Returns each span's overlap with the targets, and its distance from the nearest one.
+pub fn measure(spans: [Span], targets: [Span]) -> List<Nearness> {
+  index = Targets(targets)
+  spans.map(span => index.nearness(span))
 }
 
 // Each span has the length at its index, lies inside a stretch, and overlaps no other.

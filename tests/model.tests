@@ -1,6 +1,6 @@
 // Slow, plain answers to check the package against. They use nothing of it but its types.
 
-import scatter { Source, Span }
+import scatter { Nearness, Source, Span }
 
 // Lists every way to put spans of these lengths in the stretches, by trying each start for each.
 pub fn all_layouts(stretches: [Span], lengths: [Int]) -> List<List<Span>> {
@@ -26,6 +26,21 @@ pub fn shared_units(a: Span, b: Span) -> Int {
   var shared = 0
   for at in a.start..a.end { shared += Int(a.track == b.track and b.start <= at < b.end) }
   shared
+}
+
+// Measures a span by looking at each of its units, and at each unit of each target.
+pub fn plain_nearness(span: Span, targets: [Span]) -> Nearness {
+  var covered = Set<Int>(), between = List<Int>()
+  for target in targets.filter(target => target.track == span.track) {
+    for theirs in target.start..target.end {
+      for ours in span.start..span.end {
+        if ours == theirs { covered.add(ours) }
+        between.push(max(0, (ours - theirs).abs() - 1))
+      }
+    }
+  }
+
+  Nearness { overlap: covered.size, distance: between.min() }
 }
 
 // A source that goes through every possible sequence of answers, one sequence for each run.
