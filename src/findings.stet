@@ -1,0 +1,88 @@
+// Sets what was observed beside what chance gave in the trials.
+
+import ./targets { Totals }
+
+// How one statistic compares with chance.
+pub data Finding {
+  observed: F64,
+  expected: F64,   // The mean of the trials.
+  deviation: F64,  // The standard deviation of the trials, dividing by their number.
+  // These count the trials that gave less than the observed value, the same, and more.
+  below: Size,
+  tied: Size,
+  above: Size,
+}
+
+pub data Comparison {
+  // The number of units that overlap a target.
+  overlap: Finding,
+  // The number of spans that overlap a target.
+  hits: Finding,
+  // The mean distance to the nearest target, over the spans whose track has one. It leaves out a
+  // trial with no such span, and is none if the observed spans or all of the trials have none.
+  distance: Finding?,
+  // The exact sums behind those, for a histogram or a statistic of the caller's own.
+  observed: Totals,
+  trials: List<Totals>,
+}
+
+// The p-value for "more than chance would give".
+pub fn Finding.p_high(self) -> F64 { @p_value(@above) }
+
+// The p-value for "less than chance would give".
+pub fn Finding.p_low(self) -> F64 { @p_value(@below) }
+
+// Ties count as just as extreme, and so does the observed layout itself. Without either, luck would
+// pass for a pattern too often, and a few trials could give a p-value of 0.
+fn Finding.p_value(self, beyond: Size) -> F64 {
+  F64(beyond + @tied + 1) / F64(@below + @tied + @above + 1)
+}
+
+pub fn summarize(observed: Totals, take trials: List<Totals>) -> Comparison {
+  require not trials.is_empty()
+  claim result.observed == observed and result.trials == old trials
+  claim result.overlap.below == (old trials).count(trial => trial.overlap < observed.overlap)
+  claim result.overlap.tied == (old trials).count(trial => trial.overlap == observed.overlap)
+  claim result.overlap.above == (old trials).count(trial => trial.overlap > observed.overlap)
+
+  distances = trials.filter_map(trial => mean_distance(trial))
+  var distance: Finding? = none
+  if mean_distance(observed) is some(mean) and not distances.is_empty() {
+    distance = Finding.of(mean, distances)
+  }
+
+  Comparison {
+    overlap: Finding.of(Ratio { sum: observed.overlap }, trials.map(trial => Ratio {
+      sum: trial.overlap,
+    })),
+    hits: Finding.of(Ratio { sum: observed.hits }, trials.map(trial => Ratio { sum: trial.hits })),
+    distance,
+    observed,
+    trials,
+  }
+}
+
+// Values are compared as fractions, since rounding them to floats would make false ties.
+data Ratio { sum: i128, count: Size = 1 } where count >= 1
+
+fn Ratio.is_below(self, other: Ratio) -> Bool { @sum * other.count < other.sum * @count }
+fn Ratio.float(self) -> F64 { F64(@sum) / F64(@count) }
+
+fn mean_distance(totals: Totals) -> Ratio? {
+  if totals.measured == 0 { none } else { Ratio { sum: totals.distance, count: totals.measured } }
+}
+
+fn Finding.of(observed: Ratio, trials: [Ratio]) -> Finding {
+  below = trials.count(trial => trial.is_below(observed))
+  above = trials.count(trial => observed.is_below(trial))
+  expected = trials.sum(trial => trial.float()) / F64(trials.size)
+  variance = trials.sum(trial => (trial.float() - expected).powi(2)) / F64(trials.size)
+  Finding {
+    observed: observed.float(),
+    expected,
+    deviation: variance.sqrt(),
+    below,
+    tied: trials.size - below - above,
+    above,
+  }
+}

@@ -1,0 +1,30 @@
+test "a finding counts the trials on each side, and ties on both" {
+  trials = [2, 4, 4, 4, 5, 5, 7, 9].map(n => Totals { overlap: n, hits: n / 4 })
+  found = summarize(Totals { overlap: 7, hits: 0 }, trials)
+  expect found.overlap
+    == Finding { observed: 7.0, expected: 5.0, deviation: 2.0, below: 6, tied: 1, above: 1 }
+  expect found.overlap.p_high() == 3.0 / 9.0 and found.overlap.p_low() == 8.0 / 9.0
+  expect found.hits.p_high() == 1.0 and found.hits.p_low() == 2.0 / 9.0
+}
+
+test "a p-value is never 0" {
+  expect summarize(Totals { overlap: 9 }, [Totals {}]).overlap.p_high() == 0.5
+}
+
+test "distances are compared as means, leaving out a trial that has none" {
+  trials = [Totals { distance: 10, measured: 4 }, Totals {}, Totals { distance: 3, measured: 1 }]
+  distance = summarize(Totals { distance: 5, measured: 2 }, trials).distance
+  expect distance
+    == Finding { observed: 2.5, expected: 2.75, deviation: 0.25, below: 0, tied: 1, above: 1 }
+}
+
+test "there is no finding on distance without one on both sides" {
+  near = Totals { distance: 3, measured: 1 }
+  expect summarize(Totals {}, [near]).distance is none
+  expect summarize(near, [Totals {}]).distance is none
+}
+
+test "sums that round to the same float don't tie" {
+  found = summarize(Totals { overlap: 1 << 60 }, [Totals { overlap: (1 << 60) + 1 }])
+  expect found.overlap.above == 1
+}
