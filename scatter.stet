@@ -2,9 +2,11 @@
 
 pub module
 
+import ./src/cover { Cover }
 import ./src/failures
+import ./src/findings
 import ./src/ground as grounds
-import ./src/homes { check_lengths, check_room, check_total, draw_homes, own_homes }
+import ./src/homes { check_apart, check_lengths, check_room, check_total, draw_homes, own_homes }
 import ./src/layout { lay_out }
 import ./src/source as sources
 import ./src/span as spans { none_overlap }
@@ -17,6 +19,8 @@ pub type Ground = grounds.Ground
 pub trait Source = sources.Source
 pub type Nearness = measuring.Nearness
 pub type Totals = measuring.Totals
+pub type Comparison = findings.Comparison
+pub type Finding = findings.Finding
 
 pub type InvalidSpan = spans.InvalidSpan
 pub type TooLong = failures.TooLong
@@ -24,6 +28,11 @@ pub type OffGround = failures.OffGround
 pub type Overfull = failures.Overfull
 pub type NoRoom = failures.NoRoom
 pub type RetriesExhausted = failures.RetriesExhausted
+pub type Overlapping = failures.Overlapping
+
+// How `compare` relocates spans: as `shuffle_within` does, or as `shuffle_across` does.
+pub type Mode = within_stretch | across_stretches
+pub type Trials = Int where it >= 1
 
 pub const default_retries = 100
 
@@ -97,6 +106,53 @@ pub fn shuffle_within(ground: Ground, spans: [Span], edit source: any Source) ->
 pub fn measure(spans: [Span], targets: [Span]) -> List<Nearness> {
   index = Targets(targets)
   spans.map(span => index.nearness(span))
+}
+
+// Relocates the spans `trials` times, and compares how they met the targets then with how they do
+// now. The layouts are those that as many calls of the mode's function would return.
+//
+// The spans have to be a layout that a trial could give. If they overlapped each other or left the
+// ground, that alone would set them apart from every trial, and pass for a pattern. For the same
+// reason, a trial that runs out of retries fails the whole call, and isn't skipped.
+pub fn compare(
+  ground: Ground,
+  spans: [Span],
+  targets: [Span],
+  mode: Mode,
+  edit source: any Source,
+  trials: Trials = 999,
+  retries: Size = default_retries,
+) -> Comparison fails TooLong | OffGround | Overlapping | RetriesExhausted {
+  claim if succeeds { result.trials.size == trials and ground.holds(spans) }
+  claim (fails TooLong) == any span in spans { ground.is_too_short_for(span.length()) }
+  claim if fails TooLong(named) {
+    spans.get(named.index) is some(span) and ground.is_too_short_for(span.length())
+  }
+
+  lengths = spans.map(span => span.length())
+  check_lengths(ground, lengths)
+  var homes = own_homes(ground, spans)
+  check_apart(spans)
+
+  index = Targets(targets)
+  var outcomes = List<Totals>()
+  for _ in 0..trials {
+    if mode is :across_stretches {
+      homes = draw_homes(ground.stretches(), lengths, edit source, retries)
+    }
+
+    outcomes.push(index.totals(lay_out(ground.stretches(), lengths, homes, edit source)))
+  }
+
+  findings.summarize(index.totals(spans), outcomes)
+}
+
+// Joins the spans that overlap, and returns them by track and then by start. Those that only touch
+// stay apart.
+pub fn merge(spans: [Span]) -> List<Span> {
+  claim none_overlap(result)
+
+  Cover.of(spans).spans
 }
 
 // Each span has the length at its index, lies inside a stretch, and overlaps no other.

@@ -17,6 +17,9 @@ pub data NoRoom { needed: i128, available: i128 }
 // Every attempt left some span without room. A layout may still exist.
 pub data RetriesExhausted { retries: Size }
 
+// The indexes of two observed spans that overlap each other, as no relocated spans ever do.
+pub data Overlapping { first: Size, second: Size }
+
 TooLong is Shown {
   fn text(self) -> Text {
     "span {@index} is too long for every stretch: its length is {@length}, and the longest is {@longest}"
@@ -42,5 +45,11 @@ NoRoom is Shown {
 RetriesExhausted is Shown {
   fn text(self) -> Text {
     "no layout was found in one attempt and {@retries.with_noun("retry", "retries")}, though one may exist"
+  }
+}
+
+Overlapping is Shown {
+  fn text(self) -> Text {
+    "spans {@first} and {@second} overlap each other, so merge them first"
   }
 }

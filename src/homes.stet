@@ -1,6 +1,6 @@
 // Decides which stretch each span will lie in, or why it can't have one.
 
-import ./failures { NoRoom, OffGround, Overfull, RetriesExhausted, TooLong }
+import ./failures { NoRoom, OffGround, Overfull, Overlapping, RetriesExhausted, TooLong }
 import ./ground { Ground }
 import ./rooms { Rooms }
 import ./source { Source }
@@ -38,6 +38,20 @@ pub fn check_room(stretches: [Span], lengths: [Length], homes: [Size]) fails Ove
     edit room = rooms.get_or_insert(home, stretches[home].length())
     if room < lengths[i] { fail Overfull { stretch: stretches[home] } }
     room -= lengths[i]
+  }
+}
+
+pub fn check_apart(spans: [Span]) fails Overlapping {
+  claim if fails Overlapping(pair) {
+    pair.first < pair.second < spans.size and spans[pair.first].overlaps(spans[pair.second])
+  }
+
+  // If any two spans overlap, then two neighbors in this order do.
+  var order = List.filled_by(spans.size, i => i)
+  order.sort_by(i => (spans[i].track, spans[i].start))
+  for at in 1..order.size {
+    (a, b) = (order[at - 1], order[at])
+    if spans[a].overlaps(spans[b]) { fail Overlapping { first: min(a, b), second: max(a, b) } }
   }
 }
 

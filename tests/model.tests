@@ -1,6 +1,6 @@
 // Slow, plain answers to check the package against. They use nothing of it but its types.
 
-import scatter { Nearness, Source, Span }
+import scatter { Nearness, Source, Span, Totals }
 
 // Lists every way to put spans of these lengths in the stretches, by trying each start for each.
 pub fn all_layouts(stretches: [Span], lengths: [Int]) -> List<List<Span>> {
@@ -41,6 +41,17 @@ pub fn plain_nearness(span: Span, targets: [Span]) -> Nearness {
   }
 
   Nearness { overlap: covered.size, distance: between.min() }
+}
+
+pub fn plain_totals(spans: [Span], targets: [Span]) -> Totals {
+  near = spans.map(span => plain_nearness(span, targets))
+  distances = near.filter_map(one => one.distance)
+  Totals {
+    overlap: near.sum(one => one.overlap),
+    hits: near.count(one => one.overlap > 0),
+    distance: distances.sum(),
+    measured: distances.size,
+  }
 }
 
 // A source that goes through every possible sequence of answers, one sequence for each run.

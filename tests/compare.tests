@@ -1,0 +1,102 @@
+import random
+import scatter {
+  Ground, Mode, OffGround, Overlapping, RetriesExhausted, Span, TooLong, compare, merge,
+}
+import ../src/samples { Sample, spans_of, units_of }
+import ./model { all_layouts, plain_totals }
+
+fn two_tracks() -> Ground { Ground([Span(0, -8, 30), Span(1, -8, 30)], [Span(0, 3, 5)]) }
+
+test "the trials are the layouts that the same random numbers give" (
+  samples: List<Sample>,
+  fixed: List<Sample>,
+  mode: Mode,
+  seed: Int,
+) {
+  (ground, targets) = (two_tracks(), spans_of(fixed))
+  spans =
+    merge(spans_of(samples.first_items(4))).filter(span => ground.find_stretch(span) is not none)
+  var rng = random.new(seed), again = random.new(seed)
+  found = compare(ground, spans, targets, mode, edit rng, trials: 5)
+  expect found.observed == plain_totals(spans, targets) and found.trials.size == 5
+  for totals in found.trials {
+    layout = match mode {
+      :within_stretch => scatter.shuffle_within(ground, spans, edit again)
+      :across_stretches => scatter.shuffle_across(ground, spans, edit again)
+    }
+
+    expect totals == plain_totals(layout, targets)
+  }
+}
+
+test "the p-values come close to those from counting every layout" {
+  (stretch, spans) = (Span(0, 0, 14), [Span(0, 2, 5), Span(0, 8, 10), Span(0, 13, 14)])
+  targets = [Span(0, 3, 6), Span(0, 9, 10)]
+  all = all_layouts([stretch], [3, 2, 1]).map(layout => plain_totals(layout, targets))
+  var rng = random.new(1)
+  found = compare(Ground([stretch]), spans, targets, each(Mode.all), edit rng, trials: 9999)
+  distance = found.distance else panic("the track has targets")
+  expect found.overlap.observed == 3.0 and found.hits.observed == 2.0 and distance.observed == 1.0
+
+  // The standard error of each is at most 0.005.
+  for (estimate, count) in [
+    (found.overlap.p_high(), all.count(totals => totals.overlap >= 3)),
+    (found.hits.p_high(), all.count(totals => totals.hits >= 2)),
+    (distance.p_low(), all.count(totals => totals.distance <= 3)),
+  ] {
+    expect (estimate - F64(count) / F64(all.size)).abs() < 0.02
+  }
+}
+
+test "spans that follow the targets stand out, and so do spans that avoid them" {
+  ground = Ground([Span(0, 0, 1000)])
+  targets = List.filled_by(20, i => Span(0, 50 * i, 50 * i + 20))
+  var rng = random.new(1)
+  mode = each(Mode.all)
+  following = List.filled_by(20, i => Span(0, 50 * i + 5, 50 * i + 10))
+  avoiding = List.filled_by(20, i => Span(0, 50 * i + 32, 50 * i + 37))
+  expect compare(ground, following, targets, mode, edit rng, trials: 99).overlap.p_high() == 0.01
+  expect compare(ground, avoiding, targets, mode, edit rng, trials: 99).overlap.p_low() == 0.01
+}
+
+test "spans that can't move, or no spans, are never a surprise" {
+  var rng = random.new(1)
+  whole = Span(0, 0, 10)
+  spans = [whole].list().first_items(each(0, 1))
+  found = compare(Ground([whole]), spans, [Span(0, 2, 4)], each(Mode.all), edit rng, trials: 9)
+  expect found.overlap.p_high() == 1.0 and found.overlap.p_low() == 1.0
+  expect found.overlap.deviation == 0.0 and (found.distance is none) == spans.is_empty()
+}
+
+test "observed spans that no trial could give are refused" {
+  var rng = random.new(1)
+  (ground, mode) = (two_tracks(), each(Mode.all))
+  expect compare(ground, [Span(0, 0, 39)], [], mode, edit rng) fails TooLong { index: 0, .. }
+  expect compare(ground, [Span(1, 2, 4), Span(0, 2, 4)], [], mode, edit rng) fails OffGround {
+    index: 1,
+  }
+
+  doubled = [Span(1, 8, 12), Span(0, 8, 12), Span(1, 0, 9)]
+  expect compare(ground, doubled, [], mode, edit rng) fails Overlapping { first: 0, second: 2 }
+  expect merge(doubled) == [Span(0, 8, 12), Span(1, 0, 12)]
+}
+
+test "spans are refused exactly when two share a unit" (samples: List<Sample>) {
+  var rng = random.new(1)
+  spans = spans_of(samples.first_items(5))
+  ground = Ground([Span(0, -8, 30), Span(1, -8, 30)])
+  if Set.of(units_of(spans)).size < units_of(spans).size {
+    expect compare(ground, spans, [], :within_stretch, edit rng, trials: 1) fails Overlapping { .. }
+  } else {
+    expect compare(ground, spans, [], :within_stretch, edit rng, trials: 1) succeeds
+  }
+}
+
+test "a trial that runs out of retries isn't skipped" {
+  var rng = random.new(1)
+  ground = Ground([Span(0, 0, 10), Span(1, 0, 10)])
+  full = [Span(0, 0, 5), Span(0, 5, 10), Span(1, 0, 4), Span(1, 4, 7), Span(1, 7, 10)]
+  expect compare(ground, full, [], :across_stretches, edit rng, retries: 0) fails RetriesExhausted {
+    retries: 0,
+  }
+}
