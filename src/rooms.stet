@@ -7,7 +7,7 @@ import ./span { Length, Span }
 // node 1, node i's children are 2i and 2i + 1, and the second half of the nodes are the leaves.
 // `length` is the last one that was asked for, and a stretch is open if it has that much room.
 pub type Rooms { nodes: List<Node>, length: Length }
-  claim @nodes.size % 2 == 0
+  claim @nodes.size >= 2 and @nodes.size % 2 == 0
 
 // Totals for the stretches below a node.
 data Node { open_count: Size = 0, open_room: i128 = 0, most_shut_room: Int = 0 }

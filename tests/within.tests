@@ -1,5 +1,8 @@
 import random
-import scatter { Ground, OffGround, Overfull, Span, TooLong, shuffle_within }
+import scatter { Ground, OffGround, Overfull, Source, Span, TooLong, shuffle_within }
+import sim
+import tasks
+import ../src/samples { Sample, spans_of, units_of }
 import ./model { Odometer, all_layouts }
 
 // Returns the layout for every possible sequence of random numbers, which must be equally likely.
@@ -67,4 +70,35 @@ test "a stretch is named if its spans can't be pulled apart, however long they a
   expect shuffle_within(Ground([whole]), [whole, whole, whole], edit rng) fails problem
     and problem is Overfull { stretch }
     and stretch == whole
+}
+
+test "spans are pulled apart unless their stretch is too short for them all" (
+  samples: List<Sample>,
+  seed: Int,
+) {
+  var rng = random.new(seed)
+  spans = spans_of(samples)
+  stretches = [Span(0, -8, 25), Span(1, -8, 25)]
+  loads = stretches.map(own => units_of(spans).count(unit => unit.0 == own.track))
+  layout = shuffle_within(Ground(stretches), spans, edit rng) catch problem {
+    expect problem is Overfull { stretch } and loads[stretch.track] > 33
+    return
+  }
+
+  expect layout.map(span => span.track) == spans.map(span => span.track)
+  expect Set.of(units_of(layout)).size == loads.sum()
+}
+
+type OneTooMany {}
+
+OneTooMany is Source {
+  fn below(edit self, n: Int) -> Int { n }
+}
+
+test "a source that's out of range causes a panic, and not a bad layout" {
+  sim.allow_panics(1)
+  expect tasks.isolated(() => {
+    var source = OneTooMany {}
+    shuffle_within(Ground([Span(0, 0, 5)]), [Span(0, 0, 1)], edit source)
+  }) fails tasks.StopReport { .. }
 }
