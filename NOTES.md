@@ -13,3 +13,10 @@
 5. A span that's too long for every stretch is named. Running out of retries is a different failure, and retries never exceed their bound.
 6. A comparison measures the observed spans and the new layouts in the same way, and counts every layout that it makes.
 7. The same input and the same random numbers give the same answer.
+
+## Other rules
+- Where several spans are too long or off the ground, the failure names the first.
+- A comparison fails if any trial runs out of retries, since skipping that trial would bias the rest.
+- A trial in which no span has a target on its track is left out of the finding on distance, and only that one. The finding is none if the observed spans, or all of the trials, have no distance.
+- A unit that several targets cover counts once in a span's overlap.
+- A comparison keeps each trial's totals and not its layout. The same random numbers give the same layouts through `shuffle_within` or `shuffle_across`.

@@ -1,2 +1,71 @@
 # scatter
-A Stet package that places spans at random along integer tracks, without overlap, and tests whether two sets of spans coincide by chance.
+A Stet package that places spans at random along integer tracks, clear of forbidden ground and of each other. Use it to generate layouts, or to ask whether two sets of spans coincide more than luck would explain.
+
+Add it to your program with `stet add DIR you/scatter`, where DIR is this folder.
+
+```stet
+import random
+import you/scatter { Ground, Span }
+
+fn main() {
+  // Track 0 runs from 0 up to 1000, and nothing may lie from 400 up to 500.
+  ground = Ground([Span(0, 0, 1000)], forbidden: [Span(0, 400, 500)])
+  var rng = random.new(1)
+
+  // Generate a layout.
+  for span in scatter.place(ground, [50, 120, 8], edit rng) {
+    Console.print("{span.start}..{span.end}")
+  }
+
+  // Do outages coincide with maintenance windows?
+  outages = [Span(0, 105, 120), Span(0, 610, 640), Span(0, 890, 905)]
+  windows = [Span(0, 100, 130), Span(0, 600, 630), Span(0, 900, 930)]
+  found = scatter.compare(ground, outages, windows, :within_stretch, edit rng)
+  Console.print("overlap {found.overlap.observed}, p = {found.overlap.p_high()}")
+}
+```
+
+demo/main.stet is a longer example, which draws its layouts. Build it with `stet build demo/main.stet -o tmp/demo`, and run `tmp/demo`.
+
+## Calls
+| Call | What it returns |
+|-|-|
+| `Span(track, start, end)` | The units from `start` up to, but not including, `end`. A track is any Int. It fails with `InvalidSpan` unless `-2^62 < start < end < 2^62`. |
+| `Ground(allowed, forbidden)` | The stretches where spans may lie, which `stretches()` lists. Allowed stretches that overlap are joined. Those that only touch stay apart, and no span crosses from one to the next. |
+| `place(ground, lengths, edit rng)` | A span for each length, in any stretch. `Length.of(n)` checks that a number is at least 1. |
+| `shuffle_within(ground, spans, edit rng)` | The spans, each moved within its own stretch. |
+| `shuffle_across(ground, spans, edit rng)` | The spans, each moved to any stretch, on any track. |
+| `measure(spans, targets)` | For each span, its `overlap` with the targets, and its `distance` from the nearest one on its track, if there is one. Spans that overlap or touch are 0 apart. |
+| `compare(ground, spans, targets, mode, edit rng)` | How the spans meet the targets, beside how they do in 999 shuffles, or as many as `trials` says. The mode is `:within_stretch` or `:across_stretches`. |
+| `merge(spans)` | The spans in order, with those that overlap joined. |
+
+A layout lists its spans in the order that you gave them. In place of a `random.Rng`, you can pass a type of your own that's a `scatter.Source`, whose `below(n)` returns a fair number from 0 to `n - 1`.
+
+Across stretches, the longest span goes first, and picks a stretch in proportion to the places where it could start in the room that's left. If a span finds no room, they all start again, up to 100 times, or as many as `retries` says. Within each stretch all placements are then equally likely, but **whole layouts aren't exactly so**, least of all on crowded ground.
+
+## Reading a comparison
+It has a finding for each of `overlap` (units), `hits` (spans that overlap a target) and `distance` (the mean, over spans whose track has a target). A finding has the `observed` value, and the mean (`expected`) and `deviation` of the trials. A small `p_high()` says that the value is higher than chance would give, and a small `p_low()` that it's lower. So spans that follow the targets have a small `overlap.p_high()` or `distance.p_low()`.
+
+Each p-value is one-sided, and is (1 + the trials that were at least as extreme) / (1 + the trials). Choose the one that you'll use before you look. The shuffles treat spans as unrelated to each other, so spans that come in bursts can look more significant than they are.
+
+## Failures
+| Failure | Meaning |
+|-|-|
+| `TooLong` | The span at `index` is too long for every stretch. It's reported ahead of any other failure. |
+| `RetriesExhausted` | No attempt found room for every span, though a layout may exist. |
+| `NoRoom` | The spans are longer in all than the stretches, so no layout exists. |
+| `OffGround` | The span at `index` isn't wholly inside one stretch, as `shuffle_within` and `compare` need. |
+| `Overfull` | The spans of one `stretch` overlap, and `shuffle_within` has no room to pull them apart. |
+| `Overlapping` | Two of the spans given to `compare` overlap, which no shuffle could match. `merge` them first. |
+
+## What's proved, and what's tested
+Proved, for calls that return:
+- In a layout from `place`, `shuffle_within` or `shuffle_across`, every span has its exact length, covers only units that are allowed and not forbidden, and overlaps no other. `shuffle_within` keeps each one in its own stretch.
+- Within a stretch, every valid placement comes from exactly one list of draws (src/fairness.stet). That the draws are asked for fairly, and afresh for each stretch, is only tested, by trying every sequence of random numbers on small cases.
+- A call fails with `TooLong` exactly when some span is too long for every stretch, and it names such a span.
+
+Checked on every call, with a panic: that a source's numbers are in range, and that the stretch that was picked has room for its spans.
+
+Only tested, mostly against slow models that count unit by unit: the choice of stretches, the bound on retries, the other failures, that a call succeeds when it should, overlaps, distances and p-values.
+
+On one core, 999 trials of 10,000 spans took 1 to 3 seconds, and one trial of a million took 1 to 2.
