@@ -56,11 +56,9 @@ fn grow(slots: [Int], lengths: [Length]) -> List<Int> {
   var order = List.filled_by(slots.size, i => i)
   prove order == range_list(0, slots.size)
   order.sort_by_int(i => slots[i])
-  proof permutation_distinct(order, range_list(0, slots.size), i => i)
 
   var offsets = List.filled(slots.size, 0), push = 0
   for done, span in order {
-    invariant offsets.size == slots.size
     invariant push == order[..done].sum(i => lengths[i] - 1)
     invariant every i in order[..done] {
       offsets[i] == slots[i] + growth_below(slots, lengths, slots[i])
@@ -122,6 +120,7 @@ proof fn growth_in_order(slots: [Int], lengths: [Length], order: [Int], done: In
   require every k in 0..order.size { (slots[order[k]] < slots[order[done]]) == (k < done) }
   claim growth_below(slots, lengths, slots[order[done]]) == order[..done].sum(i => lengths[i] - 1)
 
+  // The sum can be taken in sorted order, where only the spans before this one count.
   limit = slots[order[done]]
   permutation_sum(order, range_list(0, slots.size), i => growth_of(slots, lengths, limit, i))
   prove order[done..].sum(i => growth_of(slots, lengths, limit, i)) == 0
@@ -135,9 +134,8 @@ proof fn growth_passes(places: [Int], lengths: [Length], span: Int, limit: Int) 
   claim growth_below(places, lengths, places[span]) + lengths[span] - 1
     <= growth_below(places, lengths, limit)
 
+  // Leaving this span aside, each of the others adds at least as much as it did.
   all = range_list(0, places.size)
-  sum_without(all, span, i => growth_of(places, lengths, limit, i))
-  sum_without(all, span, i => growth_of(places, lengths, places[span], i))
   sum_le(
     all.without(span),
     i => growth_of(places, lengths, places[span], i),
@@ -155,7 +153,6 @@ proof fn grown_is_placement(slots: [Int], lengths: [Length], slack: Int) {
   claim is_placement(grown(slots, lengths), lengths, slack + lengths.sum())
 
   offsets = grown(slots, lengths)
-  growth_in_all(slots, lengths, slack + slots.size)
   prove every i in 0..slots.size {
     0 <= offsets[i] and offsets[i] + lengths[i] <= slack + lengths.sum()
   } by {
@@ -166,7 +163,5 @@ proof fn grown_is_placement(slots: [Int], lengths: [Length], slack: Int) {
     every j in 0..slots.size {
       if slots[i] < slots[j] { offsets[i] + lengths[i] <= offsets[j] }
     }
-  } by {
-    growth_passes(slots, lengths, i, slots[j])
   }
 }

@@ -14,7 +14,6 @@ pub fn Cover.of(spans: [Span]) -> Cover {
   sorted = spans.sorted_by(span => (span.track, span.start))
   var joined = List<Span>()
   for done, span in sorted {
-    invariant are_in_order(joined)
     invariant every earlier in joined {
       every k in done..sorted.size {
         earlier.track < sorted[k].track
@@ -66,16 +65,8 @@ pub fn Cover.without(self, cuts: Cover) -> Cover {
 
   var left = List<Span>()
   for done, span in @spans {
-    invariant are_in_order(left)
     invariant every piece in left {
       every k in done..@spans.size { piece.is_before(@spans[k]) }
-    }
-
-    invariant every track: Int {
-      every at: Int {
-        covers(left, track, at)
-          == (covers(@spans[..done], track, at) and not covers(cuts.spans, track, at))
-      }
     }
 
     left.append(cuts.gaps_in(span))

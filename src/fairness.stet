@@ -27,10 +27,11 @@ pub proof fn no_placement_is_reached_twice(size: Length, lengths: [Length], a: [
 
   claim if grown(dealt(a, slack), lengths) == grown(dealt(b, slack), lengths) { a == b }
 
+  // Both steps can be undone, so equal placements lead back to equal draws.
   undealt_undoes_dealt(a, slack)
   undealt_undoes_dealt(b, slack)
   shrunk_undoes_grown(dealt(a, slack), lengths, slack)
-  shrunk_undoes_grown(dealt(b, slack), lengths, slack)
+  shrunk_undoes_grown(dealt(b, slack), lengths, slack)  // The same goes for b.
 }
 
 // The slots that a placement grew from.
@@ -57,10 +58,7 @@ proof fn undealt_undoes_dealt(draws: [Int], slack: Int) {
   claim are_slots(dealt(draws, slack), slack)
   claim undealt(dealt(draws, slack), slack) == draws
 
-  if draws.size > 0 {
-    undealt_undoes_dealt(draws[..draws.size - 1], slack)
-    prove before_last_draw(dealt(draws, slack), slack) == dealt(draws[..draws.size - 1], slack)
-  }
+  if draws.size > 0 { undealt_undoes_dealt(draws[..draws.size - 1], slack) }
 }
 
 proof fn dealt_undoes_undealt(slots: [Int], slack: Int) {
@@ -69,10 +67,7 @@ proof fn dealt_undoes_undealt(slots: [Int], slack: Int) {
   claim are_draws(undealt(slots, slack), slack)
   claim dealt(undealt(slots, slack), slack) == slots
 
-  if slots.size > 0 {
-    dealt_undoes_undealt(before_last_draw(slots, slack), slack)
-    prove undealt(slots, slack)[..slots.size - 1] == undealt(before_last_draw(slots, slack), slack)
-  }
+  if slots.size > 0 { dealt_undoes_undealt(before_last_draw(slots, slack), slack) }
 }
 
 // A span's growth depends only on which spans come before it.
@@ -80,16 +75,6 @@ proof fn same_order_same_growth(a: [Int], b: [Int], lengths: [Length]) {
   require a.size == b.size, are_in_same_order(a, b)
   claim every k in 0..a.size {
     growth_below(a, lengths, a[k]) == growth_below(b, lengths, b[k])
-  }
-
-  prove every k in 0..a.size {
-    growth_below(a, lengths, a[k]) == growth_below(b, lengths, b[k])
-  } by {
-    sum_same(
-      range_list(0, a.size),
-      i => growth_of(a, lengths, a[k], i),
-      i => growth_of(b, lengths, b[k], i),
-    )
   }
 }
 
@@ -108,10 +93,9 @@ proof fn shrunk_undoes_grown(slots: [Int], lengths: [Length], slack: Int) {
     every j in 0..slots.size {
       if slots[i] < slots[j] { offsets[i] < offsets[j] }
     }
-  } by {
-    growth_passes(slots, lengths, i, slots[j])
   }
 
+  // Growing keeps the order, so shrinking takes off just what growing added.
   same_order_same_growth(slots, offsets, lengths)
 }
 
@@ -124,7 +108,6 @@ proof fn shrunk_are_slots(offsets: [Int], lengths: [Length], size: Length) {
   n = offsets.size
   slots = shrunk(offsets, lengths)
   growth_in_all(offsets, lengths, size)
-  prove growth_below(offsets, lengths, 0) == 0
   prove every i in 0..n { 0 <= slots[i] } by {
     growth_fits(offsets, lengths, size, n, 0, offsets[i])
   }

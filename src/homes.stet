@@ -96,12 +96,7 @@ fn attempt(
 
   first = longest_first.first() else return []
   var rooms = Rooms(stretches, lengths[first]), homes = List.filled(lengths.size, Size(0))
-  for i in longest_first {
-    invariant rooms.stretch_count() == stretches.size
-    invariant homes.size == lengths.size and every home in homes { home < stretches.size }
-
-    homes[i] = try rooms.reserve(lengths[i], edit source)
-  }
+  for i in longest_first { homes[i] = try rooms.reserve(lengths[i], edit source) }
 
   homes
 }

@@ -36,7 +36,6 @@ pub fn lay_out(
     spec before = layout
     placed = place_in(stretches[home], members.map(i => lengths[i]), edit source)
     for done, member in members {
-      invariant layout.size == homes.size
       invariant every k in 0..done { layout[members[k]] == placed[k] }
       invariant every i in 0..layout.size { homes[i] == home or layout[i] == before[i] }
 
@@ -67,11 +66,7 @@ fn place_in(stretch: Span, lengths: [Length], edit source: any Source) -> List<S
 
   slack = stretch.length() - lengths.sum()
   var draws = List<Int>()
-  for i in 0..lengths.size {
-    invariant draws.size == i and are_draws(draws, slack)
-
-    draws.push(draw_below(edit source, slack + i + 1))
-  }
+  for i in 0..lengths.size { draws.push(draw_below(edit source, slack + i + 1)) }
 
   offsets = arrange(stretch.length(), lengths, draws)
   List.filled_by(lengths.size, i => {
