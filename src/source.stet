@@ -9,7 +9,13 @@ pub trait Source {
 }
 
 pub random.Rng is Source {
-  fn below(edit self, n: Int) -> Int { @below(n) }
+  fn below(edit self, n: Int) -> Int {
+    // It passes on one number of the generator's, which was drawn from the whole range.
+    claim random.Rng.below.calls.size == 1
+    claim every random.Rng.below(_, limit) returned number { limit == n and number == result }
+
+    @below(n)
+  }
 }
 
 // Asks for a number, and doesn't take the source's word that it's in range.

@@ -86,3 +86,13 @@ pub fn Odometer.advance(edit self) -> Bool {
 
   false
 }
+
+// A source that notes what it's asked for. It answers from `script`, and then with 0.
+pub data Scripted { script: List<Int> = [], limits: List<Int> = [] }
+
+pub Scripted is Source {
+  fn below(edit self, n: Int) -> Int {
+    @limits.push(n)
+    @script.get(@limits.size - 1) else 0
+  }
+}
