@@ -100,3 +100,10 @@ test "a trial that runs out of retries isn't skipped" {
     retries: 0,
   }
 }
+
+test "there are 999 trials unless the caller says" {
+  var rng = random.new(1)
+  found = compare(two_tracks(), [Span(0, 8, 12)], [Span(0, 0, 9)], each(Mode.all), edit rng)
+  expect found.trials.size == 999
+  expect found.overlap.below + found.overlap.tied + found.overlap.above == 999
+}

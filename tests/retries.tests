@@ -1,0 +1,69 @@
+// Every call that retries gets just as many attempts as it was promised.
+
+import scatter { Ground, RetriesExhausted, Source, Span }
+
+// These only fit if the two longest share a stretch.
+const two_tens = [Span { track: 0, start: 0, end: 10 }, Span { track: 1, start: 0, end: 10 }]
+
+const tight = [
+  Span { track: 0, start: 0, end: 5 },
+  Span { track: 0, start: 5, end: 10 },
+  Span { track: 1, start: 0, end: 4 },
+  Span { track: 1, start: 4, end: 7 },
+  Span { track: 1, start: 7, end: 10 },
+]
+
+// Spoils the first `misses` attempts at each layout of `tight`, and lets the next one succeed.
+type Unlucky { misses: Int, attempts: Int = 0 }
+
+Unlucky is Source {
+  fn below(edit self, n: Int) -> Int {
+    // Only the first span has 12 starts to pick from. The second then has 7, and the last of those
+    // is in the other stretch.
+    if n == 12 { @attempts += 1 }
+    if n == 7 and @attempts % (@misses + 1) != 0 { n - 1 } else { 0 }
+  }
+}
+
+type Call = place | shuffle_across | compare
+
+// Makes one layout, or two for `compare`. With no `retries`, it leaves that argument out.
+fn run(call: Call, retries: Size?, edit source: Unlucky) {
+  (ground, lengths) = (Ground(two_tens), tight.list().map(span => span.length()))
+  match (call, retries) {
+    (:place, some(n)) => _ = scatter.place(ground, lengths, edit source, n)
+    (:place, none) => _ = scatter.place(ground, lengths, edit source)
+    (:shuffle_across, some(n)) => _ = scatter.shuffle_across(ground, tight, edit source, n)
+    (:shuffle_across, none) => _ = scatter.shuffle_across(ground, tight, edit source)
+    (:compare, some(n)) =>
+      _ = scatter.compare(ground, tight, [], :across_stretches, edit source, 2, n)
+    (:compare, none) => _ = scatter.compare(ground, tight, [], :across_stretches, edit source, 2)
+  }
+}
+
+test "each layout may use all of its retries, which are 100 unless the caller says" {
+  (call, retries) =
+    (each(Call.all), each(none, some(Size(0)), some(1), some(2), some(7), some(1500)))
+  allowed = retries else 100
+  var source = Unlucky { misses: allowed }
+  expect run(call, retries, edit source) succeeds
+  expect source.attempts == (allowed + 1) * if call is :compare { 2 } else { 1 }
+}
+
+test "a layout that needs one retry more is a failure, which gives the bound" {
+  (call, retries) =
+    (each(Call.all), each(none, some(Size(0)), some(1), some(2), some(7), some(1500)))
+  allowed = retries else 100
+  var source = Unlucky { misses: allowed + 1 }
+  expect run(call, retries, edit source) fails problem
+    and problem is RetriesExhausted { retries: bound }
+    and bound == allowed
+  expect source.attempts == allowed + 1
+}
+
+test "there are no more attempts after one succeeds" {
+  var source = Unlucky { misses: 3 }
+  call = each(Call.all)
+  run(call, 7, edit source)
+  expect source.attempts == if call is :compare { 8 } else { 4 }
+}
