@@ -2,7 +2,7 @@
 // Callers can't import this file, which is only here for its proofs.
 
 import ./scatter { Ground, Length, Span, is_layout }
-import ./src/span { covers }
+import ./src/span { covers, crosses }
 
 // No unit of a layout is forbidden, outside what was allowed, or in two of its spans.
 pub proof fn layouts_do_no_harm(
@@ -22,5 +22,28 @@ pub proof fn layouts_do_no_harm(
       and covers(allowed, track, at)
       and not covers(forbidden, track, at)
       and every i, span in layout { span.has_unit(track, at) == (i == index) }
+  }
+}
+
+// No good place is lost. A span lies in a stretch if each of its units is allowed and not
+// forbidden, and it doesn't pass a point where allowed stretches only touch. Otherwise it doesn't.
+pub proof fn ground_holds_what_it_should(allowed: [Span], forbidden: [Span], span: Span) {
+  spec stretches = Ground.new(allowed, forbidden).stretches()
+  spec is_permitted = every at in span.start..span.end {
+    covers(allowed, span.track, at) and not covers(forbidden, span.track, at)
+  }
+
+  spec is_unbroken = every at in span.start + 1..span.end { crosses(allowed, span.track, at) }
+  claim (any stretch in stretches { stretch.contains(span) }) == (is_permitted and is_unbroken)
+
+  if stretches.first_where(stretch => stretch.contains(span)) is some(own) {
+    prove every at in span.start..span.end { covers(stretches, span.track, at) }
+    prove every at in span.start + 1..span.end { crosses(stretches, span.track, at) }
+  } else if is_permitted and is_unbroken {
+    // The stretch that has the first unit ends too soon, and no other can run across its end.
+    prove covers(stretches, span.track, span.start)
+    if stretches.first_where(stretch => stretch.has_unit(span.track, span.start)) is some(first) {
+      prove crosses(stretches, span.track, first.end)
+    }
   }
 }

@@ -2,14 +2,14 @@
 
 pub module
 
-import ./src/cover { Cover }
+import ./src/cover { Cover, are_in_order }
 import ./src/failures
 import ./src/findings
 import ./src/ground as grounds
 import ./src/homes { check_apart, check_lengths, check_room, check_total, draw_homes, own_homes }
 import ./src/layout { lay_out }
 import ./src/source as sources
-import ./src/span as spans { none_overlap }
+import ./src/span as spans { covers, crosses, none_overlap }
 import ./src/targets as measuring { Targets }
 
 pub type Span = spans.Span
@@ -150,7 +150,15 @@ pub fn compare(
 // Joins the spans that overlap, and returns them by track and then by start. Those that only touch
 // stay apart.
 pub fn merge(spans: [Span]) -> List<Span> {
-  claim none_overlap(result)
+  claim none_overlap(result) and are_in_order(result)
+
+  // No unit is lost or gained, and two units share a span just if they did before.
+  claim every track: Int {
+    every at: Int {
+      covers(result, track, at) == covers(spans, track, at)
+        and crosses(result, track, at) == crosses(spans, track, at)
+    }
+  }
 
   Cover.of(spans).spans
 }

@@ -1,6 +1,6 @@
 // The units that some spans cover, kept in order so that they can be searched.
 
-import ./span { Span, covers }
+import ./span { Span, covers, crosses, is_clear_around }
 
 pub type Cover { pub readonly spans: List<Span> }
   claim are_in_order(@spans)
@@ -9,6 +9,12 @@ pub type Cover { pub readonly spans: List<Span> }
 pub fn Cover.of(spans: [Span]) -> Cover {
   claim every track: Int {
     every at: Int { covers(result.spans, track, at) == covers(spans, track, at) }
+  }
+
+  claim every track: Int {
+    every at: Int {
+      crosses(result.spans, track, at) == crosses(spans, track, at)
+    }
   }
 
   sorted = spans.sorted_by(span => (span.track, span.start))
@@ -24,6 +30,12 @@ pub fn Cover.of(spans: [Span]) -> Cover {
     invariant every track: Int {
       every at: Int {
         covers(joined, track, at) == covers(sorted[..done], track, at)
+      }
+    }
+
+    invariant every track: Int {
+      every at: Int {
+        crosses(joined, track, at) == crosses(sorted[..done], track, at)
       }
     }
 
@@ -63,6 +75,13 @@ pub fn Cover.without(self, cuts: Cover) -> Cover {
     }
   }
 
+  claim every track: Int {
+    every at: Int {
+      crosses(result.spans, track, at)
+        == (crosses(@spans, track, at) and is_clear_around(cuts.spans, track, at))
+    }
+  }
+
   var left = List<Span>()
   for done, span in @spans {
     invariant every piece in left {
@@ -85,6 +104,13 @@ fn Cover.gaps_in(self, span: Span) -> List<Span> {
     }
   }
 
+  claim every track: Int {
+    every at: Int {
+      crosses(result, track, at)
+        == (span.runs_across(track, at) and is_clear_around(@spans, track, at))
+    }
+  }
+
   var gaps = List<Span>(), start = span.start, next = @first_reaching(span)
   while next < @spans.size and @spans[next].overlaps(span) {
     invariant span.start <= start and are_in_order(gaps)
@@ -104,6 +130,16 @@ fn Cover.gaps_in(self, span: Span) -> List<Span> {
           == (span.has_unit(track, at) and at < start and not covers(@spans, track, at))
       }
     }
+
+    invariant every track: Int {
+      every at: Int {
+        crosses(gaps, track, at)
+          == (span.runs_across(track, at) and at <= start and is_clear_around(@spans, track, at))
+      }
+    }
+
+    invariant start == span.start
+      or (next > 0 and @spans[next - 1].end == start and @spans[next - 1].track == span.track)
 
     cut = @spans[next]
     if start < cut.start { gaps.push(Span { ..span, start, end: cut.start }) }

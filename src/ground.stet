@@ -1,7 +1,7 @@
 // The stretches where spans may lie.
 
 import ./cover { Cover, are_in_order }
-import ./span { Span, covers }
+import ./span { Span, covers, crosses, is_clear_around }
 
 pub type Ground { cover: Cover }
 
@@ -16,6 +16,14 @@ pub fn Ground.new(allowed: [Span], forbidden: [Span] = []) -> Ground {
     }
   }
 
+  // A stretch runs on just where an allowed one does, and nothing is forbidden on either side.
+  claim every track: Int {
+    every at: Int {
+      crosses(result.stretches(), track, at)
+        == (crosses(allowed, track, at) and is_clear_around(forbidden, track, at))
+    }
+  }
+
   Ground { cover: Cover.of(allowed).without(Cover.of(forbidden)) }
 }
 
@@ -27,7 +35,12 @@ pub fn Ground.stretches(self) -> [Span] {
 }
 
 // Returns the index of the stretch that holds the whole of `span`, if one does.
-pub fn Ground.find_stretch(self, span: Span) -> Size? { @cover.find_containing(span) }
+pub fn Ground.find_stretch(self, span: Span) -> Size? {
+  claim if result is some(i) { i < @stretches().size and @stretches()[i].contains(span) }
+  claim (result is none) == every stretch in @stretches() { not stretch.contains(span) }
+
+  @cover.find_containing(span)
+}
 
 // Whether a span of this length is too long for every stretch.
 pub spec fn Ground.is_too_short_for(self, length: Int) -> Bool {

@@ -59,6 +59,20 @@ pub spec fn covers(spans: [Span], track: Int, at: Int) -> Bool {
   any span in spans { span.has_unit(track, at) }
 }
 
+// Whether one of the spans runs across `at`, and so has both that unit and the one before it.
+pub spec fn crosses(spans: [Span], track: Int, at: Int) -> Bool {
+  any span in spans { span.runs_across(track, at) }
+}
+
+pub spec fn Span.runs_across(self, track: Int, at: Int) -> Bool {
+  @track == track and @start < at < @end
+}
+
+// Whether the spans cover neither the unit at `at` nor the one before it.
+pub spec fn is_clear_around(spans: [Span], track: Int, at: Int) -> Bool {
+  not covers(spans, track, at - 1) and not covers(spans, track, at)
+}
+
 pub spec fn none_overlap(spans: [Span]) -> Bool {
   every j in 0..spans.size {
     every i in 0..j { not spans[i].overlaps(spans[j]) }
