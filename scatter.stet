@@ -10,7 +10,7 @@ import ./src/homes { check_apart, check_lengths, check_room, check_total, draw_h
 import ./src/layout { lay_out }
 import ./src/source as sources
 import ./src/span as spans { covers, crosses, none_overlap }
-import ./src/targets as measuring { Targets }
+import ./src/targets as measuring { Targets, distance_of, overlap_of }
 
 pub type Span = spans.Span
 pub type Position = spans.Position
@@ -104,6 +104,12 @@ pub fn shuffle_within(ground: Ground, spans: [Span], edit source: any Source) ->
 
 // Returns each span's overlap with the targets, and its distance from the nearest one.
 pub fn measure(spans: [Span], targets: [Span]) -> List<Nearness> {
+  claim result.size == spans.size
+  claim every i, span in spans {
+    result[i].overlap == overlap_of(span, targets)
+      and result[i].distance == distance_of(span, targets)
+  }
+
   index = Targets(targets)
   spans.map(span => index.nearness(span))
 }

@@ -1,7 +1,9 @@
 // Measures spans against a second set, the targets, which never move.
 
-import ./cover { Cover }
-import ./span { Span }
+part counting
+
+import ./cover { Cover, are_in_order }
+import ./span { Span, covers }
 
 // `overlap` counts the span's units that any target covers. `distance` counts the units between it
 // and the nearest target, so it's 0 if they overlap or touch, and none if its track has no target.
@@ -13,23 +15,45 @@ pub data Totals { overlap: i128 = 0, hits: Size = 0, distance: i128 = 0, measure
 
 // `units_before` has the running total of the cover's lengths, starting from 0, so that a span
 // takes no longer to measure if it overlaps many targets.
-pub type Targets { cover: Cover, units_before: List<i128> }
+pub type Targets {
+  cover: Cover,
+  units_before: List<i128>,
+  pub readonly given: ProofOnly<List<Span>>,
+}
+  claim cover_alike(@cover.spans, @given)
+  claim are_running_totals(@units_before, @cover.spans)
 
 pub fn Targets.new(spans: [Span]) -> Targets {
+  claim result.given == spans
+
   cover = Cover.of(spans)
   var units_before: List<i128> = [0]
-  for i, span in cover.spans { units_before.push(units_before[i] + span.length()) }
-  Targets { cover, units_before }
+  for i, span in cover.spans {
+    invariant are_running_totals(units_before, cover.spans[..i])
+
+    units_before.push(units_before[i] + span.length())
+  }
+
+  Targets { cover, units_before, given: proof_only(spans) }
 }
 
 pub fn Targets.nearness(self, span: Span) -> Nearness {
+  claim result.overlap == overlap_of(span, @given)
+  claim result.distance == distance_of(span, @given)
+
+  proof measured_alike(span, @cover.spans, @given)
   next = @cover.first_reaching(span)
   if @cover.spans.get(next) is some(target) and target.overlaps(span) {
     return Nearness { overlap: @overlap_from(next, span), distance: 0 }
   }
 
+  proof none_covered(@cover.spans, span.track, span.start, span.end)
   var distance: Int? = none
-  for target in @cover.spans[max(next - 1, 0)..min(next + 1, @cover.spans.size)] {
+  neighbors = @cover.spans[max(next - 1, 0)..min(next + 1, @cover.spans.size)]
+  proof a_neighbor_is_nearest(span, @cover.spans, next)
+  for done, target in neighbors {
+    invariant distance == distance_of(span, neighbors[..done])
+
     if target.track != span.track { continue }
     gap = max(target.start - span.end, span.start - target.end)
     distance = if distance is some(other) { min(gap, other) } else { gap }
@@ -40,15 +64,24 @@ pub fn Targets.nearness(self, span: Span) -> Nearness {
 
 // `first` is the index of the first target that overlaps the span.
 fn Targets.overlap_from(self, first: Size, span: Span) -> Int {
+  proved require first < @cover.spans.size and @cover.spans[first].overlaps(span)
+  proved require every i in 0..first { @cover.spans[i].is_before(span) }
+  claim result == overlap_of(span, @cover.spans)
+
   end = first + @cover.spans[first..].partition_point(target => target.overlaps(span))
+  proof overlap_by_running_totals(span, @cover.spans, @units_before, first, end)
   head = max(0, span.start - @cover.spans[first].start)
   tail = max(0, @cover.spans[end - 1].end - span.end)
   Int(@units_before[end] - @units_before[first] - head - tail)
 }
 
 pub fn Targets.totals(self, layout: [Span]) -> Totals {
+  claim result.are_for(layout, @given)
+
   var totals = Totals {}
-  for span in layout {
+  for done, span in layout {
+    invariant totals.are_for(layout[..done], @given)
+
     nearness = @nearness(span)
     totals.overlap += nearness.overlap
     totals.hits += Int(nearness.overlap > 0)
@@ -59,4 +92,36 @@ pub fn Targets.totals(self, layout: [Span]) -> Totals {
   }
 
   totals
+}
+
+// The number of the span's units that any target covers.
+pub spec fn overlap_of(span: Span, targets: [Span]) -> Int {
+  range_list(span.start, span.end).count(at => covers(targets, span.track, at))
+}
+
+// The least number of units between the span and any target on its track.
+pub spec fn distance_of(span: Span, targets: [Span]) -> Int? {
+  claim (result is none) == every target in targets { target.track != span.track }
+  claim if result is some(least) {
+    (any target in targets {
+      target.track == span.track and units_between(span, target) == least
+    })
+      and every target in targets {
+        target.track != span.track or least <= units_between(span, target)
+      }
+  }
+
+  last = targets.last() else return none
+  earlier = distance_of(span, targets[..targets.size - 1])
+  if last.track != span.track { return earlier }
+  min(units_between(span, last), earlier else units_between(span, last))
+}
+
+spec fn units_between(a: Span, b: Span) -> Int { max(0, max(a.start, b.start) - min(a.end, b.end)) }
+
+pub spec fn Totals.are_for(self, layout: [Span], targets: [Span]) -> Bool {
+  @overlap == layout.sum(span => overlap_of(span, targets))
+    and @hits == layout.count(span => overlap_of(span, targets) > 0)
+    and @distance == layout.sum(span => distance_of(span, targets) else 0)
+    and @measured == layout.count(span => distance_of(span, targets) is not none)
 }
