@@ -130,6 +130,10 @@ pub fn compare(
   retries: Size = default_retries,
 ) -> Comparison fails TooLong | OffGround | Overlapping | RetriesExhausted {
   claim if succeeds { result.trials.size == trials and ground.holds(spans) }
+  claim if succeeds {
+    result.observed.are_for(spans, targets) and result.counts_every_trial()
+  }
+
   claim (fails TooLong) == any span in spans { ground.is_too_short_for(span.length()) }
   claim if fails TooLong(named) {
     spans.get(named.index) is some(span) and ground.is_too_short_for(span.length())

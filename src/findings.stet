@@ -27,10 +27,20 @@ pub data Comparison {
 }
 
 // The p-value for "more than chance would give".
-pub fn Finding.p_high(self) -> F64 { @p_value(@above) }
+pub fn Finding.p_high(self) -> F64 {
+  claim result == F64(1 + @tied + @above) / F64(1 + @below + @tied + @above)
+  claim 0.0 < result <= 1.0
+
+  @p_value(@above)
+}
 
 // The p-value for "less than chance would give".
-pub fn Finding.p_low(self) -> F64 { @p_value(@below) }
+pub fn Finding.p_low(self) -> F64 {
+  claim result == F64(1 + @tied + @below) / F64(1 + @below + @tied + @above)
+  claim 0.0 < result <= 1.0
+
+  @p_value(@below)
+}
 
 // Ties count as just as extreme, and so does the observed layout itself. Without either, luck would
 // pass for a pattern too often, and a few trials could give a p-value of 0.
@@ -41,13 +51,13 @@ fn Finding.p_value(self, beyond: Size) -> F64 {
 pub fn summarize(observed: Totals, take trials: List<Totals>) -> Comparison {
   require not trials.is_empty()
   claim result.observed == observed and result.trials == old trials
-  claim result.overlap.below == (old trials).count(trial => trial.overlap < observed.overlap)
-  claim result.overlap.tied == (old trials).count(trial => trial.overlap == observed.overlap)
-  claim result.overlap.above == (old trials).count(trial => trial.overlap > observed.overlap)
+  claim result.counts_every_trial()
 
   distances = trials.filter_map(trial => mean_distance(trial))
+  prove distances.size == trials.count(trial => trial.measured > 0)
   var distance: Finding? = none
   if mean_distance(observed) is some(mean) and not distances.is_empty() {
+    proof means_count_alike(observed, mean, trials)
     distance = Finding.of(mean, distances)
   }
 
@@ -73,6 +83,12 @@ fn mean_distance(totals: Totals) -> Ratio? {
 }
 
 fn Finding.of(observed: Ratio, trials: [Ratio]) -> Finding {
+  claim result.below
+    == trials.count(trial => trial.sum * observed.count < observed.sum * trial.count)
+  claim result.above
+    == trials.count(trial => trial.sum * observed.count > observed.sum * trial.count)
+  claim result.below + result.tied + result.above == trials.size
+
   below = trials.count(trial => trial.is_below(observed))
   above = trials.count(trial => observed.is_below(trial))
   expected = trials.sum(trial => trial.float()) / F64(trials.size)
@@ -85,4 +101,40 @@ fn Finding.of(observed: Ratio, trials: [Ratio]) -> Finding {
     tied: trials.size - below - above,
     above,
   }
+}
+
+// Each finding counts the trials on either side of its observed statistic, and the rest as ties.
+// Only the one on distance leaves any out, which are those that have no distance.
+pub spec fn Comparison.counts_every_trial(self) -> Bool {
+  seen = @observed
+  measured = @trials.count(trial => trial.measured > 0)
+  @overlap.below == @trials.count(trial => trial.overlap < seen.overlap)
+    and @overlap.tied == @trials.count(trial => trial.overlap == seen.overlap)
+    and @overlap.above == @trials.count(trial => trial.overlap > seen.overlap)
+    and @hits.below == @trials.count(trial => trial.hits < seen.hits)
+    and @hits.tied == @trials.count(trial => trial.hits == seen.hits)
+    and @hits.above == @trials.count(trial => trial.hits > seen.hits)
+    and (@distance is none) == (seen.measured == 0 or measured == 0)
+    and if @distance is some(mean) {
+      mean.below == @trials.count(trial => is_nearer(trial, seen))
+        and mean.above == @trials.count(trial => is_nearer(seen, trial))
+        and mean.below + mean.tied + mean.above == measured
+    }
+}
+
+// Whether both have a mean distance, and that of `a` is the smaller as an exact fraction.
+spec fn is_nearer(a: Totals, b: Totals) -> Bool {
+  a.measured > 0 and b.measured > 0 and a.distance * b.measured < b.distance * a.measured
+}
+
+proof fn means_count_alike(seen: Totals, mean: Ratio, trials: [Totals]) {
+  require mean.sum == seen.distance, mean.count == seen.measured
+
+  spec means = trials.filter_map(trial => mean_distance(trial))
+  claim means.count(other => other.sum * mean.count < mean.sum * other.count)
+    == trials.count(trial => is_nearer(trial, seen))
+  claim means.count(other => other.sum * mean.count > mean.sum * other.count)
+    == trials.count(trial => is_nearer(seen, trial))
+
+  if trials.size > 0 { means_count_alike(seen, mean, trials[..trials.size - 1]) }
 }

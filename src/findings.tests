@@ -28,3 +28,40 @@ test "sums that round to the same float don't tie" {
   found = summarize(Totals { overlap: 1 << 60 }, [Totals { overlap: (1 << 60) + 1 }])
   expect found.overlap.above == 1
 }
+
+type Hits = Size where it <= 50
+type Distance = Int where 0 <= it <= 1000
+type Copies = Int where 1 <= it <= 400
+
+// Takes the variance as the mean square less the squared mean, which the package doesn't.
+fn expect_summary(finding: Finding, observed: F64, values: [F64]) {
+  mean = values.sum() / F64(values.size)
+  variance = values.sum(value => value * value) / F64(values.size) - mean * mean
+  expect finding.observed == observed and (finding.expected - mean).abs() < 1e-6
+  expect finding.deviation >= 0.0 and (finding.deviation.powi(2) - variance).abs() < 1e-3
+}
+
+fn totals_of(hits: Hits, distance: Distance, measured: Hits) -> Totals {
+  Totals { overlap: 3 * hits + distance % 7, hits, distance, measured }
+}
+
+test "each finding has the mean and the deviation of all its own trials" (
+  seen: (Hits, Distance, Hits),
+  runs: List<(Hits, Distance, Hits, Copies)>,
+) {
+  observed = totals_of(seen.0, seen.1, seen.2)
+  var trials = [Totals {}].list()
+  for (hits, distance, measured, copies) in runs {
+    trials.grow_by(copies, totals_of(hits, distance, measured))
+  }
+
+  found = summarize(observed, trials)
+  expect_summary(found.overlap, F64(observed.overlap), trials.map(trial => F64(trial.overlap)))
+  expect_summary(found.hits, F64(observed.hits), trials.map(trial => F64(trial.hits)))
+  if found.distance is some(distance) {
+    means = trials
+      .filter(trial => trial.measured > 0)
+      .map(trial => F64(trial.distance) / F64(trial.measured))
+    expect_summary(distance, F64(observed.distance) / F64(observed.measured), means)
+  }
+}
