@@ -6,10 +6,14 @@ import ./src/cover { Cover, are_in_order }
 import ./src/failures
 import ./src/findings
 import ./src/ground as grounds
-import ./src/homes { check_apart, check_lengths, check_room, check_total, draw_homes, own_homes }
+import ./src/homes {
+  check_apart, check_lengths, check_room, check_total, draw_homes, is_first_off_ground,
+  is_first_too_long, own_homes,
+}
 import ./src/layout { lay_out }
+import ./src/loads { apart_spans_fit, length_within, loads_are_lengths_within }
 import ./src/source as sources
-import ./src/span as spans { covers, crosses, none_overlap }
+import ./src/span as spans { covers, crosses, lengths_of, none_overlap }
 import ./src/targets as measuring { Targets, distance_of, overlap_of }
 
 pub type Span = spans.Span
@@ -48,12 +52,10 @@ pub fn place(
 ) -> List<Span> fails TooLong | NoRoom | RetriesExhausted {
   claim if succeeds { is_layout(result, ground, lengths) }
   claim (fails TooLong) == any length in lengths { ground.is_too_short_for(length) }
-  claim if fails TooLong(named) {
-    lengths.get(named.index) is some(length) and ground.is_too_short_for(length)
-  }
-
-  claim if fails NoRoom(_) {
-    lengths.sum() > ground.stretches().sum(stretch => stretch.length())
+  claim if fails TooLong(named) { is_first_too_long(named, ground, lengths) }
+  claim (fails NoRoom) == (not (fails TooLong) and lengths.sum() > ground.room())
+  claim if fails NoRoom(sums) {
+    sums.needed == lengths.sum() and sums.available == ground.room()
   }
 
   check_lengths(ground, lengths)
@@ -70,11 +72,10 @@ pub fn shuffle_across(
   edit source: any Source,
   retries: Size = default_retries,
 ) -> List<Span> fails TooLong | NoRoom | RetriesExhausted {
-  claim if succeeds { is_layout(result, ground, spans.map(span => span.length())) }
+  claim if succeeds { is_layout(result, ground, lengths_of(spans)) }
   claim (fails TooLong) == any span in spans { ground.is_too_short_for(span.length()) }
-  claim if fails TooLong(named) {
-    spans.get(named.index) is some(span) and ground.is_too_short_for(span.length())
-  }
+  claim if fails TooLong(named) { is_first_too_long(named, ground, lengths_of(spans)) }
+  claim (fails NoRoom) == (not (fails TooLong) and lengths_of(spans).sum() > ground.room())
 
   place(ground, spans.map(span => span.length()), edit source, retries)
 }
@@ -83,7 +84,7 @@ pub fn shuffle_across(
 // they were given. All the placements in which no two overlap are equally likely.
 pub fn shuffle_within(ground: Ground, spans: [Span], edit source: any Source) -> List<Span>
     fails TooLong | OffGround | Overfull {
-  claim if succeeds { is_layout(result, ground, spans.map(span => span.length())) }
+  claim if succeeds { is_layout(result, ground, lengths_of(spans)) }
   claim if succeeds {
     every stretch in ground.stretches() {
       every i, span in spans { stretch.contains(result[i]) == stretch.contains(span) }
@@ -91,13 +92,26 @@ pub fn shuffle_within(ground: Ground, spans: [Span], edit source: any Source) ->
   }
 
   claim (fails TooLong) == any span in spans { ground.is_too_short_for(span.length()) }
-  claim if fails TooLong(named) {
-    spans.get(named.index) is some(span) and ground.is_too_short_for(span.length())
+  claim if fails TooLong(named) { is_first_too_long(named, ground, lengths_of(spans)) }
+  claim (fails OffGround) == (not (fails TooLong) and not ground.holds(spans))
+  claim if fails OffGround(named) { is_first_off_ground(named, ground, spans) }
+  claim if fails Overfull(named) {
+    ground.stretches().has(named.stretch)
+      and length_within(spans, named.stretch) > named.stretch.length()
   }
+
+  claim succeeds
+    == (ground.holds(spans)
+      and every stretch in ground.stretches() { length_within(spans, stretch) <= stretch.length() })
+
+  // Any layout can be shuffled.
+  claim if ground.holds(spans) and none_overlap(spans) { succeeds }
 
   lengths = spans.map(span => span.length())
   check_lengths(ground, lengths)
   homes = own_homes(ground, spans)
+  proof loads_are_lengths_within(spans, ground.stretches(), lengths, homes)
+  proof if none_overlap(spans) { apart_spans_fit(spans, ground.stretches()) }
   check_room(ground.stretches(), lengths, homes)
   lay_out(ground.stretches(), lengths, homes, edit source)
 }
@@ -135,9 +149,15 @@ pub fn compare(
   }
 
   claim (fails TooLong) == any span in spans { ground.is_too_short_for(span.length()) }
-  claim if fails TooLong(named) {
-    spans.get(named.index) is some(span) and ground.is_too_short_for(span.length())
+  claim if fails TooLong(named) { is_first_too_long(named, ground, lengths_of(spans)) }
+  claim (fails OffGround) == (not (fails TooLong) and not ground.holds(spans))
+  claim if fails OffGround(named) { is_first_off_ground(named, ground, spans) }
+  claim (fails Overlapping) == (ground.holds(spans) and not none_overlap(spans))
+  claim if fails Overlapping(pair) {
+    pair.first < pair.second < spans.size and spans[pair.first].overlaps(spans[pair.second])
   }
+
+  claim if ground.holds(spans) and none_overlap(spans) and mode is :within_stretch { succeeds }
 
   lengths = spans.map(span => span.length())
   check_lengths(ground, lengths)

@@ -53,3 +53,6 @@ pub spec fn Ground.holds(self, spans: [Span]) -> Bool {
     any stretch in @stretches() { stretch.contains(span) }
   }
 }
+
+// The number of units in all the stretches.
+pub spec fn Ground.room(self) -> Int { @stretches().sum(stretch => stretch.length()) }

@@ -2,16 +2,15 @@
 
 import ./failures { NoRoom, OffGround, Overfull, Overlapping, RetriesExhausted, TooLong }
 import ./ground { Ground }
+import ./loads { are_at_home, have_room, load }
 import ./rooms { Rooms }
 import ./source { Source }
-import ./span { Length, Span }
+import ./span { Length, Span, none_overlap }
 
 // Names the first span that no stretch could hold, even by itself.
 pub fn check_lengths(ground: Ground, lengths: [Length]) fails TooLong {
   claim fails == any length in lengths { ground.is_too_short_for(length) }
-  claim if fails TooLong(named) {
-    lengths.get(named.index) == named.length and ground.is_too_short_for(named.length)
-  }
+  claim if fails TooLong(named) { is_first_too_long(named, ground, lengths) }
 
   longest = ground.stretches().map(stretch => stretch.length()).max() else 0
   if lengths.find_where(length => length > longest) is some(index) {
@@ -22,19 +21,32 @@ pub fn check_lengths(ground: Ground, lengths: [Length]) fails TooLong {
 // Returns the index of the stretch that each span is in now.
 pub fn own_homes(ground: Ground, spans: [Span]) -> List<Size> fails OffGround {
   claim succeeds == ground.holds(spans)
-  claim if succeeds {
-    result.size == spans.size and every i, home in result {
-      ground.stretches().get(home) is some(own) and own.contains(spans[i])
-    }
-  }
+  claim if succeeds { are_at_home(spans, ground.stretches(), result) }
+  claim if fails OffGround(named) { is_first_off_ground(named, ground, spans) }
 
   List.filled_by(spans.size, index => ground.find_stretch(spans[index])
     else fail OffGround { index })
 }
 
 pub fn check_room(stretches: [Span], lengths: [Length], homes: [Size]) fails Overfull {
+  proved require homes.size == lengths.size and every home in homes { home < stretches.size }
+  claim succeeds == have_room(stretches, lengths, homes)
+  claim if fails Overfull(named) {
+    any home, stretch in stretches {
+      stretch == named.stretch
+        and load(range_list(0, homes.size), lengths, homes, home) > stretch.length()
+    }
+  }
+
   var rooms = Map<Size, Int>()
   for i, home in homes {
+    invariant every at, stretch in stretches {
+      left = rooms.get(at) else stretch.length()
+      left >= 0 and left == stretch.length() - load(range_list(0, i), lengths, homes, at)
+    }
+
+    prove load(range_list(0, i + 1), lengths, homes, home)
+      <= load(range_list(0, homes.size), lengths, homes, home)
     edit room = rooms.get_or_insert(home, stretches[home].length())
     if room < lengths[i] { fail Overfull { stretch: stretches[home] } }
     room -= lengths[i]
@@ -42,6 +54,7 @@ pub fn check_room(stretches: [Span], lengths: [Length], homes: [Size]) fails Ove
 }
 
 pub fn check_apart(spans: [Span]) fails Overlapping {
+  claim succeeds == none_overlap(spans)
   claim if fails Overlapping(pair) {
     pair.first < pair.second < spans.size and spans[pair.first].overlaps(spans[pair.second])
   }
@@ -50,6 +63,10 @@ pub fn check_apart(spans: [Span]) fails Overlapping {
   var order = List.filled_by(spans.size, i => i)
   order.sort_by(i => (spans[i].track, spans[i].start))
   for at in 1..order.size {
+    invariant every j in 0..min(at, order.size) {
+      every i in 0..j { spans[order[i]].is_before(spans[order[j]]) }
+    }
+
     (a, b) = (order[at - 1], order[at])
     if spans[a].overlaps(spans[b]) { fail Overlapping { first: min(a, b), second: max(a, b) } }
   }
@@ -57,6 +74,9 @@ pub fn check_apart(spans: [Span]) fails Overlapping {
 
 pub fn check_total(stretches: [Span], lengths: [Length]) fails NoRoom {
   claim fails == (lengths.sum() > stretches.sum(stretch => stretch.length()))
+  claim if fails NoRoom(sums) {
+    sums.needed == lengths.sum() and sums.available == stretches.sum(stretch => stretch.length())
+  }
 
   needed = lengths.sum(length => i128(length))
   available = stretches.sum(stretch => i128(stretch.length()))
@@ -99,4 +119,16 @@ fn attempt(
   for i in longest_first { homes[i] = try rooms.reserve(lengths[i], edit source) }
 
   homes
+}
+
+pub spec fn is_first_too_long(named: TooLong, ground: Ground, lengths: [Length]) -> Bool {
+  lengths.get(named.index) == named.length
+    and ground.is_too_short_for(named.length)
+    and every i in 0..named.index { not ground.is_too_short_for(lengths[i]) }
+}
+
+pub spec fn is_first_off_ground(named: OffGround, ground: Ground, spans: [Span]) -> Bool {
+  named.index < spans.size
+    and ground.holds(spans[..named.index])
+    and every stretch in ground.stretches() { not stretch.contains(spans[named.index]) }
 }

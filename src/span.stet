@@ -78,3 +78,5 @@ pub spec fn none_overlap(spans: [Span]) -> Bool {
     every i in 0..j { not spans[i].overlaps(spans[j]) }
   }
 }
+
+pub spec fn lengths_of(spans: [Span]) -> List<Length> { spans.map(span => span.length()) }

@@ -1,0 +1,89 @@
+// What it means for a stretch to have room for its spans. This is only used by claims.
+
+import ./cover { are_in_order }
+import ./span { Length, Span, none_overlap }
+
+// The total length of the spans that lie wholly inside `stretch`.
+pub spec fn length_within(spans: [Span], stretch: Span) -> Int {
+  spans.sum(span => if stretch.contains(span) { span.length() } else { 0 })
+}
+
+// No stretch is the home of spans that are longer in all than it is.
+pub spec fn have_room(stretches: [Span], lengths: [Length], homes: [Size]) -> Bool {
+  every home, stretch in stretches {
+    load(range_list(0, homes.size), lengths, homes, home) <= stretch.length()
+  }
+}
+
+// The total length of those spans among `indexes` that have this home.
+pub spec fn load(indexes: [Int], lengths: [Length], homes: [Size], home: Int) -> Int {
+  indexes.sum(i => share(lengths, homes, home, i))
+}
+
+pub spec fn share(lengths: [Length], homes: [Size], home: Int, i: Int) -> Int {
+  if 0 <= i < min(lengths.size, homes.size) and homes[i] == home { lengths[i] } else { 0 }
+}
+
+// Each span lies inside the stretch that `homes` gives for it.
+pub spec fn are_at_home(spans: [Span], stretches: [Span], homes: [Size]) -> Bool {
+  homes.size == spans.size
+    and every i, home in homes { home < stretches.size and stretches[home].contains(spans[i]) }
+}
+
+pub proof fn loads_are_lengths_within(
+  spans: [Span],
+  stretches: [Span],
+  lengths: [Length],
+  homes: [Size],
+) {
+  require are_in_order(stretches), are_at_home(spans, stretches, homes)
+  require lengths.size == spans.size, every i, span in spans { span.length() == lengths[i] }
+  claim every home, stretch in stretches {
+    load(range_list(0, homes.size), lengths, homes, home) == length_within(spans, stretch)
+  }
+
+  prove every home, stretch in stretches {
+    every count in 0..spans.size + 1 {
+      load(range_list(0, count), lengths, homes, home) == length_within(spans[..count], stretch)
+    }
+  }
+}
+
+// Spans that don't overlap can't overfill a stretch.
+pub proof fn apart_spans_fit(spans: [Span], stretches: [Span]) {
+  require none_overlap(spans)
+  claim every stretch in stretches { length_within(spans, stretch) <= stretch.length() }
+
+  prove every stretch in stretches { length_within(spans, stretch) <= stretch.length() } by {
+    fit_between(spans, stretch.track, stretch.start, stretch.end)
+    sum_same(
+      spans,
+      span => if stretch.contains(span) { span.length() } else { 0 },
+      span => length_between(span, stretch.track, stretch.start, stretch.end),
+    )
+  }
+}
+
+spec fn length_between(span: Span, track: Int, from: Int, to: Int) -> Int {
+  if span.track == track and from <= span.start and span.end <= to { span.length() } else { 0 }
+}
+
+// The induction takes the last span, and looks at what's on either side of it.
+proof fn fit_between(spans: [Span], track: Int, from: Int, to: Int) {
+  require none_overlap(spans), from <= to
+  decreases spans.size
+  claim spans.sum(span => length_between(span, track, from, to)) <= to - from
+
+  if spans.last() is some(last) {
+    rest = spans[..spans.size - 1]
+    if length_between(last, track, from, to) > 0 {
+      fit_between(rest, track, from, last.start)
+      fit_between(rest, track, last.end, to)
+      prove rest.sum(span => length_between(span, track, from, to))
+        == rest.sum(span => length_between(span, track, from, last.start))
+          + rest.sum(span => length_between(span, track, last.end, to))
+    } else {
+      fit_between(rest, track, from, to)
+    }
+  }
+}
