@@ -11,7 +11,9 @@ import ./src/homes {
   is_first_too_long, own_homes,
 }
 import ./src/layout { lay_out }
-import ./src/loads { apart_spans_fit, length_within, loads_are_lengths_within }
+import ./src/loads {
+  apart_spans_fit, is_roomy, length_within, loads_are_lengths_within, roomy_is_enough,
+}
 import ./src/source as sources
 import ./src/span as spans { covers, crosses, lengths_of, none_overlap }
 import ./src/targets as measuring { Targets, distance_of, overlap_of }
@@ -58,6 +60,10 @@ pub fn place(
     sums.needed == lengths.sum() and sums.available == ground.room()
   }
 
+  claim if fails RetriesExhausted(spent) { spent.retries == retries }
+  claim if is_roomy(ground.stretches(), lengths) { succeeds }
+
+  proof if is_roomy(ground.stretches(), lengths) { roomy_is_enough(ground.stretches(), lengths) }
   check_lengths(ground, lengths)
   check_total(ground.stretches(), lengths)
   homes = draw_homes(ground.stretches(), lengths, edit source, retries)
@@ -76,6 +82,8 @@ pub fn shuffle_across(
   claim (fails TooLong) == any span in spans { ground.is_too_short_for(span.length()) }
   claim if fails TooLong(named) { is_first_too_long(named, ground, lengths_of(spans)) }
   claim (fails NoRoom) == (not (fails TooLong) and lengths_of(spans).sum() > ground.room())
+  claim if fails RetriesExhausted(spent) { spent.retries == retries }
+  claim if is_roomy(ground.stretches(), lengths_of(spans)) { succeeds }
 
   place(ground, spans.map(span => span.length()), edit source, retries)
 }
@@ -157,12 +165,17 @@ pub fn compare(
     pair.first < pair.second < spans.size and spans[pair.first].overlaps(spans[pair.second])
   }
 
-  claim if ground.holds(spans) and none_overlap(spans) and mode is :within_stretch { succeeds }
+  claim if fails RetriesExhausted(spent) { spent.retries == retries }
+  claim if ground.holds(spans) and none_overlap(spans) {
+    if mode is :within_stretch or is_roomy(ground.stretches(), lengths_of(spans)) { succeeds }
+  }
 
   lengths = spans.map(span => span.length())
   check_lengths(ground, lengths)
   var homes = own_homes(ground, spans)
   check_apart(spans)
+  proof loads_are_lengths_within(spans, ground.stretches(), lengths, homes)
+  proof apart_spans_fit(spans, ground.stretches())
 
   index = Targets(targets)
   var outcomes = List<Totals>()

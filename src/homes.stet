@@ -2,7 +2,7 @@
 
 import ./failures { NoRoom, OffGround, Overfull, Overlapping, RetriesExhausted, TooLong }
 import ./ground { Ground }
-import ./loads { are_at_home, have_room, load }
+import ./loads { are_at_home, have_room, is_roomy, load, share, stuck_is_not_roomy }
 import ./rooms { Rooms }
 import ./source { Source }
 import ./span { Length, Span, none_overlap }
@@ -94,9 +94,16 @@ pub fn draw_homes(
     result.size == lengths.size and every home in result { home < stretches.size }
   }
 
+  claim if succeeds { have_room(stretches, lengths, result) }
+  claim if is_roomy(stretches, lengths) { succeeds }
+  claim if fails RetriesExhausted(spent) { spent.retries == retries }
+
   var longest_first = List.filled_by(lengths.size, i => i)
+  prove longest_first == range_list(0, lengths.size)
   longest_first.sort_by_int(i => -lengths[i])
-  for _ in 0..=retries {
+  for tried in 0..=retries {
+    invariant tried == 0 or not is_roomy(stretches, lengths)
+
     if attempt(stretches, lengths, longest_first, edit source) is some(homes) { return homes }
   }
 
@@ -109,14 +116,49 @@ fn attempt(
   longest_first: [Int],
   edit source: any Source,
 ) -> List<Size>? {
-  proved require longest_first.size == lengths.size
+  proved require is_permutation(longest_first, range_list(0, lengths.size))
   claim if result is some(homes) {
     homes.size == lengths.size and every home in homes { home < stretches.size }
   }
 
+  claim if result is some(homes) { have_room(stretches, lengths, homes) }
+  claim if is_roomy(stretches, lengths) { result is not none }
+
   first = longest_first.first() else return []
   var rooms = Rooms(stretches, lengths[first]), homes = List.filled(lengths.size, Size(0))
-  for i in longest_first { homes[i] = try rooms.reserve(lengths[i], edit source) }
+  for done, i in longest_first {
+    invariant rooms.stretch_count() == stretches.size and homes.size == lengths.size
+    invariant every home in homes { home < stretches.size }
+    invariant every home, room in rooms.free() {
+      room >= 0
+        and room == stretches[home].length() - load(longest_first[..done], lengths, homes, home)
+    }
+
+    invariant rooms.free().sum()
+      == stretches.sum(stretch => stretch.length())
+        - longest_first[..done].sum(k => lengths.get(k) else 0)
+
+    proof stuck_is_not_roomy(stretches, lengths, rooms.free(), longest_first, done)
+    spec before = homes
+    homes[i] = try rooms.reserve(lengths[i], edit source)
+    prove every home in 0..stretches.size {
+      load(longest_first[..done], lengths, homes, home)
+        == load(longest_first[..done], lengths, before, home)
+    } by {
+      sum_same(
+        longest_first[..done],
+        k => share(lengths, homes, home, k),
+        k => share(lengths, before, home, k),
+      )
+    }
+  }
+
+  prove every home in 0..stretches.size {
+    load(longest_first, lengths, homes, home)
+      == load(range_list(0, lengths.size), lengths, homes, home)
+  } by {
+    permutation_sum(longest_first, range_list(0, lengths.size), k => share(lengths, homes, home, k))
+  }
 
   homes
 }

@@ -2,6 +2,7 @@
 
 import ./arrange { arrange, are_draws }
 import ./cover { are_in_order }
+import ./loads { have_room, load, share }
 import ./source { Source, draw_below }
 import ./span { Length, Span, none_overlap }
 
@@ -15,6 +16,7 @@ pub fn lay_out(
 ) -> List<Span> {
   proved require are_in_order(stretches)
   proved require homes.size == lengths.size and every home in homes { home < stretches.size }
+  proved require have_room(stretches, lengths, homes)
   claim result.size == lengths.size and none_overlap(result)
   claim every i, span in result {
     span.length() == lengths[i] and stretches[homes[i]].contains(span)
@@ -34,6 +36,7 @@ pub fn lay_out(
     }
 
     spec before = layout
+    proof members_are_the_load(lengths, homes, home, members)
     placed = place_in(stretches[home], members.map(i => lengths[i]), edit source)
     for done, member in members {
       invariant every k in 0..done { layout[members[k]] == placed[k] }
@@ -56,11 +59,21 @@ pub fn members_by_home(homes: [Size]) -> Map<Size, List<Int>> {
       and every i in 0..homes.size { homes[i] != home or members.has(i) }
   }
 
-  List.filled_by(homes.size, i => i).group_by(i => homes[i])
+  claim every home, members in result { members == members_of(homes, home) }
+
+  indexes = List.filled_by(homes.size, i => i)
+  prove indexes == range_list(0, homes.size)
+  groups = indexes.group_by(i => homes[i])
+  prove every home, members in groups { members == members_of(homes, home) } by {
+    prove members == indexes.filter(i => homes[i] == home)
+    filter_same(indexes, i => homes[i] == home, i => has_home(homes, i, home))
+  }
+
+  groups
 }
 
 fn place_in(stretch: Span, lengths: [Length], edit source: any Source) -> List<Span> {
-  require lengths.sum() <= stretch.length()
+  proved require lengths.sum() <= stretch.length()
   claim result.size == lengths.size and none_overlap(result)
   claim every i, span in result { span.length() == lengths[i] and stretch.contains(span) }
 
@@ -73,4 +86,18 @@ fn place_in(stretch: Span, lengths: [Length], edit source: any Source) -> List<S
     start = stretch.start + offsets[i]
     Span { track: stretch.track, start, end: start + lengths[i] }
   })
+}
+
+// The indexes of the spans that have this home, in order.
+spec fn members_of(homes: [Size], home: Int) -> List<Int> {
+  range_list(0, homes.size).filter(i => has_home(homes, i, home))
+}
+
+spec fn has_home(homes: [Size], i: Int, home: Int) -> Bool {
+  0 <= i < homes.size and homes[i] == home
+}
+
+proof fn members_are_the_load(lengths: [Length], homes: [Size], home: Int, members: [Int]) {
+  require lengths.size == homes.size, members == members_of(homes, home)
+  claim members.map(i => lengths[i]).sum() == load(range_list(0, homes.size), lengths, homes, home)
 }

@@ -24,6 +24,16 @@ pub spec fn share(lengths: [Length], homes: [Size], home: Int, i: Int) -> Int {
   if 0 <= i < min(lengths.size, homes.size) and homes[i] == home { lengths[i] } else { 0 }
 }
 
+// Each span has more places where it could start than the other spans have units. Each of those
+// units takes away at most one place, so no choice of stretches for them can shut it out.
+pub spec fn is_roomy(stretches: [Span], lengths: [Length]) -> Bool {
+  every length in lengths { lengths.sum() - length < starts_for(stretches, length) }
+}
+
+spec fn starts_for(stretches: [Span], length: Int) -> Int {
+  stretches.sum(stretch => max(0, stretch.length() - length + 1))
+}
+
 // Each span lies inside the stretch that `homes` gives for it.
 pub spec fn are_at_home(spans: [Span], stretches: [Span], homes: [Size]) -> Bool {
   homes.size == spans.size
@@ -86,4 +96,61 @@ proof fn fit_between(spans: [Span], track: Int, from: Int, to: Int) {
       fit_between(rest, track, from, to)
     }
   }
+}
+
+// The spans in `order[..done]` have left this much room `free`. If that shuts out the next one, the
+// stretches weren't roomy.
+pub proof fn stuck_is_not_roomy(
+  stretches: [Span],
+  lengths: [Length],
+  free: [Int],
+  order: [Int],
+  done: Int,
+) {
+  require is_permutation(order, range_list(0, lengths.size)),
+    0 <= done < order.size,
+    0 <= order[done] < lengths.size
+  require free.size == stretches.size, every home, room in free { room <= stretches[home].length() }
+  require free.sum()
+    == stretches.sum(stretch => stretch.length()) - order[..done].sum(k => lengths.get(k) else 0)
+
+  spec length = lengths[order[done]]
+  claim if every room in free { room < length } { not is_roomy(stretches, lengths) }
+
+  if every room in free { room < length } {
+    permutation_sum(order, range_list(0, lengths.size), k => lengths.get(k) else 0)
+    prove range_list(0, lengths.size).sum(k => lengths.get(k) else 0) == lengths.sum()
+    prove order[..done + 1].sum(k => lengths.get(k) else 0) <= lengths.sum()
+    starts_are_taken(stretches, free, length)
+  }
+}
+
+proof fn starts_are_taken(stretches: [Span], free: [Int], length: Int) {
+  require free.size == stretches.size
+  require every home, room in free { room < length and room <= stretches[home].length() }
+  claim starts_for(stretches, length) <= stretches.sum(stretch => stretch.length()) - free.sum()
+
+  if free.size > 0 {
+    starts_are_taken(stretches[..free.size - 1], free[..free.size - 1], length)
+  }
+}
+
+// Roomy stretches have one that's long enough for each span, and room for them all.
+pub proof fn roomy_is_enough(stretches: [Span], lengths: [Length]) {
+  require is_roomy(stretches, lengths)
+  claim every length in lengths {
+    any stretch in stretches { stretch.length() >= length }
+  }
+
+  claim lengths.sum() <= stretches.sum(stretch => stretch.length())
+
+  prove every length in lengths { starts_for(stretches, length) > 0 }
+
+  if lengths.size > 0 { starts_leave_room(stretches, lengths[0]) }
+}
+
+proof fn starts_leave_room(stretches: [Span], length: Int) {
+  require length >= 1
+  claim starts_for(stretches, length) == 0
+    or starts_for(stretches, length) + length - 1 <= stretches.sum(stretch => stretch.length())
 }
