@@ -14,7 +14,7 @@ import ./src/layout { lay_out }
 import ./src/loads {
   apart_spans_fit, is_roomy, length_within, loads_are_lengths_within, roomy_is_enough,
 }
-import ./src/source as sources
+import ./src/source as sources { draw_below }
 import ./src/span as spans { covers, crosses, lengths_of, none_overlap }
 import ./src/targets as measuring { Targets, distance_of, overlap_of }
 
@@ -52,6 +52,8 @@ pub fn place(
   edit source: any Source,
   retries: Size = default_retries,
 ) -> List<Span> fails TooLong | NoRoom | RetriesExhausted {
+  claim never panics except [draw_below]
+  claim terminates
   claim if succeeds { is_layout(result, ground, lengths) }
   claim (fails TooLong) == any length in lengths { ground.is_too_short_for(length) }
   claim if fails TooLong(named) { is_first_too_long(named, ground, lengths) }
@@ -78,6 +80,8 @@ pub fn shuffle_across(
   edit source: any Source,
   retries: Size = default_retries,
 ) -> List<Span> fails TooLong | NoRoom | RetriesExhausted {
+  claim never panics except [draw_below]
+  claim terminates
   claim if succeeds { is_layout(result, ground, lengths_of(spans)) }
   claim (fails TooLong) == any span in spans { ground.is_too_short_for(span.length()) }
   claim if fails TooLong(named) { is_first_too_long(named, ground, lengths_of(spans)) }
@@ -92,6 +96,8 @@ pub fn shuffle_across(
 // they were given. All the placements in which no two overlap are equally likely.
 pub fn shuffle_within(ground: Ground, spans: [Span], edit source: any Source) -> List<Span>
     fails TooLong | OffGround | Overfull {
+  claim never panics except [draw_below]
+  claim terminates
   claim if succeeds { is_layout(result, ground, lengths_of(spans)) }
   claim if succeeds {
     every stretch in ground.stretches() {
@@ -126,6 +132,8 @@ pub fn shuffle_within(ground: Ground, spans: [Span], edit source: any Source) ->
 
 // Returns each span's overlap with the targets, and its distance from the nearest one.
 pub fn measure(spans: [Span], targets: [Span]) -> List<Nearness> {
+  claim never panics
+  claim terminates
   claim result.size == spans.size
   claim every i, span in spans {
     result[i].overlap == overlap_of(span, targets)
@@ -151,6 +159,9 @@ pub fn compare(
   trials: Trials = 999,
   retries: Size = default_retries,
 ) -> Comparison fails TooLong | OffGround | Overlapping | RetriesExhausted {
+  // Comparing two mean distances could overflow, but only with more than 2^32 spans.
+  claim never panics except [draw_below, findings.Ratio.is_below]
+  claim terminates
   claim if succeeds { result.trials.size == trials and ground.holds(spans) }
   claim if succeeds {
     result.observed.are_for(spans, targets) and result.counts_every_trial()
@@ -193,6 +204,8 @@ pub fn compare(
 // Joins the spans that overlap, and returns them by track and then by start. Those that only touch
 // stay apart.
 pub fn merge(spans: [Span]) -> List<Span> {
+  claim never panics
+  claim terminates
   claim none_overlap(result) and are_in_order(result)
 
   // No unit is lost or gained, and two units share a span just if they did before.

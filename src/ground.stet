@@ -9,6 +9,8 @@ pub type Ground { cover: Cover }
 // stretches that overlap become one. Those that only touch stay apart, so no span is placed across
 // the point where they meet.
 pub fn Ground.new(allowed: [Span], forbidden: [Span] = []) -> Ground {
+  claim never panics
+  claim terminates
   claim every track: Int {
     every at: Int {
       covers(result.stretches(), track, at)

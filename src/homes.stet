@@ -90,6 +90,7 @@ pub fn draw_homes(
   edit source: any Source,
   retries: Size,
 ) -> List<Size> fails RetriesExhausted {
+  proved require lengths.is_empty() or not stretches.is_empty()
   claim if succeeds {
     result.size == lengths.size and every home in result { home < stretches.size }
   }
@@ -116,7 +117,13 @@ fn attempt(
   longest_first: [Int],
   edit source: any Source,
 ) -> List<Size>? {
+  proved require lengths.is_empty() or not stretches.is_empty()
   proved require is_permutation(longest_first, range_list(0, lengths.size))
+  proved require every i in longest_first { 0 <= i < lengths.size }
+  proved require every k in 1..longest_first.size {
+    lengths[longest_first[k - 1]] >= lengths[longest_first[k]]
+  }
+
   claim if result is some(homes) {
     homes.size == lengths.size and every home in homes { home < stretches.size }
   }
@@ -128,6 +135,7 @@ fn attempt(
   var rooms = Rooms(stretches, lengths[first]), homes = List.filled(lengths.size, Size(0))
   for done, i in longest_first {
     invariant rooms.stretch_count() == stretches.size and homes.size == lengths.size
+    invariant done == lengths.size or lengths[longest_first[done]] <= rooms.longest()
     invariant every home in homes { home < stretches.size }
     invariant every home, room in rooms.free() {
       room >= 0

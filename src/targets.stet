@@ -30,6 +30,7 @@ pub fn Targets.new(spans: [Span]) -> Targets {
   var units_before: List<i128> = [0]
   for i, span in cover.spans {
     invariant are_running_totals(units_before, cover.spans[..i])
+    invariant 0 <= units_before[i] <= i * Int.max_value()
 
     units_before.push(units_before[i] + span.length())
   }
