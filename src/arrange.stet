@@ -15,7 +15,7 @@ pub fn arrange(size: Length, lengths: [Length], draws: [Int]) -> List<Int> {
   proved require lengths.sum() <= size
   proved require draws.size == lengths.size and are_draws(draws, size - lengths.sum())
   claim is_placement(result, lengths, size)
-  claim result == grown(dealt(draws, size - lengths.sum()), lengths)
+  claim result == arranged(size, lengths, draws)
 
   slack = size - lengths.sum()
   slots = deal(draws, slack)
@@ -70,6 +70,11 @@ fn grow(slots: [Int], lengths: [Length]) -> List<Int> {
   }
 
   offsets
+}
+
+// The offsets that some draws stand for.
+pub spec fn arranged(size: Int, lengths: [Length], draws: [Int]) -> List<Int> {
+  grown(dealt(draws, size - lengths.sum()), lengths)
 }
 
 // Each span lies within `size` units, and no two overlap.

@@ -9,9 +9,9 @@ pub proof fn every_placement_is_reached(size: Length, lengths: [Length], offsets
   require is_placement(offsets, lengths, size)
 
   spec slack = size - lengths.sum()
-  spec draws = undealt(shrunk(offsets, lengths), slack)
+  spec draws = unarranged(size, lengths, offsets)
   claim slack >= 0 and draws.size == lengths.size and are_draws(draws, slack)
-  claim grown(dealt(draws, slack), lengths) == offsets
+  claim arranged(size, lengths, draws) == offsets
 
   shrunk_are_slots(offsets, lengths, size)
   dealt_undoes_undealt(shrunk(offsets, lengths), slack)
@@ -25,13 +25,18 @@ pub proof fn no_placement_is_reached_twice(size: Length, lengths: [Length], a: [
   require slack >= 0, a.size == lengths.size, b.size == lengths.size
   require are_draws(a, slack), are_draws(b, slack)
 
-  claim if grown(dealt(a, slack), lengths) == grown(dealt(b, slack), lengths) { a == b }
+  claim if arranged(size, lengths, a) == arranged(size, lengths, b) { a == b }
 
   // Both steps can be undone, so equal placements lead back to equal draws.
   undealt_undoes_dealt(a, slack)
   undealt_undoes_dealt(b, slack)
   shrunk_undoes_grown(dealt(a, slack), lengths, slack)
   shrunk_undoes_grown(dealt(b, slack), lengths, slack)  // The same goes for b.
+}
+
+// The draws that a placement came from.
+pub spec fn unarranged(size: Int, lengths: [Length], offsets: [Int]) -> List<Int> {
+  undealt(shrunk(offsets, lengths), size - lengths.sum())
 }
 
 // The slots that a placement grew from.

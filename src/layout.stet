@@ -2,9 +2,10 @@
 
 import ./arrange { arrange, are_draws }
 import ./cover { are_in_order }
+import ./drawn { is_drawn_in, numbers_of, offsets_in }
 import ./loads { have_room, load, share }
-import ./source { Source, draw_below }
-import ./span { Length, Span, none_overlap }
+import ./source { Draw, Source, draw_below, draws_of, draws_since, is_recorded }
+import ./span { Length, Span, lengths_of, none_overlap }
 
 // Returns a span for each length, inside the stretch that `homes` gives for it. Each stretch is
 // shuffled by draws of its own, and has to have room for its spans.
@@ -76,16 +77,34 @@ fn place_in(stretch: Span, lengths: [Length], edit source: any Source) -> List<S
   proved require lengths.sum() <= stretch.length()
   claim result.size == lengths.size and none_overlap(result)
   claim every i, span in result { span.length() == lengths[i] and stretch.contains(span) }
+  claim draws_of(old source).is_prefix_of(draws_of(source))
+  claim if is_recorded(source) {
+    is_drawn_in(result, stretch, draws_since(old source, source))
+  }
 
   slack = stretch.length() - lengths.sum()
   var draws = List<Int>()
-  for i in 0..lengths.size { draws.push(draw_below(edit source, slack + i + 1)) }
+  spec var made = List<Draw>()
+  for i in 0..lengths.size {
+    invariant made.size == i and numbers_of(made) == draws
+    invariant every k, draw in made {
+      draw.limit == slack + k + 1 and 0 <= draw.number < draw.limit
+    }
+
+    invariant if is_recorded(source) { draws_of(source) == draws_of(old source) + made }
+
+    draws.push(draw_below(edit source, slack + i + 1))
+    spec made = made + [Draw { limit: slack + i + 1, number: draws[i] }]
+  }
 
   offsets = arrange(stretch.length(), lengths, draws)
-  List.filled_by(lengths.size, i => {
+  placed = List.filled_by(lengths.size, i => {
     start = stretch.start + offsets[i]
     Span { track: stretch.track, start, end: start + lengths[i] }
   })
+
+  prove lengths_of(placed) == lengths and offsets_in(placed, stretch) == offsets
+  placed
 }
 
 // The indexes of the spans that have this home, in order.

@@ -2,10 +2,22 @@
 
 import random
 
+// A number that a source gave, and the limit that it was asked to stay below.
+pub spec data Draw { limit: Int, number: Int }
+
 // A supply of random numbers. A `random.Rng` is one, and so can a type of the caller's be.
 pub trait Source {
-  // Returns a number from 0 to `n - 1`, each equally likely, where `n` is at least 1.
+  // Returns a number from 0 to `n - 1`, each equally likely.
   below(edit self, n: Int) -> Int
+    require n >= 1
+    claim if Self.records_draws() {
+      @recorded_draws() == (old self).recorded_draws() + [Draw { limit: n, number: result }]
+    }
+
+  // These let a claim say what a source was asked for, and a caller's source leaves them out. Code
+  // can't read them, so a call does just the same with a source that keeps no record.
+  internal spec records_draws() -> Bool { false }
+  internal spec recorded_draws(self) -> List<Draw> { [] }
 }
 
 pub random.Rng is Source {
@@ -22,8 +34,38 @@ pub random.Rng is Source {
 pub fn draw_below(edit source: any Source, n: Int) -> Int {
   require n >= 1
   claim 0 <= result < n
+  claim if is_recorded(source) {
+    draws_of(source) == draws_of(old source) + [Draw { limit: n, number: result }]
+  }
 
   number = source.below(n)
   if not (0 <= number < n) { panic("a Source gave {number} for a number below {n}") }
   number
+}
+
+pub spec fn is_recorded<S: Source>(_source: S) -> Bool { S.records_draws() }
+
+// Every draw so far, in order, if the source keeps a record.
+pub spec fn draws_of<S: Source>(source: S) -> List<Draw> {
+  if S.records_draws() { source.recorded_draws() } else { [] }
+}
+
+// The draws that a source has made since it was `earlier`.
+pub spec fn draws_since<S: Source>(earlier: S, source: S) -> List<Draw> {
+  draws_of(source)[min(draws_of(earlier).size, draws_of(source).size)..]
+}
+
+// Any source, with a record of its draws. Nothing runs this. It shows that the claims about
+// recorded sources apply to every sequence of numbers that a source could give.
+pub type Recorded<S: Source> { inner: S, draws: ProofOnly<List<Draw>> }
+
+pub Recorded<S> is Source {
+  fn below(edit self, n: Int) -> Int {
+    number = @inner.below(n)
+    @draws = proof_only(@draws + [Draw { limit: n, number }])
+    number
+  }
+
+  spec fn records_draws() -> Bool { true }
+  spec fn recorded_draws(self) -> List<Draw> { @draws }
 }
