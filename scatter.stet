@@ -3,6 +3,7 @@
 pub module
 
 import ./src/cover { Cover, are_in_order }
+import ./src/drawn { is_drawn, is_picked_and_drawn }
 import ./src/failures
 import ./src/findings
 import ./src/ground as grounds
@@ -14,7 +15,7 @@ import ./src/layout { lay_out }
 import ./src/loads {
   apart_spans_fit, is_roomy, length_within, loads_are_lengths_within, roomy_is_enough,
 }
-import ./src/source as sources { draw_below }
+import ./src/source as sources { draw_below, draws_since, is_recorded }
 import ./src/span as spans { covers, crosses, lengths_of, none_overlap }
 import ./src/targets as measuring { Targets, distance_of, overlap_of }
 
@@ -55,6 +56,10 @@ pub fn place(
   claim never panics except [draw_below]
   claim terminates
   claim if succeeds { is_layout(result, ground, lengths) }
+  claim if succeeds and is_recorded(source) {
+    is_picked_and_drawn(result, ground.stretches(), draws_since(old source, source))
+  }
+
   claim (fails TooLong) == any length in lengths { ground.is_too_short_for(length) }
   claim if fails TooLong(named) { is_first_too_long(named, ground, lengths) }
   claim (fails NoRoom) == (not (fails TooLong) and lengths.sum() > ground.room())
@@ -83,6 +88,10 @@ pub fn shuffle_across(
   claim never panics except [draw_below]
   claim terminates
   claim if succeeds { is_layout(result, ground, lengths_of(spans)) }
+  claim if succeeds and is_recorded(source) {
+    is_picked_and_drawn(result, ground.stretches(), draws_since(old source, source))
+  }
+
   claim (fails TooLong) == any span in spans { ground.is_too_short_for(span.length()) }
   claim if fails TooLong(named) { is_first_too_long(named, ground, lengths_of(spans)) }
   claim (fails NoRoom) == (not (fails TooLong) and lengths_of(spans).sum() > ground.room())
@@ -99,10 +108,9 @@ pub fn shuffle_within(ground: Ground, spans: [Span], edit source: any Source) ->
   claim never panics except [draw_below]
   claim terminates
   claim if succeeds { is_layout(result, ground, lengths_of(spans)) }
-  claim if succeeds {
-    every stretch in ground.stretches() {
-      every i, span in spans { stretch.contains(result[i]) == stretch.contains(span) }
-    }
+  claim if succeeds { keeps_stretches(result, ground, spans) }
+  claim if succeeds and is_recorded(source) {
+    is_drawn(result, ground.stretches(), draws_since(old source, source))
   }
 
   claim (fails TooLong) == any span in spans { ground.is_too_short_for(span.length()) }
@@ -225,4 +233,11 @@ pub spec fn is_layout(layout: [Span], ground: Ground, lengths: [Length]) -> Bool
     and (every i, span in layout { span.length() == lengths[i] })
     and ground.holds(layout)
     and none_overlap(layout)
+}
+
+// Each span of the layout is in the same stretch as the one at its index in `spans`.
+pub spec fn keeps_stretches(layout: [Span], ground: Ground, spans: [Span]) -> Bool {
+  layout.size == spans.size and every stretch in ground.stretches() {
+    every i, span in spans { stretch.contains(layout[i]) == stretch.contains(span) }
+  }
 }

@@ -8,6 +8,32 @@ import ./arrange {
 import ./source { Draw }
 import ./span { Length, Span, lengths_of, none_overlap }
 
+// The stretches take turns, in the order of their first spans, and each has draws of its own.
+pub spec fn is_drawn(layout: [Span], stretches: [Span], draws: [Draw]) -> Bool {
+  homes = homes_of(layout, stretches)
+  draws.size == layout.size
+    and every home in homes { had_its_turn(layout, stretches, homes, home, draws) }
+}
+
+// At least one draw for each span picks the stretches, and fresh ones then give the places there.
+pub spec fn is_picked_and_drawn(layout: [Span], stretches: [Span], draws: [Draw]) -> Bool {
+  draws.size >= 2 * layout.size and is_drawn(layout, stretches, draws[draws.size - layout.size..])
+}
+
+pub spec fn had_its_turn(
+  layout: [Span],
+  stretches: [Span],
+  homes: [Int],
+  home: Int,
+  draws: [Draw],
+) -> Bool {
+  own = spans_at(layout, homes, home)
+  from = draws_before(homes, home)
+  0 <= home < stretches.size
+    and from + own.size <= draws.size
+    and is_drawn_in(own, stretches[home], draws[from..from + own.size])
+}
+
 // There is one draw for each span, over the whole of its range, and the spans lie where those say.
 pub spec fn is_drawn_in(spans: [Span], stretch: Span, draws: [Draw]) -> Bool {
   slack = stretch.length() - lengths_of(spans).sum()
@@ -17,6 +43,33 @@ pub spec fn is_drawn_in(spans: [Span], stretch: Span, draws: [Draw]) -> Bool {
     })
     and offsets_in(spans, stretch)
       == arranged(stretch.length(), lengths_of(spans), numbers_of(draws))
+}
+
+// The index of the stretch that each span lies in, or -1.
+pub spec fn homes_of(layout: [Span], stretches: [Span]) -> List<Int> {
+  layout.map(span => stretches.find_where(stretch => stretch.contains(span)) else -1)
+}
+
+// The indexes of the spans that have this home, in order.
+pub spec fn members_of(homes: [Int], home: Int) -> List<Int> {
+  claim every i in result { has_home(homes, i, home) }
+  claim result.size == homes.count(other => other == home)
+
+  range_list(0, homes.size).filter(i => has_home(homes, i, home))
+}
+
+pub spec fn has_home(homes: [Int], i: Int, home: Int) -> Bool {
+  0 <= i < homes.size and homes[i] == home
+}
+
+pub spec fn spans_at(layout: [Span], homes: [Int], home: Int) -> List<Span> {
+  if layout.size == homes.size { members_of(homes, home).map(i => layout[i]) } else { [] }
+}
+
+pub spec fn turn_of(homes: [Int], home: Int) -> Int { homes.find(home) else homes.size }
+
+pub spec fn draws_before(homes: [Int], home: Int) -> Int {
+  homes.count(other => turn_of(homes, other) < turn_of(homes, home))
 }
 
 pub spec fn offsets_in(spans: [Span], stretch: Span) -> List<Int> {
@@ -59,6 +112,24 @@ pub proof fn placements_are_equally_likely(
       numbers_of(b_draws),
     )
   }
+}
+
+// No draw is used for two stretches, so they're shuffled independently.
+pub proof fn stretches_share_no_draw(homes: [Int], a: Int, b: Int) {
+  require homes.has(a), homes.has(b), a != b
+  claim draws_before(homes, a) + members_of(homes, a).size <= draws_before(homes, b)
+    or draws_before(homes, b) + members_of(homes, b).size <= draws_before(homes, a)
+
+  if turn_of(homes, a) < turn_of(homes, b) {
+    earlier_turn_ends_first(homes, a, b)
+  } else {
+    earlier_turn_ends_first(homes, b, a)
+  }
+}
+
+proof fn earlier_turn_ends_first(homes: [Int], a: Int, b: Int) {
+  require turn_of(homes, a) < turn_of(homes, b)
+  claim draws_before(homes, a) + members_of(homes, a).size <= draws_before(homes, b)
 }
 
 spec fn draws_for(spans: [Span], stretch: Span) -> List<Draw> {

@@ -4,7 +4,7 @@ import ./failures { NoRoom, OffGround, Overfull, Overlapping, RetriesExhausted, 
 import ./ground { Ground }
 import ./loads { are_at_home, have_room, is_roomy, load, share, stuck_is_not_roomy }
 import ./rooms { Rooms }
-import ./source { Source }
+import ./source { Source, draws_of, draws_since, is_recorded }
 import ./span { Length, Span, none_overlap }
 
 // Names the first span that no stretch could hold, even by itself.
@@ -98,11 +98,14 @@ pub fn draw_homes(
   claim if succeeds { have_room(stretches, lengths, result) }
   claim if is_roomy(stretches, lengths) { succeeds }
   claim if fails RetriesExhausted(spent) { spent.retries == retries }
+  claim draws_of(old source).is_prefix_of(draws_of(source))
+  claim if is_recorded(source) and succeeds { draws_since(old source, source).size >= lengths.size }
 
   var longest_first = List.filled_by(lengths.size, i => i)
   prove longest_first == range_list(0, lengths.size)
   longest_first.sort_by_int(i => -lengths[i])
   for tried in 0..=retries {
+    invariant draws_of(old source).is_prefix_of(draws_of(source))
     invariant tried == 0 or not is_roomy(stretches, lengths)
 
     if attempt(stretches, lengths, longest_first, edit source) is some(homes) { return homes }
@@ -130,11 +133,17 @@ fn attempt(
 
   claim if result is some(homes) { have_room(stretches, lengths, homes) }
   claim if is_roomy(stretches, lengths) { result is not none }
+  claim draws_of(old source).is_prefix_of(draws_of(source))
+  claim if is_recorded(source) and result is not none {
+    draws_since(old source, source).size >= lengths.size
+  }
 
   first = longest_first.first() else return []
   var rooms = Rooms(stretches, lengths[first]), homes = List.filled(lengths.size, Size(0))
   for done, i in longest_first {
     invariant rooms.stretch_count() == stretches.size and homes.size == lengths.size
+    invariant draws_of(old source).is_prefix_of(draws_of(source))
+    invariant if is_recorded(source) { draws_since(old source, source).size >= done }
     invariant done == lengths.size or lengths[longest_first[done]] <= rooms.longest()
     invariant every home in homes { home < stretches.size }
     invariant every home, room in rooms.free() {

@@ -1,9 +1,14 @@
 // Turns a choice of stretch for each span, which is its home, into a random layout.
 
+part turns
+
 import ./arrange { arrange, are_draws }
 import ./cover { are_in_order }
-import ./drawn { is_drawn_in, numbers_of, offsets_in }
-import ./loads { have_room, load, share }
+import ./drawn {
+  draws_before, had_its_turn, has_home, homes_of, is_drawn, is_drawn_in, members_of, numbers_of,
+  offsets_in, spans_at, turn_of,
+}
+import ./loads { are_at_home, have_room, load }
 import ./source { Draw, Source, draw_below, draws_of, draws_since, is_recorded }
 import ./span { Length, Span, lengths_of, none_overlap }
 
@@ -23,9 +28,17 @@ pub fn lay_out(
     span.length() == lengths[i] and stretches[homes[i]].contains(span)
   }
 
+  claim draws_of(old source).is_prefix_of(draws_of(source))
+  claim if is_recorded(source) { is_drawn(result, stretches, draws_since(old source, source)) }
+
   // Each span starts as its whole stretch, until that stretch has its turn.
   var layout = homes.map(home => stretches[home])
   groups = members_by_home(homes)
+  spec entries = groups.entry_list()
+  spec order = entries.map(entry => entry.key)
+  spec var made = List<Draw>(), turns = 0
+  prove is_turn_order(order, homes)
+  proof no_turns_yet(layout, stretches, homes)
   for home, members in groups {
     invariant layout.size == homes.size
     invariant every i, span in layout { stretches[homes[i]].contains(span) }
@@ -36,7 +49,15 @@ pub fn lay_out(
       }
     }
 
+    invariant 0 <= turns <= entries.size and identical(_rest.entry_list(), entries[turns..])
+    invariant if is_recorded(source) {
+      draws_of(source) == draws_of(old source) + made
+        and have_had_turns(layout, stretches, homes, order[..turns], made)
+    }
+
     spec before = layout
+    spec earlier = draws_of(source)
+    prove order[turns] == home
     proof members_are_the_load(lengths, homes, home, members)
     placed = place_in(stretches[home], members.map(i => lengths[i]), edit source)
     for done, member in members {
@@ -45,8 +66,18 @@ pub fn lay_out(
 
       layout[member] = placed[done]
     }
+
+    spec own_draws = draws_of(source)[earlier.size..]
+    proof if is_recorded(source) {
+      prove spans_at(layout, homes, home) == placed
+      takes_its_turn(before, layout, stretches, homes, order, turns, made, own_draws)
+    }
+
+    spec made = made + own_draws
+    spec turns += 1
   }
 
+  proof if is_recorded(source) { all_turns_are_taken(layout, stretches, homes, order, made) }
   layout
 }
 
@@ -61,13 +92,32 @@ pub fn members_by_home(homes: [Size]) -> Map<Size, List<Int>> {
   }
 
   claim every home, members in result { members == members_of(homes, home) }
+  claim every j, later in result.entry_list() {
+    every i in 0..j {
+      turn_of(homes, result.entry_list()[i].key) < turn_of(homes, later.key)
+    }
+  }
 
-  indexes = List.filled_by(homes.size, i => i)
-  prove indexes == range_list(0, homes.size)
-  groups = indexes.group_by(i => homes[i])
-  prove every home, members in groups { members == members_of(homes, home) } by {
-    prove members == indexes.filter(i => homes[i] == home)
-    filter_same(indexes, i => homes[i] == home, i => has_home(homes, i, home))
+  var groups = Map<Size, List<Int>>()
+  for at, home in homes {
+    invariant every other in homes[..at] { groups.has(other) }
+    invariant every other, members in groups {
+      turn_of(homes, other) < at
+        and members == range_list(0, at).filter(i => has_home(homes, i, other))
+    }
+
+    invariant every j, later in groups.entry_list() {
+      every i in 0..j {
+        turn_of(homes, groups.entry_list()[i].key) < turn_of(homes, later.key)
+      }
+    }
+
+    prove if not groups.has(home) { turn_of(homes, home) == at }
+    proof if not groups.has(home) {
+      filter_none(range_list(0, at), i => has_home(homes, i, home))
+    }
+
+    groups.get_or_insert(home, []).push(at)
   }
 
   groups
@@ -105,15 +155,6 @@ fn place_in(stretch: Span, lengths: [Length], edit source: any Source) -> List<S
 
   prove lengths_of(placed) == lengths and offsets_in(placed, stretch) == offsets
   placed
-}
-
-// The indexes of the spans that have this home, in order.
-spec fn members_of(homes: [Size], home: Int) -> List<Int> {
-  range_list(0, homes.size).filter(i => has_home(homes, i, home))
-}
-
-spec fn has_home(homes: [Size], i: Int, home: Int) -> Bool {
-  0 <= i < homes.size and homes[i] == home
 }
 
 proof fn members_are_the_load(lengths: [Length], homes: [Size], home: Int, members: [Int]) {

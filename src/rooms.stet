@@ -2,7 +2,7 @@
 
 part tree
 
-import ./source { Source, draw_below }
+import ./source { Source, draw_below, draws_of, draws_since, is_recorded }
 import ./span { Length, Span, lengths_of }
 
 // A binary tree with a leaf for each stretch, so that a pick takes logarithmic time. The root is
@@ -58,6 +58,9 @@ pub fn Rooms.reserve(edit self, length: Length, edit source: any Source) -> Size
       and (old self).free()[index] >= length
       and @free() == (old self).free().with_item_at(index, (old self).free()[index] - length)
   }
+
+  claim draws_of(old source).is_prefix_of(draws_of(source))
+  claim if is_recorded(source) and result is not none { draws_since(old source, source).size >= 1 }
 
   @length = length
   while @nodes[1].most_shut_room >= length {
@@ -165,6 +168,8 @@ fn Node.starts(self, length: Length) -> i128 {
 fn draw_wide(edit source: any Source, n: i128) -> i128 {
   proved require n >= 1
   claim 0 <= result < n
+  claim draws_of(old source).is_prefix_of(draws_of(source))
+  claim if is_recorded(source) { draws_since(old source, source).size >= 1 }
 
   if Int.of(n) is some(narrow) { return draw_below(edit source, narrow) }
   high = draw_below(edit source, 1 << 62)
