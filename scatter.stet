@@ -13,9 +13,10 @@ import ./src/homes {
 }
 import ./src/layout { lay_out }
 import ./src/loads {
-  apart_spans_fit, is_roomy, length_within, loads_are_lengths_within, roomy_is_enough,
+  apart_spans_fit, are_at_home, have_room, is_roomy, length_within, loads_are_lengths_within,
+  roomy_is_enough,
 }
-import ./src/source as sources { draw_below, draws_since, is_recorded }
+import ./src/source as sources { Draw, draw_below, draws_of, draws_since, is_recorded }
 import ./src/span as spans { covers, crosses, lengths_of, none_overlap }
 import ./src/targets as measuring { Targets, distance_of, overlap_of }
 
@@ -175,6 +176,14 @@ pub fn compare(
     result.observed.are_for(spans, targets) and result.counts_every_trial()
   }
 
+  // The trials are the totals of fresh layouts, which between them use each random number once.
+  claim if succeeds {
+    any run: Run {
+      run.gave(result.trials, ground, spans, targets, mode)
+        and if is_recorded(source) { run.used(draws_since(old source, source), ground, mode) }
+    }
+  }
+
   claim (fails TooLong) == any span in spans { ground.is_too_short_for(span.length()) }
   claim if fails TooLong(named) { is_first_too_long(named, ground, lengths_of(spans)) }
   claim (fails OffGround) == (not (fails TooLong) and not ground.holds(spans))
@@ -198,12 +207,25 @@ pub fn compare(
 
   index = Targets(targets)
   var outcomes = List<Totals>()
-  for _ in 0..trials {
+  spec var run = Run { trials: [] }
+  for done in 0..trials {
+    invariant homes.size == spans.size and every home in homes { home < ground.stretches().size }
+    invariant mode is :across_stretches or are_at_home(spans, ground.stretches(), homes)
+    invariant have_room(ground.stretches(), lengths, homes)
+    invariant outcomes.size == done and run.gave(outcomes, ground, spans, targets, mode)
+    invariant draws_of(old source).is_prefix_of(draws_of(source))
+    invariant if is_recorded(source) { run.used(draws_since(old source, source), ground, mode) }
+
+    spec earlier = draws_of(source)
     if mode is :across_stretches {
       homes = draw_homes(ground.stretches(), lengths, edit source, retries)
     }
 
-    outcomes.push(index.totals(lay_out(ground.stretches(), lengths, homes, edit source)))
+    layout = lay_out(ground.stretches(), lengths, homes, edit source)
+    outcomes.push(index.totals(layout))
+    spec run = Run {
+      trials: run.trials + [Trial { layout, draws: draws_of(source)[earlier.size..] }],
+    }
   }
 
   findings.summarize(index.totals(spans), outcomes)
@@ -239,5 +261,33 @@ pub spec fn is_layout(layout: [Span], ground: Ground, lengths: [Length]) -> Bool
 pub spec fn keeps_stretches(layout: [Span], ground: Ground, spans: [Span]) -> Bool {
   layout.size == spans.size and every stretch in ground.stretches() {
     every i, span in spans { stretch.contains(layout[i]) == stretch.contains(span) }
+  }
+}
+
+// What a comparison did and doesn't keep: each trial's layout, and the draws that it made.
+spec data Run { trials: List<Trial> }
+spec data Trial { layout: List<Span>, draws: List<Draw> }
+
+spec fn Run.gave(
+  self,
+  totals: [Totals],
+  ground: Ground,
+  spans: [Span],
+  targets: [Span],
+  mode: Mode,
+) -> Bool {
+  totals.size == @trials.size and every i, trial in @trials {
+    is_layout(trial.layout, ground, lengths_of(spans))
+      and (mode is :across_stretches or keeps_stretches(trial.layout, ground, spans))
+      and totals[i].are_for(trial.layout, targets)
+  }
+}
+
+spec fn Run.used(self, draws: [Draw], ground: Ground, mode: Mode) -> Bool {
+  draws == @trials.flat_map(trial => trial.draws) and every trial in @trials {
+    match mode {
+      :within_stretch => is_drawn(trial.layout, ground.stretches(), trial.draws)
+      :across_stretches => is_picked_and_drawn(trial.layout, ground.stretches(), trial.draws)
+    }
   }
 }
