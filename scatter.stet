@@ -96,6 +96,10 @@ pub fn shuffle_across(
   claim (fails TooLong) == any span in spans { ground.is_too_short_for(span.length()) }
   claim if fails TooLong(named) { is_first_too_long(named, ground, lengths_of(spans)) }
   claim (fails NoRoom) == (not (fails TooLong) and lengths_of(spans).sum() > ground.room())
+  claim if fails NoRoom(sums) {
+    sums.needed == lengths_of(spans).sum() and sums.available == ground.room()
+  }
+
   claim if fails RetriesExhausted(spent) { spent.retries == retries }
   claim if is_roomy(ground.stretches(), lengths_of(spans)) { succeeds }
 

@@ -183,7 +183,13 @@ fn attempt(
 pub spec fn is_first_too_long(named: TooLong, ground: Ground, lengths: [Length]) -> Bool {
   lengths.get(named.index) == named.length
     and ground.is_too_short_for(named.length)
-    and every i in 0..named.index { not ground.is_too_short_for(lengths[i]) }
+    and (every i in 0..named.index { not ground.is_too_short_for(lengths[i]) })
+    and ground.is_too_short_for(named.longest + 1)
+    and if ground.stretches().is_empty() {
+      named.longest == 0
+    } else {
+      not ground.is_too_short_for(named.longest)
+    }
 }
 
 pub spec fn is_first_off_ground(named: OffGround, ground: Ground, spans: [Span]) -> Bool {
