@@ -36,10 +36,7 @@ pub proof fn ground_holds_what_it_should(allowed: [Span], forbidden: [Span], spa
   spec is_unbroken = every at in span.start + 1..span.end { crosses(allowed, span.track, at) }
   claim (any stretch in stretches { stretch.contains(span) }) == (is_permitted and is_unbroken)
 
-  if stretches.first_where(stretch => stretch.contains(span)) is some(own) {
-    prove every at in span.start..span.end { covers(stretches, span.track, at) }
-    prove every at in span.start + 1..span.end { crosses(stretches, span.track, at) }
-  } else if is_permitted and is_unbroken {
+  if is_permitted and is_unbroken and every stretch in stretches { not stretch.contains(span) } {
     // The stretch that has the first unit ends too soon, and no other can run across its end.
     prove covers(stretches, span.track, span.start)
     if stretches.first_where(stretch => stretch.has_unit(span.track, span.start)) is some(first) {

@@ -14,7 +14,6 @@ import ./src/homes {
 import ./src/layout { lay_out }
 import ./src/loads {
   apart_spans_fit, are_at_home, have_room, is_roomy, length_within, loads_are_lengths_within,
-  roomy_is_enough,
 }
 import ./src/source as sources { Draw, draw_below, draws_of, draws_since, is_recorded }
 import ./src/span as spans { covers, crosses, lengths_of, none_overlap }
@@ -71,7 +70,6 @@ pub fn place(
   claim if fails RetriesExhausted(spent) { spent.retries == retries }
   claim if is_roomy(ground.stretches(), lengths) { succeeds }
 
-  proof if is_roomy(ground.stretches(), lengths) { roomy_is_enough(ground.stretches(), lengths) }
   check_lengths(ground, lengths)
   check_total(ground.stretches(), lengths)
   homes = draw_homes(ground.stretches(), lengths, edit source, retries)

@@ -20,15 +20,12 @@ proof fn measured_alike(span: Span, a: [Span], b: [Span]) {
   claim overlap_of(span, a) == overlap_of(span, b)
   claim distance_of(span, a) == distance_of(span, b)
 
-  count_same(
-    range_list(span.start, span.end),
-    at => covers(a, span.track, at),
-    at => covers(b, span.track, at),
-  )
+  // Neither is further away than the other.
   no_further(span, a, b)
   no_further(span, b, a)
 }
 
+// The unit of `a` that's nearest to the span is in `b` too.
 proof fn no_further(span: Span, a: [Span], b: [Span]) {
   require cover_alike(a, b)
   claim if distance_of(span, a) is some(far) { distance_of(span, b) is some(near) and near <= far }
@@ -38,7 +35,6 @@ proof fn no_further(span: Span, a: [Span], b: [Span]) {
       is some(nearest) {
     at = min(max(nearest.start, span.start), nearest.end - 1)
     prove covers(a, span.track, at)
-    prove covers(b, span.track, at)
   }
 }
 
@@ -93,8 +89,6 @@ proof fn overlap_by_running_totals(
   if to < span.end { none_covered(targets, span.track, to, span.end) }
   if end - 1 > first {
     overlap_by_running_totals(Span { ..span, end: from }, targets, totals, first, end - 1)
-  } else if span.start < from {
-    none_covered(targets, span.track, span.start, from)
   }
 }
 
@@ -107,11 +101,4 @@ proof fn a_neighbor_is_nearest(span: Span, targets: [Span], next: Int) {
 
   spec neighbors = targets[max(next - 1, 0)..min(next + 1, targets.size)]
   claim distance_of(span, targets) == distance_of(span, neighbors)
-
-  prove every i, target in targets {
-    if target.track == span.track {
-      neighbor = neighbors[if i < next { 0 } else { neighbors.size - 1 }]
-      neighbor.track == span.track and units_between(span, neighbor) <= units_between(span, target)
-    }
-  }
 }

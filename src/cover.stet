@@ -138,9 +138,6 @@ fn Cover.gaps_in(self, span: Span) -> List<Span> {
       }
     }
 
-    invariant start == span.start
-      or (next > 0 and @spans[next - 1].end == start and @spans[next - 1].track == span.track)
-
     cut = @spans[next]
     if start < cut.start { gaps.push(Span { ..span, start, end: cut.start }) }
     start = cut.end

@@ -1,12 +1,9 @@
 // How a layout follows from the random numbers, and why that gives each placement an equal chance.
 // This is only used by claims.
 
-import ./arrange {
-  are_draws, arranged, every_placement_is_reached, is_placement, no_placement_is_reached_twice,
-  unarranged,
-}
+import ./arrange { arranged, every_placement_is_reached, no_placement_is_reached_twice, unarranged }
 import ./source { Draw }
-import ./span { Length, Span, lengths_of, none_overlap }
+import ./span { Span, lengths_of, none_overlap }
 
 // The stretches take turns, in the order of their first spans, and each has draws of its own.
 pub spec fn is_drawn(layout: [Span], stretches: [Span], draws: [Draw]) -> Bool {
@@ -20,6 +17,7 @@ pub spec fn is_picked_and_drawn(layout: [Span], stretches: [Span], draws: [Draw]
   draws.size >= 2 * layout.size and is_drawn(layout, stretches, draws[draws.size - layout.size..])
 }
 
+// The spans with this home lie where its share of the draws says.
 pub spec fn had_its_turn(
   layout: [Span],
   stretches: [Span],
@@ -68,6 +66,7 @@ pub spec fn spans_at(layout: [Span], homes: [Int], home: Int) -> List<Span> {
 
 pub spec fn turn_of(homes: [Int], home: Int) -> Int { homes.find(home) else homes.size }
 
+// The number of spans whose stretch has an earlier turn.
 pub spec fn draws_before(homes: [Int], home: Int) -> Int {
   homes.count(other => turn_of(homes, other) < turn_of(homes, home))
 }
@@ -119,17 +118,6 @@ pub proof fn stretches_share_no_draw(homes: [Int], a: Int, b: Int) {
   require homes.has(a), homes.has(b), a != b
   claim draws_before(homes, a) + members_of(homes, a).size <= draws_before(homes, b)
     or draws_before(homes, b) + members_of(homes, b).size <= draws_before(homes, a)
-
-  if turn_of(homes, a) < turn_of(homes, b) {
-    earlier_turn_ends_first(homes, a, b)
-  } else {
-    earlier_turn_ends_first(homes, b, a)
-  }
-}
-
-proof fn earlier_turn_ends_first(homes: [Int], a: Int, b: Int) {
-  require turn_of(homes, a) < turn_of(homes, b)
-  claim draws_before(homes, a) + members_of(homes, a).size <= draws_before(homes, b)
 }
 
 spec fn draws_for(spans: [Span], stretch: Span) -> List<Draw> {

@@ -127,6 +127,7 @@ spec fn is_nearer(a: Totals, b: Totals) -> Bool {
   a.measured > 0 and b.measured > 0 and a.distance * b.measured < b.distance * a.measured
 }
 
+// Counting among the mean distances is the same as counting among the trials that have one.
 proof fn means_count_alike(seen: Totals, mean: Ratio, trials: [Totals]) {
   require mean.sum == seen.distance, mean.count == seen.measured
 

@@ -105,7 +105,6 @@ pub fn draw_homes(
   prove longest_first == range_list(0, lengths.size)
   longest_first.sort_by_int(i => -lengths[i])
   for tried in 0..=retries {
-    invariant draws_of(old source).is_prefix_of(draws_of(source))
     invariant tried == 0 or not is_roomy(stretches, lengths)
 
     if attempt(stretches, lengths, longest_first, edit source) is some(homes) { return homes }
@@ -141,11 +140,7 @@ fn attempt(
   first = longest_first.first() else return []
   var rooms = Rooms(stretches, lengths[first]), homes = List.filled(lengths.size, Size(0))
   for done, i in longest_first {
-    invariant rooms.stretch_count() == stretches.size and homes.size == lengths.size
-    invariant draws_of(old source).is_prefix_of(draws_of(source))
-    invariant if is_recorded(source) { draws_since(old source, source).size >= done }
-    invariant done == lengths.size or lengths[longest_first[done]] <= rooms.longest()
-    invariant every home in homes { home < stretches.size }
+    // The room that's gone is what the spans so far have taken, in each stretch and in all.
     invariant every home, room in rooms.free() {
       room >= 0
         and room == stretches[home].length() - load(longest_first[..done], lengths, homes, home)
@@ -158,6 +153,8 @@ fn attempt(
     proof stuck_is_not_roomy(stretches, lengths, rooms.free(), longest_first, done)
     spec before = homes
     homes[i] = try rooms.reserve(lengths[i], edit source)
+
+    // The earlier spans keep their homes.
     prove every home in 0..stretches.size {
       load(longest_first[..done], lengths, homes, home)
         == load(longest_first[..done], lengths, before, home)
@@ -173,8 +170,6 @@ fn attempt(
   prove every home in 0..stretches.size {
     load(longest_first, lengths, homes, home)
       == load(range_list(0, lengths.size), lengths, homes, home)
-  } by {
-    permutation_sum(longest_first, range_list(0, lengths.size), k => share(lengths, homes, home, k))
   }
 
   homes

@@ -2,7 +2,7 @@
 
 part turns
 
-import ./arrange { arrange, are_draws }
+import ./arrange { arrange }
 import ./cover { are_in_order }
 import ./drawn {
   draws_before, had_its_turn, has_home, homes_of, is_drawn, is_drawn_in, members_of, numbers_of,
@@ -49,6 +49,7 @@ pub fn lay_out(
       }
     }
 
+    // The first `turns` stretches have used up the draws that were `made` so far.
     invariant 0 <= turns <= entries.size and identical(_rest.entry_list(), entries[turns..])
     invariant if is_recorded(source) {
       draws_of(source) == draws_of(old source) + made
@@ -81,7 +82,7 @@ pub fn lay_out(
   layout
 }
 
-// Returns the indexes of the spans in each stretch that has any.
+// Returns the indexes of the spans in each stretch that has any, in the order of their first spans.
 pub fn members_by_home(homes: [Size]) -> Map<Size, List<Int>> {
   claim every home in homes { result.has(home) }
   claim every home, members in result {

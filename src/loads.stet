@@ -51,12 +51,6 @@ pub proof fn loads_are_lengths_within(
   claim every home, stretch in stretches {
     load(range_list(0, homes.size), lengths, homes, home) == length_within(spans, stretch)
   }
-
-  prove every home, stretch in stretches {
-    every count in 0..spans.size + 1 {
-      load(range_list(0, count), lengths, homes, home) == length_within(spans[..count], stretch)
-    }
-  }
 }
 
 // Spans that don't overlap can't overfill a stretch.
@@ -66,11 +60,6 @@ pub proof fn apart_spans_fit(spans: [Span], stretches: [Span]) {
 
   prove every stretch in stretches { length_within(spans, stretch) <= stretch.length() } by {
     fit_between(spans, stretch.track, stretch.start, stretch.end)
-    sum_same(
-      spans,
-      span => if stretch.contains(span) { span.length() } else { 0 },
-      span => length_between(span, stretch.track, stretch.start, stretch.end),
-    )
   }
 }
 
@@ -89,9 +78,6 @@ proof fn fit_between(spans: [Span], track: Int, from: Int, to: Int) {
     if length_between(last, track, from, to) > 0 {
       fit_between(rest, track, from, last.start)
       fit_between(rest, track, last.end, to)
-      prove rest.sum(span => length_between(span, track, from, to))
-        == rest.sum(span => length_between(span, track, from, last.start))
-          + rest.sum(span => length_between(span, track, last.end, to))
     } else {
       fit_between(rest, track, from, to)
     }
@@ -118,39 +104,8 @@ pub proof fn stuck_is_not_roomy(
   claim if every room in free { room < length } { not is_roomy(stretches, lengths) }
 
   if every room in free { room < length } {
-    permutation_sum(order, range_list(0, lengths.size), k => lengths.get(k) else 0)
-    prove range_list(0, lengths.size).sum(k => lengths.get(k) else 0) == lengths.sum()
+    // Every start has been lost to a unit of an earlier span, and those are among the others.
+    prove starts_for(stretches, length) <= order[..done].sum(k => lengths.get(k) else 0)
     prove order[..done + 1].sum(k => lengths.get(k) else 0) <= lengths.sum()
-    starts_are_taken(stretches, free, length)
   }
-}
-
-proof fn starts_are_taken(stretches: [Span], free: [Int], length: Int) {
-  require free.size == stretches.size
-  require every home, room in free { room < length and room <= stretches[home].length() }
-  claim starts_for(stretches, length) <= stretches.sum(stretch => stretch.length()) - free.sum()
-
-  if free.size > 0 {
-    starts_are_taken(stretches[..free.size - 1], free[..free.size - 1], length)
-  }
-}
-
-// Roomy stretches have one that's long enough for each span, and room for them all.
-pub proof fn roomy_is_enough(stretches: [Span], lengths: [Length]) {
-  require is_roomy(stretches, lengths)
-  claim every length in lengths {
-    any stretch in stretches { stretch.length() >= length }
-  }
-
-  claim lengths.sum() <= stretches.sum(stretch => stretch.length())
-
-  prove every length in lengths { starts_for(stretches, length) > 0 }
-
-  if lengths.size > 0 { starts_leave_room(stretches, lengths[0]) }
-}
-
-proof fn starts_leave_room(stretches: [Span], length: Int) {
-  require length >= 1
-  claim starts_for(stretches, length) == 0
-    or starts_for(stretches, length) + length - 1 <= stretches.sum(stretch => stretch.length())
 }

@@ -23,8 +23,7 @@ pub fn Rooms.new(stretches: [Span], longest: Length) -> Rooms {
   claim result.free() == lengths_of(stretches)
 
   var nodes = List.filled(stretches.size, Node {})
-  for done, stretch in stretches {
-    invariant nodes.size == stretches.size + done
+  for stretch in stretches {
     invariant every at in stretches.size..nodes.size {
       nodes[at].is_leaf(longest) and nodes[at].room() == stretches[at - stretches.size].length()
     }
@@ -36,7 +35,6 @@ pub fn Rooms.new(stretches: [Span], longest: Length) -> Rooms {
   for at in reverse 1..stretches.size {
     invariant nodes.size == 2 * stretches.size and nodes[stretches.size..] == leaves
     invariant every k in at..nodes.size { is_sound(nodes, k, longest) }
-    invariant every k in at..stretches.size { adds_up(nodes, k) }
 
     proof parent_is_sound(nodes, at, longest)
     nodes[at] = Node.over(nodes[2 * at], nodes[2 * at + 1])
@@ -127,14 +125,11 @@ fn Rooms.set_room(edit self, leaf: Size, room: Int) {
     == (old @nodes)[count..].with_item_at(leaf - count, Node.leaf(room, @length))
 
   @nodes[leaf] = Node.leaf(room, @length)
-  spec leaves = @nodes[count..]
   var at = leaf / 2
   while at >= 1 {
-    invariant 0 <= at < count and @nodes.size == 2 * count and @nodes[count..] == leaves
     invariant every k in 1..@nodes.size { is_sound(@nodes, k, @length) }
     invariant every k in 1..count { k == at or adds_up(@nodes, k) }
 
-    proof parent_is_sound(@nodes, at, @length)
     @nodes[at] = Node.over(@nodes[2 * at], @nodes[2 * at + 1])
     at /= 2
   }

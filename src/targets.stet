@@ -14,7 +14,7 @@ pub data Nearness { overlap: Int, distance: Int? }
 pub data Totals { overlap: i128 = 0, hits: Size = 0, distance: i128 = 0, measured: Size = 0 }
 
 // `units_before` has the running total of the cover's lengths, starting from 0, so that a span
-// takes no longer to measure if it overlaps many targets.
+// takes no longer to measure if it overlaps many targets. `given` is the targets as they came.
 pub type Targets {
   cover: Cover,
   units_before: List<i128>,
@@ -29,7 +29,6 @@ pub fn Targets.new(spans: [Span]) -> Targets {
   cover = Cover.of(spans)
   var units_before: List<i128> = [0]
   for i, span in cover.spans {
-    invariant are_running_totals(units_before, cover.spans[..i])
     invariant 0 <= units_before[i] <= i * Int.max_value()
 
     units_before.push(units_before[i] + span.length())

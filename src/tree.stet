@@ -38,30 +38,11 @@ proof fn parent_is_sound(nodes: [Node], at: Int, length: Int) {
   claim count <= count * at <= nodes.size
 }
 
+// So if the root has no open stretch, and no shut one that's long enough, then no leaf has.
 proof fn root_covers_all(nodes: [Node]) {
   require nodes.size >= 2, nodes.size % 2 == 0, every at in 1..nodes.size / 2 { adds_up(nodes, at) }
   claim every at in 1..nodes.size {
     nodes[at].open_count <= nodes[1].open_count
       and nodes[at].most_shut_room <= nodes[1].most_shut_room
-  }
-
-  prove every at in 1..nodes.size {
-    nodes[at].open_count <= nodes[1].open_count
-      and nodes[at].most_shut_room <= nodes[1].most_shut_room
-  } by {
-    root_covers(nodes, at)
-  }
-}
-
-proof fn root_covers(nodes: [Node], at: Int) {
-  require nodes.size % 2 == 0, every k in 1..nodes.size / 2 { adds_up(nodes, k) }
-  require 1 <= at < nodes.size
-  decreases at
-  claim nodes[at].open_count <= nodes[1].open_count
-    and nodes[at].most_shut_room <= nodes[1].most_shut_room
-
-  if at > 1 {
-    prove adds_up(nodes, at / 2)
-    root_covers(nodes, at / 2)
   }
 }

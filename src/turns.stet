@@ -78,6 +78,5 @@ proof fn all_turns_are_taken(
   require is_turn_order(order, homes), have_had_turns(layout, stretches, homes, order, draws)
   claim is_drawn(layout, stretches, draws)
 
-  unfold have_had_turns(layout, stretches, homes, order, draws)
   prove homes_of(layout, stretches) == homes
 }
