@@ -2,6 +2,7 @@
 // Callers can't import this file, which is only here for its proofs.
 
 import ./scatter { Ground, Length, Span, is_layout }
+import ./src/loads { is_roomy }
 import ./src/span { covers, crosses }
 
 // No unit of a layout is forbidden, outside what was allowed, or in two of its spans.
@@ -43,4 +44,10 @@ pub proof fn ground_holds_what_it_should(allowed: [Span], forbidden: [Span], spa
       prove crosses(stretches, span.track, first.end)
     }
   }
+}
+
+// The condition on which calls across stretches are sure to succeed isn't a rare one.
+pub proof fn one_long_stretch_is_roomy(stretches: [Span], lengths: [Length], index: Size) {
+  require index < stretches.size, lengths.sum() <= stretches[index].length()
+  claim is_roomy(stretches, lengths)
 }
