@@ -16,7 +16,7 @@
 
 ## Other rules
 - Where several spans are too long or off the ground, the failure names the first.
-- A comparison fails if any trial runs out of retries, since skipping that trial would bias the rest.
+- Each trial of a comparison gets all the retries. A comparison fails if any trial runs out of retries, since skipping that trial would bias the rest.
 - A trial in which no span has a target on its track is left out of the finding on distance, and only that one. The finding is none if the observed spans, or all of the trials, have no distance.
 - A unit that several targets cover counts once in a span's overlap.
 - A comparison keeps each trial's totals and not its layout. The same random numbers give the same layouts through `shuffle_within` or `shuffle_across`.

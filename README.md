@@ -59,13 +59,24 @@ Each p-value is one-sided, and is (1 + the trials that were at least as extreme)
 | `Overlapping` | Two of the spans given to `compare` overlap, which no shuffle could match. `merge` them first. |
 
 ## What's proved, and what's tested
-Proved, for calls that return:
-- In a layout from `place`, `shuffle_within` or `shuffle_across`, every span has its exact length, covers only units that are allowed and not forbidden, and overlaps no other. `shuffle_within` keeps each one in its own stretch.
-- Within a stretch, every valid placement comes from exactly one list of draws (src/fairness.stet). That the draws are asked for fairly, and afresh for each stretch, is only tested, by trying every sequence of random numbers on small cases.
-- A call fails with `TooLong` exactly when some span is too long for every stretch, and it names such a span.
+Proved, for every input:
+- **The ground.** A span lies in a stretch exactly when all its units are allowed and not forbidden, and it passes no point where allowed stretches only touch. `merge` keeps just the units that it's given, in order, and joins just the spans that overlap.
+- **Layouts.** In one from `place`, `shuffle_within` or `shuffle_across`, every span has its exact length, covers only units that are allowed and not forbidden, and overlaps no other. `shuffle_within` keeps each one in its own stretch.
+- **Equal chances.** Once the spans have their stretches, each stretch asks the source for numbers of its own, over ranges that depend only on its length and its spans' lengths. Every valid placement there comes from exactly one list of answers, and the call returns the placement for the answers that it got. So if the source is fair, all are equally likely (src/drawn.stet). A `random.Rng`'s numbers are passed on as they are.
+- **Failures.** `TooLong`, `NoRoom`, `OffGround`, `Overfull` and `Overlapping` happen just when the table says, and `TooLong` and `OffGround` name the first such span. Where several apply, `TooLong` comes first, and then `OffGround`.
+- **Success.** `shuffle_within`, and `compare` within stretches, succeed on any spans that lie in stretches and don't overlap. Across stretches, a call never runs out of retries if each span has more places where it could start than the other spans have units, as when one stretch could hold them all.
+- **Measures.** `measure` and the totals give the number of units that a target covers, and the least gap to a target on the same track.
+- **Comparisons.** There are as many trials as you ask for. Each has the totals of a valid layout that's freshly drawn as above, measured as the observed spans are. Each finding counts every trial that has its statistic as below, tied or above, and the p-values follow from those counts by the formula above.
+- **No crashes.** `Ground`, `place`, the shuffles, `measure`, `compare` and `merge` end, and only panic in the cases below, as long as the source returns and memory lasts.
 
-Checked on every call, with a panic: that a source's numbers are in range, and that the stretch that was picked has room for its spans.
+Checked on every call, with a panic: that a source's numbers are in range, and that comparing two mean distances doesn't overflow, which would take over 2^32 spans.
 
-Only tested, mostly against slow models that count unit by unit: the choice of stretches, the bound on retries, the other failures, that a call succeeds when it should, overlaps, distances and p-values.
+Only tested, mostly against slow models or with scripted random numbers:
+- Which stretch a span picks, and with what chance. It's proved to have the room.
+- The number of attempts before `RetriesExhausted`, and that retries help on crowded ground, where a call may fail although a layout exists.
+- That `compare` picks the same stretches as `shuffle_across` would, and that a seed always gives the same layouts.
+- A finding's `observed`, `expected` and `deviation`, the defaults of 999 trials and 100 retries, and the failures' messages.
+
+The proofs take the claims of Stet's own libraries as given, and don't show that a source is fair. The claims about random numbers are proved for any source that keeps a record of them, which only proofs can read, so the code can't treat other sources differently. A `random.Rng` keeps no record, which is why `stet prove` also calls those claims "empty" in the demo.
 
 On one core, 999 trials of 10,000 spans took 1 to 3 seconds, and one trial of a million took 1 to 2.
