@@ -107,3 +107,25 @@ test "there are 999 trials unless the caller says" {
   expect found.trials.size == 999
   expect found.overlap.below + found.overlap.tied + found.overlap.above == 999
 }
+
+test "trials that all give the same overlap expect just that, with no deviation" {
+  var rng = random.new(1)
+  length = each(86_400_000_000_123, 31_536_000_123_456_789)  // A day and a year, in nanoseconds.
+  whole = Span(0, 0, 2 * length)
+  found = compare(Ground([whole]), [Span(0, 0, length)], [whole], :within_stretch, edit rng)
+  expect found.overlap.tied == 999
+  expect found.overlap.deviation == 0.0 and found.overlap.expected == found.overlap.observed
+}
+
+test "the deviation of the distance doesn't depend on how far off the target is" {
+  (ground, spans) = (Ground([Span(0, 0, 10)]), [Span(0, 3, 4)])
+  far = each(1_800_000_000_000_000, 1_800_000_000_000_000_000)
+  var deviations = List<F64>()
+  for start in [10, far] {
+    var rng = random.new(1)
+    found = compare(ground, spans, [Span(0, start, start + 1)], :within_stretch, edit rng)
+    deviations.push(found.distance?.deviation else panic("the track has a target"))
+  }
+
+  expect (deviations[1] - deviations[0]).abs() < 1e-9
+}
