@@ -65,3 +65,34 @@ test "each finding has the mean and the deviation of all its own trials" (
     expect_summary(distance, F64(observed.distance) / F64(observed.measured), means)
   }
 }
+
+type Shift = Int where 0 <= it <= 62
+
+// Adding the same amount to every trial adds it to the mean, and leaves the deviation as it was.
+test "a finding is as accurate for large values as for small ones" (
+  first: (Hits, Distance, Hits),
+  runs: List<(Hits, Distance, Hits, Copies)>,
+  shift: Shift,
+) {
+  amount = i128(Int.max_value() >> shift)
+  var small = [totals_of(first.0, first.1, first.2)].list()
+  for (hits, distance, measured, copies) in runs {
+    small.grow_by(copies, totals_of(hits, distance, measured))
+  }
+
+  large = small.map(trial => Totals {
+    ..trial,
+    overlap: trial.overlap + amount,
+    distance: trial.distance + amount * trial.measured,
+  })
+
+  (before, after) = (summarize(small[0], small), summarize(large[0], large))
+  for (was, now) in [
+    (before.overlap, after.overlap),
+    (before.distance else before.overlap, after.distance else after.overlap),
+  ] {
+    expect now.expected.is_near(was.expected + F64(amount), 1e-9 + F64(amount) * 1e-15)
+    expect now.deviation.is_near(was.deviation, 1e-9)
+    expect (now.deviation == 0.0) == (now.below + now.above == 0)
+  }
+}
