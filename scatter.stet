@@ -171,7 +171,7 @@ pub fn compare(
   retries: Size = default_retries,
 ) -> Comparison fails TooLong | OffGround | Overlapping | RetriesExhausted {
   // Comparing two mean distances could overflow, but only with more than 2^32 spans.
-  claim never panics except [draw_below, findings.Ratio.is_below]
+  claim never panics except [draw_below, findings.Ratio.excess]
   claim terminates
   claim if succeeds { result.trials.size == trials and ground.holds(spans) }
   claim if succeeds {

@@ -75,7 +75,11 @@ pub fn summarize(observed: Totals, take trials: List<Totals>) -> Comparison {
 // Values are compared as fractions, since rounding them to floats would make false ties.
 data Ratio { sum: i128, count: Size = 1 } where count >= 1
 
-fn Ratio.is_below(self, other: Ratio) -> Bool { @sum * other.count < other.sum * @count }
+// The numerator of `self - other`, over the product of their counts.
+fn Ratio.excess(self, other: Ratio) -> i128 { @sum * other.count - other.sum * @count }
+
+fn Ratio.is_below(self, other: Ratio) -> Bool { @excess(other) < 0 }
+fn Ratio.minus(self, other: Ratio) -> F64 { F64(@excess(other)) / (F64(@count) * F64(other.count)) }
 fn Ratio.float(self) -> F64 { F64(@sum) / F64(@count) }
 
 fn mean_distance(totals: Totals) -> Ratio? {
@@ -83,6 +87,7 @@ fn mean_distance(totals: Totals) -> Ratio? {
 }
 
 fn Finding.of(observed: Ratio, trials: [Ratio]) -> Finding {
+  require not trials.is_empty()
   claim result.below
     == trials.count(trial => trial.sum * observed.count < observed.sum * trial.count)
   claim result.above
@@ -91,11 +96,15 @@ fn Finding.of(observed: Ratio, trials: [Ratio]) -> Finding {
 
   below = trials.count(trial => trial.is_below(observed))
   above = trials.count(trial => observed.is_below(trial))
-  expected = trials.sum(trial => trial.float()) / F64(trials.size)
-  variance = trials.sum(trial => (trial.float() - expected).powi(2)) / F64(trials.size)
+
+  // The trials may differ by less than a float of their size can hold. So they're only rounded
+  // after the first has been taken from each.
+  offsets = trials.map(trial => trial.minus(trials[0]))
+  mean_offset = offsets.sum() / F64(trials.size)
+  variance = offsets.sum(offset => (offset - mean_offset).powi(2)) / F64(trials.size)
   Finding {
     observed: observed.float(),
-    expected,
+    expected: trials[0].float() + mean_offset,
     deviation: variance.sqrt(),
     below,
     tied: trials.size - below - above,
