@@ -71,7 +71,7 @@ pub fn place(
   claim if is_roomy(ground.stretches(), lengths) { succeeds }
 
   check_lengths(ground, lengths)
-  check_total(ground.stretches(), lengths)
+  check_total(ground, lengths)
   homes = draw_homes(ground.stretches(), lengths, edit source, retries)
   lay_out(ground.stretches(), lengths, homes, edit source)
 }

@@ -1,9 +1,11 @@
 // The stretches where spans may lie.
 
 import ./cover { Cover, are_in_order }
+import ./ranking { Ranking }
 import ./span { Span, covers, crosses, is_clear_around }
 
-pub type Ground { cover: Cover }
+pub type Ground { cover: Cover, ranking: Ranking }
+  claim @ranking.is_of(@cover.spans)
 
 // Returns the `allowed` stretches less the `forbidden` ones, which may come in any order. Allowed
 // stretches that overlap become one. Those that only touch stay apart, so no span is placed across
@@ -26,7 +28,8 @@ pub fn Ground.new(allowed: [Span], forbidden: [Span] = []) -> Ground {
     }
   }
 
-  Ground { cover: Cover.of(allowed).without(Cover.of(forbidden)) }
+  cover = Cover.of(allowed).without(Cover.of(forbidden))
+  Ground { ranking: Ranking(cover.spans), cover }
 }
 
 // Returns the stretches, by track and then by start. No two overlap.
@@ -34,6 +37,13 @@ pub fn Ground.stretches(self) -> [Span] {
   claim are_in_order(result)
 
   @cover.spans
+}
+
+// Returns the stretches by length.
+internal fn Ground.ranked(self) -> read Ranking {
+  claim result.is_of(@stretches())
+
+  @ranking
 }
 
 // Returns the index of the stretch that holds the whole of `span`, if one does.

@@ -12,7 +12,7 @@ pub fn check_lengths(ground: Ground, lengths: [Length]) fails TooLong {
   claim fails == any length in lengths { ground.is_too_short_for(length) }
   claim if fails TooLong(named) { is_first_too_long(named, ground, lengths) }
 
-  longest = ground.stretches().map(stretch => stretch.length()).max() else 0
+  longest = ground.ranked().longest()
   if lengths.find_where(length => length > longest) is some(index) {
     fail TooLong { index, length: lengths[index], longest }
   }
@@ -72,14 +72,14 @@ pub fn check_apart(spans: [Span]) fails Overlapping {
   }
 }
 
-pub fn check_total(stretches: [Span], lengths: [Length]) fails NoRoom {
-  claim fails == (lengths.sum() > stretches.sum(stretch => stretch.length()))
+pub fn check_total(ground: Ground, lengths: [Length]) fails NoRoom {
+  claim fails == (lengths.sum() > ground.room())
   claim if fails NoRoom(sums) {
-    sums.needed == lengths.sum() and sums.available == stretches.sum(stretch => stretch.length())
+    sums.needed == lengths.sum() and sums.available == ground.room()
   }
 
   needed = lengths.sum(length => i128(length))
-  available = stretches.sum(stretch => i128(stretch.length()))
+  available = ground.ranked().units(0, ground.stretches().size)
   if needed > available { fail NoRoom { needed, available } }
 }
 

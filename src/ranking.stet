@@ -1,0 +1,49 @@
+// The stretches by length, longest first. A ground works this out once, so that a layout never has
+// to go through all of its stretches.
+
+import ./span { Length, Span }
+
+// A stretch's rank is its place in this order. `homes` has the index of the stretch at each rank,
+// `lengths` has its length, and `units_before` has the running total of those, starting from 0.
+pub type Ranking {
+  pub readonly homes: List<Int>,
+  pub readonly lengths: List<Length>,
+  units_before: List<i128>,
+}
+  claim @homes.size == @lengths.size and @units_before.size == @lengths.size + 1
+  claim every j in 0..@lengths.size {
+    every i in 0..j { @lengths[i] >= @lengths[j] }
+  }
+  claim every rank, units in @units_before { units == @lengths[..rank].sum() }
+
+pub fn Ranking.new(stretches: [Span]) -> Ranking {
+  claim result.is_of(stretches)
+
+  var homes = List.filled_by(stretches.size, home => home)
+  homes.sort_by_int(home => -stretches[home].length())
+  lengths = homes.map(home => stretches[home].length())
+  var units_before: List<i128> = [0]
+  for rank, length in lengths { units_before.push(units_before[rank] + length) }
+  Ranking { homes, lengths, units_before }
+}
+
+// The length of the longest stretch, or 0 if there are none.
+pub fn Ranking.longest(self) -> Int { @lengths.first() else 0 }
+
+// The number of units in the stretches that rank from `from` up to `to`.
+pub fn Ranking.units(self, from: Size, to: Size) -> i128 {
+  require from <= to <= @lengths.size
+  claim result == @lengths[from..to].sum()
+
+  @units_before[to] - @units_before[from]
+}
+
+// Each of the stretches has one rank.
+pub spec fn Ranking.is_of(self, stretches: [Span]) -> Bool {
+  is_permutation(@homes, range_list(0, stretches.size))
+    and @homes.size == stretches.size
+    and (every rank, home in @homes {
+      0 <= home < stretches.size and @lengths[rank] == stretches[home].length()
+    })
+    and @lengths.sum() == stretches.sum(stretch => stretch.length())
+}
