@@ -30,6 +30,14 @@ pub fn Ranking.new(stretches: [Span]) -> Ranking {
 // The length of the longest stretch, or 0 if there are none.
 pub fn Ranking.longest(self) -> Int { @lengths.first() else 0 }
 
+// The number of stretches that are at least this long, which are those that rank first.
+pub fn Ranking.count_fitting(self, length: Length) -> Size {
+  claim result <= @lengths.size
+  claim every rank, own in @lengths { (own >= length) == (rank < result) }
+
+  @lengths.partition_point(own => own >= length)
+}
+
 // The number of units in the stretches that rank from `from` up to `to`.
 pub fn Ranking.units(self, from: Size, to: Size) -> i128 {
   require from <= to <= @lengths.size
