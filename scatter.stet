@@ -72,7 +72,7 @@ pub fn place(
 
   check_lengths(ground, lengths)
   check_total(ground, lengths)
-  homes = draw_homes(ground.stretches(), lengths, edit source, retries)
+  homes = draw_homes(ground, lengths, edit source, retries)
   lay_out(ground.stretches(), lengths, homes, edit source)
 }
 
@@ -219,9 +219,7 @@ pub fn compare(
     invariant if is_recorded(source) { run.used(draws_since(old source, source), ground, mode) }
 
     spec earlier = draws_of(source)
-    if mode is :across_stretches {
-      homes = draw_homes(ground.stretches(), lengths, edit source, retries)
-    }
+    if mode is :across_stretches { homes = draw_homes(ground, lengths, edit source, retries) }
 
     layout = lay_out(ground.stretches(), lengths, homes, edit source)
     outcomes.push(index.totals(layout))

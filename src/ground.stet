@@ -4,7 +4,7 @@ import ./cover { Cover, are_in_order }
 import ./ranking { Ranking }
 import ./span { Span, covers, crosses, is_clear_around }
 
-pub type Ground { cover: Cover, ranking: Ranking }
+pub type Ground { cover: Cover, ranking: Frozen<Ranking> }
   claim @ranking.is_of(@cover.spans)
 
 // Returns the `allowed` stretches less the `forbidden` ones, which may come in any order. Allowed
@@ -29,7 +29,7 @@ pub fn Ground.new(allowed: [Span], forbidden: [Span] = []) -> Ground {
   }
 
   cover = Cover.of(allowed).without(Cover.of(forbidden))
-  Ground { ranking: Ranking(cover.spans), cover }
+  Ground { ranking: Frozen.of(Ranking(cover.spans)), cover }
 }
 
 // Returns the stretches, by track and then by start. No two overlap.
@@ -40,7 +40,7 @@ pub fn Ground.stretches(self) -> [Span] {
 }
 
 // Returns the stretches by length.
-internal fn Ground.ranked(self) -> read Ranking {
+internal fn Ground.ranked(self) -> Frozen<Ranking> {
   claim result.is_of(@stretches())
 
   @ranking

@@ -3,7 +3,7 @@
 import ./failures { NoRoom, OffGround, Overfull, Overlapping, RetriesExhausted, TooLong }
 import ./ground { Ground }
 import ./loads { are_at_home, have_room, is_roomy, load, share, stuck_is_not_roomy }
-import ./rooms { Rooms }
+import ./picker { Picker }
 import ./source { Source, draws_of, draws_since, is_recorded }
 import ./span { Length, Span, none_overlap }
 
@@ -85,11 +85,13 @@ pub fn check_total(ground: Ground, lengths: [Length]) fails NoRoom {
 
 // Returns a random stretch for each length, such that every stretch has room for its spans.
 pub fn draw_homes(
-  stretches: [Span],
+  ground: Ground,
   lengths: [Length],
   edit source: any Source,
   retries: Size,
 ) -> List<Size> fails RetriesExhausted {
+  spec stretches = ground.stretches()
+
   proved require lengths.is_empty() or not stretches.is_empty()
   claim if succeeds {
     result.size == lengths.size and every home in result { home < stretches.size }
@@ -107,18 +109,20 @@ pub fn draw_homes(
   for tried in 0..=retries {
     invariant tried == 0 or not is_roomy(stretches, lengths)
 
-    if attempt(stretches, lengths, longest_first, edit source) is some(homes) { return homes }
+    if attempt(ground, lengths, longest_first, edit source) is some(homes) { return homes }
   }
 
   fail RetriesExhausted { retries }
 }
 
 fn attempt(
-  stretches: [Span],
+  ground: Ground,
   lengths: [Length],
   longest_first: [Int],
   edit source: any Source,
 ) -> List<Size>? {
+  spec stretches = ground.stretches()
+
   proved require lengths.is_empty() or not stretches.is_empty()
   proved require is_permutation(longest_first, range_list(0, lengths.size))
   proved require every i in longest_first { 0 <= i < lengths.size }
@@ -138,21 +142,25 @@ fn attempt(
   }
 
   first = longest_first.first() else return []
-  var rooms = Rooms(stretches, lengths[first]), homes = List.filled(lengths.size, Size(0))
+  ranking = ground.ranked()
+  var picker = Picker(ranking, lengths.size, lengths[first])
+  var homes = List.filled(lengths.size, Size(0))
+  spec var free = stretches.map(stretch => Int(stretch.length()))
   for done, i in longest_first {
     // The room that's gone is what the spans so far have taken, in each stretch and in all.
-    invariant every home, room in rooms.free() {
+    invariant every home, room in free {
       room >= 0
         and room == stretches[home].length() - load(longest_first[..done], lengths, homes, home)
     }
 
-    invariant rooms.free().sum()
+    invariant free.sum()
       == stretches.sum(stretch => stretch.length())
         - longest_first[..done].sum(k => lengths.get(k) else 0)
 
-    proof stuck_is_not_roomy(stretches, lengths, rooms.free(), longest_first, done)
+    proof stuck_is_not_roomy(stretches, lengths, free, longest_first, done)
     spec before = homes
-    homes[i] = try rooms.reserve(lengths[i], edit source)
+    homes[i] = ranking.homes[try picker.reserve(lengths[i], edit source)]
+    spec free = free.with_item_at(homes[i], free[homes[i]] - lengths[i])
 
     // The earlier spans keep their homes.
     prove every home in 0..stretches.size {

@@ -1,9 +1,8 @@
-// Picks stretches for spans at random, by the room that each stretch has left.
+// The room that's left in the stretches that already have a span.
 
 part tree
 
-import ./source { Source, draw_below, draws_of, draws_since, is_recorded }
-import ./span { Length, Span, lengths_of }
+import ./span { Length }
 
 // A binary tree with a leaf for each stretch, so that a pick takes logarithmic time. The root is
 // node 1, node i's children are 2i and 2i + 1, and the second half of the nodes are the leaves.
@@ -16,49 +15,30 @@ pub type Rooms { nodes: List<Node>, length: Length }
 // Totals for the stretches below a node.
 data Node { open_count: Size = 0, open_room: i128 = 0, most_shut_room: Int = 0 }
 
-// Starts with empty stretches, for spans that are no longer than `longest`.
-pub fn Rooms.new(stretches: [Span], longest: Length) -> Rooms {
-  require not stretches.is_empty()
-  claim result.stretch_count() == stretches.size and result.longest() == longest
-  claim result.free() == lengths_of(stretches)
+// Starts with `count` stretches that have no room, for spans that are no longer than `longest`.
+pub fn Rooms.new(count: Size, longest: Length) -> Rooms {
+  require count >= 1
+  claim result.stretch_count() == count and result.longest() == longest
+  claim every room in result.free() { room == 0 }
 
-  var nodes = List.filled(stretches.size, Node {})
-  for stretch in stretches {
-    invariant every at in stretches.size..nodes.size {
-      nodes[at].is_leaf(longest) and nodes[at].room() == stretches[at - stretches.size].length()
-    }
-
-    nodes.push(Node.leaf(stretch.length(), longest))
-  }
-
-  spec leaves = nodes[stretches.size..]
-  for at in reverse 1..stretches.size {
-    invariant nodes.size == 2 * stretches.size and nodes[stretches.size..] == leaves
-    invariant every k in at..nodes.size { is_sound(nodes, k, longest) }
-
-    proof parent_is_sound(nodes, at, longest)
-    nodes[at] = Node.over(nodes[2 * at], nodes[2 * at + 1])
-  }
-
-  Rooms { nodes, length: longest }
+  Rooms { nodes: List.filled(2 * count, Node {}), length: longest }
 }
 
-// Takes room for a span, and returns the index of its stretch, or none if no stretch has the room.
-// Each stretch's chance is in proportion to the places where the span could start in its room.
-// Spans have to come longest first, since a shorter one can then only open more stretches.
-pub fn Rooms.reserve(edit self, length: Length, edit source: any Source) -> Size? {
-  require length <= @length
-  claim @stretch_count() == (old self).stretch_count()
-  claim @longest() == length
-  claim (result is none) == every room in (old self).free() { room < length }
-  claim if result is some(index) {
-    index < @stretch_count()
-      and (old self).free()[index] >= length
-      and @free() == (old self).free().with_item_at(index, (old self).free()[index] - length)
-  }
+// Gives a stretch this much room.
+pub fn Rooms.put(edit self, index: Size, room: Int) {
+  require index < @stretch_count(), room >= 0
+  claim @stretch_count() == (old self).stretch_count() and @longest() == (old self).longest()
+  claim @free() == (old self).free().with_item_at(index, room)
 
-  claim draws_of(old source).is_prefix_of(draws_of(source))
-  claim if is_recorded(source) and result is not none { draws_since(old source, source).size >= 1 }
+  @set_room(@stretch_count() + index, room)
+}
+
+// Moves on to a span of this length, and returns the number of places where it could start.
+pub fn Rooms.open_for(edit self, length: Length) -> i128 {
+  require length <= @length
+  claim @stretch_count() == (old self).stretch_count() and @free() == (old self).free()
+  claim @longest() == length and result == @starts() and result >= 0
+  claim (result == 0) == every room in @free() { room < length }
 
   @length = length
   while @nodes[1].most_shut_room >= length {
@@ -69,21 +49,29 @@ pub fn Rooms.reserve(edit self, length: Length, edit source: any Source) -> Size
   }
 
   proof root_covers_all(@nodes)
-  if @nodes[1].open_count == 0 { return none }
+  @nodes[1].starts(length)
+}
 
-  var pick = draw_wide(edit source, @nodes[1].starts(length)), at = 1
+// Takes room for the span from the stretch with the place numbered `start`, and returns its index.
+pub fn Rooms.reserve(edit self, start: i128) -> Size {
+  proved require 0 <= start < @starts()
+  claim @stretch_count() == (old self).stretch_count() and @longest() == (old self).longest()
+  claim result < @stretch_count() and (old self).free()[result] >= @longest()
+  claim @free() == (old self).free().with_item_at(result, (old self).free()[result] - @longest())
+
+  var rest = start, at = 1
   while at < @stretch_count() {
-    invariant 1 <= at < @nodes.size and 0 <= pick < starts_in(@nodes[at], length)
+    invariant 1 <= at < @nodes.size and 0 <= rest < starts_in(@nodes[at], @length)
 
     at *= 2
-    left_starts = @nodes[at].starts(length)
-    if pick >= left_starts {
-      pick -= left_starts
+    left_starts = @nodes[at].starts(@length)
+    if rest >= left_starts {
+      rest -= left_starts
       at += 1
     }
   }
 
-  @set_room(at, Int(@nodes[at].open_room) - length)
+  @set_room(at, Int(@nodes[at].open_room) - @length)
   at - @stretch_count()
 }
 
@@ -95,6 +83,9 @@ pub spec fn Rooms.free(self) -> List<Int> { @nodes[@nodes.size / 2..].map(leaf =
 
 // The longest span that may come next.
 pub spec fn Rooms.longest(self) -> Int { @length }
+
+// The number of places where a span of that length could start.
+pub spec fn Rooms.starts(self) -> Int { starts_in(@nodes[1], @length) }
 
 spec fn Rooms.shut_count(self) -> Int {
   @nodes[@nodes.size / 2..].count(leaf => leaf.open_count == 0)
@@ -156,18 +147,4 @@ fn Node.starts(self, length: Length) -> i128 {
   claim result == starts_in(self, length)
 
   @open_room - i128(@open_count) * (length - 1)
-}
-
-// Many long tracks can have more places than an Int can count, as with years in nanoseconds. Those
-// take the remainder of 124 random bits, whose bias is under 2^-29 even for 2^32 stretches.
-fn draw_wide(edit source: any Source, n: i128) -> i128 {
-  proved require n >= 1
-  claim 0 <= result < n
-  claim draws_of(old source).is_prefix_of(draws_of(source))
-  claim if is_recorded(source) { draws_since(old source, source).size >= 1 }
-
-  if Int.of(n) is some(narrow) { return draw_below(edit source, narrow) }
-  high = draw_below(edit source, 1 << 62)
-  low = draw_below(edit source, 1 << 62)
-  (i128(high) * (1 << 62) + low) % n
 }

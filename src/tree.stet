@@ -30,14 +30,6 @@ spec fn adds_up(nodes: [Node], at: Int) -> Bool {
       == max(nodes[2 * at].most_shut_room, nodes[2 * at + 1].most_shut_room)
 }
 
-proof fn parent_is_sound(nodes: [Node], at: Int, length: Int) {
-  require at >= 1, is_sound(nodes, 2 * at, length), is_sound(nodes, 2 * at + 1, length)
-
-  spec count = nodes[2 * at].open_count + nodes[2 * at + 1].open_count
-  claim count * length <= nodes[2 * at].open_room + nodes[2 * at + 1].open_room
-  claim count <= count * at <= nodes.size
-}
-
 // So if the root has no open stretch, and no shut one that's long enough, then no leaf has.
 proof fn root_covers_all(nodes: [Node]) {
   require nodes.size >= 2, nodes.size % 2 == 0, every at in 1..nodes.size / 2 { adds_up(nodes, at) }

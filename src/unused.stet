@@ -6,13 +6,14 @@ import ./span { Length }
 
 // The ranks are halved as in a binary tree, in which a block at level k has 2^k of them. The
 // ranking gives a block's totals, and `used` has what to take off those, if there's anything.
+// Only the first block of each pair is ever looked at, so those with odd indexes aren't kept.
 // `length` is the last one that was asked for, and the first `fitting` stretches are that long.
-pub type Unused { ranking: read Ranking, used: Map<Block, Used>, length: Length, fitting: Size }
+pub type Unused { ranking: Frozen<Ranking>, used: Map<Block, Used>, length: Length, fitting: Size }
 
 data Block { level: Int, index: Int }
 data Used { count: Size = 0, units: i128 = 0 }
 
-pub fn Unused.new(ranking: Ranking, longest: Length) -> Unused {
+pub fn Unused.new(ranking: Frozen<Ranking>, longest: Length) -> Unused {
   Unused { ranking, used: Map(), length: longest, fitting: ranking.count_fitting(longest) }
 }
 
@@ -38,7 +39,9 @@ pub fn Unused.remove(edit self, start: i128) -> Size {
   }
 
   for level in 0..=@top_level() {
-    edit used = @used.get_or_insert(Block { level, index: rank >> level }, Used {})
+    index = rank >> level
+    if index % 2 == 1 { continue }
+    edit used = @used.get_or_insert(Block { level, index }, Used {})
     used.count += 1
     used.units += @ranking.lengths[rank]
   }

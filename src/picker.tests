@@ -1,5 +1,6 @@
 import random
 import ../tests/model { Scripted }
+import ./span { Span }
 
 // Gives one chosen answer, and notes how many there were to choose from.
 type Fixed { answer: Int, choices: Int = 0 }
@@ -19,30 +20,31 @@ test "a stretch gets one draw for each start in its room" (
   lengths: Sizes,
   seed: Int,
 ) {
-  stretches = List.filled_by(sizes.size, track => Span(track, 0, sizes[track]))
-  var rooms = Rooms(stretches, 12), free = sizes.map(size => Int(size)), rng = random.new(seed)
+  ranking = Frozen.of(Ranking(List.filled_by(sizes.size, track => Span(track, 0, sizes[track]))))
+  var picker = Picker(ranking, lengths.size, 12), rng = random.new(seed)
+  var free = sizes.map(size => Int(size))
   for length in reverse lengths.sorted() {
     starts = free.map(room => max(0, room - length + 1))
     var picks = List.filled(sizes.size, 0)
     for answer in 0..starts.sum() {
-      var trial = copy rooms, source = Fixed { answer }
-      picks[trial.reserve(length, edit source) else panic("there is room")] += 1
+      var trial = copy picker, source = Fixed { answer }
+      picks[ranking.homes[trial.reserve(length, edit source) else panic("there is room")]] += 1
       expect source.choices == starts.sum()
     }
 
     expect picks == starts
-    home = rooms.reserve(length, edit rng)
-    expect (home is none) == (starts.sum() == 0)
-    if home is some(index) { free[index] -= length }
+    picked = picker.reserve(length, edit rng)
+    expect (picked is none) == (starts.sum() == 0)
+    if picked is some(rank) { free[ranking.homes[rank]] -= length }
   }
 }
 
 test "stretches with more room in all than an Int holds get their shares" {
   far = (1 << 62) - 1
-  stretches = [Span(0, -far, far), Span(1, 0, far), Span(2, -far, far)]
-  var rooms = Rooms(stretches, 1), rng = random.new(1), picks = [0; 3]
+  ranking = Frozen.of(Ranking([Span(0, -far, far), Span(1, 0, far), Span(2, -far, far)]))
+  var picker = Picker(ranking, 5000, 1), rng = random.new(1), picks = [0; 3]
   for _ in 0..5000 {
-    picks[rooms.reserve(1, edit rng) else panic("there is room")] += 1
+    picks[ranking.homes[picker.reserve(1, edit rng) else panic("there is room")]] += 1
   }
 
   // Each limit is over four standard deviations.

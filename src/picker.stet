@@ -1,0 +1,54 @@
+// Picks stretches for spans at random, by the room that each stretch has left. Its time and memory
+// depend on the number of spans, and only on the logarithm of the number of stretches.
+
+import ./ranking { Ranking }
+import ./rooms { Rooms }
+import ./source { Source, draw_below, draws_of, draws_since, is_recorded }
+import ./span { Length }
+import ./unused { Unused }
+
+// A stretch moves from `unused` to `used` with its first span. `ranks` has the rank of each stretch
+// that has moved, by its index in `used`.
+pub type Picker { ranking: Frozen<Ranking>, unused: Unused, used: Rooms, ranks: List<Size> }
+
+// Starts with empty stretches, for up to `count` spans that are no longer than `longest`.
+pub fn Picker.new(ranking: Frozen<Ranking>, count: Size, longest: Length) -> Picker {
+  require count >= 1 and not ranking.lengths.is_empty()
+
+  used = Rooms(min(count, ranking.lengths.size), longest)
+  Picker { ranking, unused: Unused(ranking, longest), used, ranks: [] }
+}
+
+// Takes room for a span, and returns the rank of its stretch, or none if no stretch has the room.
+// Each stretch's chance is in proportion to the places where the span could start in its room.
+// Spans have to come longest first, since a shorter one can then only open more stretches.
+pub fn Picker.reserve(edit self, length: Length, edit source: any Source) -> Size? {
+  claim draws_of(old source).is_prefix_of(draws_of(source))
+  claim if is_recorded(source) and result is not none { draws_since(old source, source).size >= 1 }
+
+  in_used = @used.open_for(length)
+  in_unused = @unused.open_for(length)
+  if in_used + in_unused == 0 { return none }
+
+  start = draw_wide(edit source, in_used + in_unused)
+  if start < in_used { return @ranks[@used.reserve(start)] }
+
+  rank = @unused.remove(start - in_used)
+  @used.put(@ranks.size, @ranking.lengths[rank] - length)
+  @ranks.push(rank)
+  rank
+}
+
+// Many long tracks can have more places than an Int can count, as with years in nanoseconds. Those
+// take the remainder of 124 random bits, whose bias is under 2^-29 even for 2^32 stretches.
+fn draw_wide(edit source: any Source, n: i128) -> i128 {
+  proved require n >= 1
+  claim 0 <= result < n
+  claim draws_of(old source).is_prefix_of(draws_of(source))
+  claim if is_recorded(source) { draws_since(old source, source).size >= 1 }
+
+  if Int.of(n) is some(narrow) { return draw_below(edit source, narrow) }
+  high = draw_below(edit source, 1 << 62)
+  low = draw_below(edit source, 1 << 62)
+  (i128(high) * (1 << 62) + low) % n
+}
