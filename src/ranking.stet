@@ -20,10 +20,16 @@ pub fn Ranking.new(stretches: [Span]) -> Ranking {
   claim result.is_of(stretches)
 
   var homes = List.filled_by(stretches.size, home => home)
+  prove homes == range_list(0, stretches.size)
   homes.sort_by_int(home => -stretches[home].length())
   lengths = homes.map(home => stretches[home].length())
   var units_before: List<i128> = [0]
-  for rank, length in lengths { units_before.push(units_before[rank] + length) }
+  for rank, length in lengths {
+    invariant 0 <= units_before[rank] <= rank * Int.max_value()
+
+    units_before.push(units_before[rank] + length)
+  }
+
   Ranking { homes, lengths, units_before }
 }
 

@@ -37,7 +37,8 @@ pub fn Rooms.put(edit self, index: Size, room: Int) {
 pub fn Rooms.open_for(edit self, length: Length) -> i128 {
   require length <= @length
   claim @stretch_count() == (old self).stretch_count() and @free() == (old self).free()
-  claim @longest() == length and result == @starts() and result >= 0
+  claim @longest() == length and result == @starts()
+  claim 0 <= result <= 2 * @stretch_count() * Int.max_value()
   claim (result == 0) == every room in @free() { room < length }
 
   @length = length
@@ -49,6 +50,7 @@ pub fn Rooms.open_for(edit self, length: Length) -> i128 {
   }
 
   proof root_covers_all(@nodes)
+  proof if @nodes[1].open_count > 0 { open_node_has_open_leaf(@nodes, 1, length) }
   @nodes[1].starts(length)
 }
 

@@ -38,3 +38,20 @@ proof fn root_covers_all(nodes: [Node]) {
       and nodes[at].most_shut_room <= nodes[1].most_shut_room
   }
 }
+
+// And if a node has an open stretch, then some leaf has the room.
+proof fn open_node_has_open_leaf(nodes: [Node], at: Int, length: Int) {
+  require nodes.size % 2 == 0, every k in 1..nodes.size / 2 { adds_up(nodes, k) }
+  require every k in 1..nodes.size { is_sound(nodes, k, length) }
+  require 1 <= at < nodes.size, nodes[at].open_count > 0
+  decreases nodes.size - at
+  claim any k in nodes.size / 2..nodes.size { nodes[k].room() >= length }
+
+  if at < nodes.size / 2 {
+    open_node_has_open_leaf(
+      nodes,
+      if nodes[2 * at].open_count > 0 { 2 * at } else { 2 * at + 1 },
+      length,
+    )
+  }
+}
