@@ -39,6 +39,8 @@ proof fn halves_add_up(free: [Int], level: Int, index: Int, length: Int) {
       + starts_among(part_of(free, level, 2 * index + 1), length)
 }
 
+// Among the ranks from `from` up to `to`, the unused stretches that fit have `units` in all, and
+// each has `length - 1` fewer places than units.
 proof fn starts_by_totals(
   lengths: [Length],
   free: [Int],
@@ -100,15 +102,10 @@ proof fn tallies_one_more(
     }
   } by {
     prove (index == rank >> level) == (edge(level, index) <= rank < edge(level, index + 1))
-    prove part_of(free.with_item_at(rank, 0), level, index)
-      == if index == rank >> level {
-        part_of(free, level, index).with_item_at(rank - edge(level, index), 0)
-      } else {
-        part_of(free, level, index)
-      }
   }
 }
 
+// This rules out overflow.
 proof fn totals_are_bounded(
   used: Map<Block, Used>,
   level: Int,
@@ -125,9 +122,5 @@ proof fn totals_are_bounded(
   spec totals = used.get(Block { level, index }) else Used {}
   claim totals.count <= free.size and 0 <= totals.units <= free.size * Int.max_value()
 
-  (whole, left) = (part_of(lengths, level, index), part_of(free, level, index))
-  prove has_totals(totals, whole, left)
-  prove 0 <= left.sum() <= whole.sum()
-  prove every length in whole { length <= Int.max_value() }
-  sum_bounds(whole, length => length, 0, Int.max_value())
+  sum_bounds(part_of(lengths, level, index), length => length, 0, Int.max_value())
 }

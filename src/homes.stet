@@ -157,10 +157,8 @@ fn attempt(
       == stretches.sum(stretch => stretch.length())
         - longest_first[..done].sum(k => lengths.get(k) else 0)
 
-    invariant free.size == stretches.size and picker.free.size == stretches.size
     invariant every rank, home in ranking.homes { picker.free[rank] == free[home] }
     invariant picker.expects(longest_first.size - done)
-    invariant done == longest_first.size or lengths[longest_first[done]] <= picker.longest()
 
     proof stuck_is_not_roomy(stretches, lengths, free, longest_first, done)
     spec before = homes

@@ -43,7 +43,6 @@ pub fn Rooms.open_for(edit self, length: Length) -> i128 {
 
   @length = length
   while @nodes[1].most_shut_room >= length {
-    invariant @length == length and @nodes.size == old @nodes.size and @free() == (old self).free()
     decreases @shut_count()
 
     @open_one()

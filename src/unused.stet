@@ -96,7 +96,6 @@ fn Unused.find(self, start: i128) -> Size {
     invariant 0 <= index and 0 <= rest < starts_among(part_of(@free, level, index), @length)
 
     proof halves_add_up(@free, level, index, @length)
-    prove index <= edge(level, 2 * index) < @free.size
     index *= 2
     left_starts = @starts(Block { level, index })
     if rest >= left_starts {
