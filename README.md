@@ -41,12 +41,14 @@ demo/main.stet is a longer example, which draws its layouts. Build it with `stet
 
 A layout lists its spans in the order that you gave them. In place of a `random.Rng`, you can pass a type of your own that's a `scatter.Source`, whose `below(n)` returns a fair number from 0 to `n - 1`.
 
-Across stretches, the longest span goes first, and picks a stretch in proportion to the places where it could start in the room that's left. If a span finds no room, they all start again, up to 100 times, or as many as `retries` says. Within each stretch all placements are then equally likely, but **whole layouts aren't exactly so**, least of all on crowded ground.
+Across stretches, the longest span goes first, and picks a stretch in proportion to the places where it could start in the room that's left. If a span finds no room, they all start again, up to 100 times, or as many as `retries` says. Within each stretch all placements are then equally likely, but **whole layouts aren't**. Stretches that can only hold a span or two get less than their share, and more so as the ground fills.
 
 ## Reading a comparison
 It has a finding for each of `overlap` (units), `hits` (spans that overlap a target) and `distance` (the mean, over spans whose track has a target). A finding has the `observed` value, and the mean (`expected`) and `deviation` of the trials. A small `p_high()` says that the value is higher than chance would give, and a small `p_low()` that it's lower. So spans that follow the targets have a small `overlap.p_high()` or `distance.p_low()`.
 
 Each p-value is one-sided, and is (1 + the trials that were at least as extreme) / (1 + the trials). Choose the one that you'll use before you look. The shuffles treat spans as unrelated to each other, so spans that come in bursts can look more significant than they are.
+
+**`:across_stretches` can report a pattern that isn't there, if the targets favor short stretches or long ones.** In one experiment, 1,000 spans filled a tenth of the ground, and the targets covered its short stretches. Layouts that were drawn with equal chances got p ≤ 0.05 in 70 runs out of 100. With targets that were unrelated to the stretches' lengths, it was 4. `:within_stretch` has no such bias, so use it if you're in doubt.
 
 ## Failures
 | Failure | Meaning |
@@ -76,7 +78,8 @@ Only tested, mostly against slow models or with scripted random numbers:
 - The number of attempts before `RetriesExhausted`, and that retries help on crowded ground, where a call may fail although a layout exists.
 - That `compare` picks the same stretches as `shuffle_across` would, and that a seed always gives the same layouts.
 - A finding's `observed`, `expected` and `deviation`, the defaults of 999 trials and 100 retries, and the failures' messages.
+- That the time for a layout hardly grows with the number of stretches.
 
 The proofs take the claims of Stet's own libraries as given, and don't show that a source is fair. The claims about random numbers are proved for any source that keeps a record of them, which only proofs can read, so the code can't treat other sources differently. A `random.Rng` keeps no record, which is why `stet prove` also calls those claims "empty" in the demo.
 
-On one core, 999 trials of 10,000 spans took 1 to 3 seconds, and one trial of a million took 1 to 2.
+Make a `Ground` once and keep it, since that's where the stretches are sorted. On one core, 999 trials of 10,000 spans took about a second within stretches. Across them it took 1.4 seconds on 24 stretches, and 10 on 100,000. With 100 spans on a million stretches, it took 0.15.
