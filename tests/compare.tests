@@ -129,3 +129,11 @@ test "the deviation of the distance doesn't depend on how far off the target is"
 
   expect (deviations[1] - deviations[0]).abs() < 1e-9
 }
+
+// There are 76 layouts, and 2 of them overlap by 10, so the exact p-value is 0.026.
+test "two spans that fill one of two stretches are as rare as they are among all layouts" {
+  var rng = random.new(1)
+  (ground, spans) = (Ground([Span(0, 0, 10), Span(1, 0, 10)]), [Span(0, 0, 5), Span(0, 5, 10)])
+  found = compare(ground, spans, [Span(0, 0, 10)], :across_stretches, edit rng, trials: 9999)
+  expect 0.018 <= found.overlap.p_high() <= 0.036
+}
