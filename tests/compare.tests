@@ -137,3 +137,24 @@ test "two spans that fill one of two stretches are as rare as they are among all
   found = compare(ground, spans, [Span(0, 0, 10)], :across_stretches, edit rng, trials: 9999)
   expect 0.018 <= found.overlap.p_high() <= 0.036
 }
+
+test "crowded ground gets an answer" {
+  var rng = random.new(1)
+  days = List.filled_by(250, d => Span(0, 1440 * d, 1440 * d + 480))
+  mornings = days.map(day => Span(0, day.start, day.start + 240))
+  spans = days.flat_map(day => [(0, 200), (200, 350), (350, 470)].map(((from, to)) => {
+    Span(0, day.start + from, day.start + to)
+  }))
+
+  overlap = compare(Ground(days), spans, mornings, :across_stretches, edit rng).overlap
+  expect overlap.observed == 60_000.0 and overlap.expected.is_near(58_750.0, 50.0)
+  expect overlap.p_high() == 0.001
+}
+
+test "the only layout that there is can be compared" {
+  var rng = random.new(1)
+  spans = [Span(0, 0, 7), Span(1, 0, 3)]
+  overlap = compare(Ground(spans), spans, [Span(1, 0, 3)], :across_stretches, edit rng).overlap
+  expect overlap.observed == 3.0 and overlap.expected == 3.0 and overlap.deviation == 0.0
+  expect overlap.p_high() == 1.0 and overlap.p_low() == 1.0
+}
