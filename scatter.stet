@@ -196,9 +196,9 @@ pub fn compare(
   }
 
   claim if fails RetriesExhausted(spent) { spent.retries == retries }
-  claim if ground.holds(spans) and none_overlap(spans) {
-    if mode is :within_stretch or is_roomy(ground.stretches(), lengths_of(spans)) { succeeds }
-  }
+
+  // Any layout can be compared.
+  claim succeeds == (ground.holds(spans) and none_overlap(spans))
 
   lengths = spans.map(span => span.length())
   check_lengths(ground, lengths)
