@@ -1,0 +1,22 @@
+type Home = Int where 0 <= it <= 3
+type Spans = List<(Length, Home)> where it.size >= 1
+
+test "each stretch has the spans that were last moved there" (
+  spans: Spans,
+  moves: List<(u8, Home)>,
+) {
+  lengths = spans.map(span => span.0)
+  var homes = spans.map(span => Size(span.1))
+  var occupancy = Occupancy(lengths, homes)
+  for (pick, to) in moves {
+    span = Int(pick) % spans.size
+    occupancy.move(span, to)
+    homes[span] = to
+    expect occupancy.homes == homes and occupancy.tenants.size == Set.of(homes).size
+    for home in 0..=3 {
+      members = List.filled_by(spans.size, i => Size(i)).filter(i => homes[i] == home)
+      expect occupancy.tenants_of(home).members.sorted() == members
+      expect occupancy.tenants_of(home).load == members.sum(i => i128(lengths[i]))
+    }
+  }
+}
