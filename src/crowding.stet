@@ -6,6 +6,11 @@ import ./span { Length }
 // What that number depends on: the stretch's length, its free units and its number of spans.
 pub data Crowding { size: Length, free: Int, count: Size }
 
+// Returns none if spans that are `load` long in all would overfill the stretch.
+pub fn Crowding.of(size: Length, load: i128, count: Size) -> Crowding? {
+  if load <= size { Crowding { size, free: Int(size - load), count } } else { none }
+}
+
 // From here on, the terms that `stirling_rest` leaves out come to less than 1e-13.
 const stirling_from = 16
 

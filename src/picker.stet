@@ -3,7 +3,7 @@
 
 import ./ranking { Ranking }
 import ./rooms { Rooms }
-import ./source { Source, draw_below, draws_of, draws_since, is_recorded }
+import ./source { Source, draw_wide, draws_of, draws_since, is_recorded }
 import ./span { Length }
 import ./unused { Unused }
 
@@ -82,18 +82,4 @@ pub fn Picker.reserve(edit self, length: Length, edit source: any Source) -> Siz
 
   @free = proof_only(@free.with_item_at(rank, @free[rank] - length))
   rank
-}
-
-// Many long tracks can have more places than an Int can count, as with years in nanoseconds. Those
-// take the remainder of 124 random bits, whose bias is under 2^-29 even for 2^32 stretches.
-fn draw_wide(edit source: any Source, n: i128) -> i128 {
-  proved require n >= 1
-  claim 0 <= result < n
-  claim draws_of(old source).is_prefix_of(draws_of(source))
-  claim if is_recorded(source) { draws_since(old source, source).size >= 1 }
-
-  if Int.of(n) is some(narrow) { return draw_below(edit source, narrow) }
-  high = draw_below(edit source, 1 << 62)
-  low = draw_below(edit source, 1 << 62)
-  (i128(high) * (1 << 62) + low) % n
 }

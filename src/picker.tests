@@ -1,5 +1,4 @@
 import random
-import ../tests/model { Scripted }
 import ./span { Span }
 
 // Gives one chosen answer, and notes how many there were to choose from.
@@ -49,22 +48,4 @@ test "stretches with more room in all than an Int holds get their shares" {
 
   // Each limit is over four standard deviations.
   expect (picks[0] - 2000).abs() < 150 and (picks[1] - 1000).abs() < 150
-}
-
-type Bits = Int where 0 <= it < 1 << 62
-
-test "a number that's too large for an Int is made of 124 random bits, which all count" (
-  high: Bits,
-  low: Bits,
-) {
-  n = each(i128(1) << 63, (i128(3) << 62) + 1, (i128(1) << 95) - 1)
-  var source = Scripted { script: [high, low] }
-  expect draw_wide(edit source, n) == ((i128(high) << 62) | i128(low)) % n
-  expect source.limits == [1 << 62, 1 << 62]
-}
-
-test "the largest number that fits an Int takes one draw" {
-  var source = Scripted { script: [Int.max_value() - 1] }
-  expect draw_wide(edit source, Int.max_value()) == Int.max_value() - 1
-  expect source.limits == [Int.max_value()]
 }

@@ -43,6 +43,25 @@ pub fn draw_below(edit source: any Source, n: Int) -> Int {
   number
 }
 
+// Many long tracks can have more places than an Int can count, as with years in nanoseconds. Those
+// take the remainder of 124 random bits, whose bias is under 2^-29 even for 2^32 stretches.
+pub fn draw_wide(edit source: any Source, n: i128) -> i128 {
+  proved require n >= 1
+  claim 0 <= result < n
+  claim draws_of(old source).is_prefix_of(draws_of(source))
+  claim if is_recorded(source) { draws_since(old source, source).size >= 1 }
+
+  if Int.of(n) is some(narrow) { return draw_below(edit source, narrow) }
+  high = draw_below(edit source, 1 << 62)
+  low = draw_below(edit source, 1 << 62)
+  (i128(high) * (1 << 62) + low) % n
+}
+
+// Returns a number that's above 0 and at most 1, so that it has a logarithm.
+pub fn draw_fraction(edit source: any Source) -> F64 {
+  F64(draw_below(edit source, 1 << 53) + 1) / F64(1 << 53)
+}
+
 pub spec fn is_recorded<S: Source>(_source: S) -> Bool { S.records_draws() }
 
 // Every draw so far, in order, if the source keeps a record.

@@ -1,0 +1,106 @@
+// One random move of a span to another stretch, which keeps all valid layouts equally likely.
+//
+// The span is offered a stretch, and some of the spans there are drawn to go back in its place:
+// about as many as it would land on. So spans can swap stretches that have no room for one more,
+// and a long span isn't shut out by many short ones. The trade is then accepted with a chance that
+// makes it just as frequent as its reverse, which is the rule of Metropolis and Hastings.
+
+import ./crowding { Crowding }
+import ./ground { Ground }
+import ./occupancy { Occupancy }
+import ./ranking { Ranking }
+import ./source { Source, draw_fraction, draw_wide }
+import ./span { Length }
+
+// How one span makes its trades. None of this may depend on where the spans are, since a trade's
+// reverse has to be made in the same way.
+//
+// It's offered one of the `fitting` stretches that are long enough, by a lottery. Each has a ticket
+// for every place where the span could start, and `bonus` more. Without those, a huge stretch that
+// another span fills would get every offer.
+pub type Trader { span: Size, length: Length, most_displaced: Size, fitting: Size, bonus: i128 }
+
+// `span` is the span's index. A trade that would displace more than `most_displaced` isn't made.
+pub fn Trader.new(ranking: Ranking, span: Size, length: Length, most_displaced: Size) -> Trader {
+  require length <= ranking.longest()
+
+  fitting = ranking.count_fitting(length)
+  starts = ranking.units(0, fitting) - i128(fitting) * (length - 1)
+
+  // The bonuses come to a quarter of the tickets.
+  Trader { span, length, most_displaced, fitting, bonus: starts / (3 * i128(fitting)) }
+}
+
+pub fn Trader.try_trade(self, ground: Ground, edit occupancy: Occupancy, edit source: any Source) {
+  from = occupancy.homes[@span]
+  to = @draw_offer(ground.ranked(), edit source)
+  if to == from { return }
+
+  (here, there) = (occupancy.tenants_of(from), occupancy.tenants_of(to))
+  here_now = Crowding.of(ground.stretches()[from].length(), here.load, here.members.size)
+    else panic("overfull")
+  there_now = Crowding.of(ground.stretches()[to].length(), there.load, there.members.size)
+    else panic("overfull")
+  log_missed_there = @log_missed(there_now.size)
+  displaced = @draw_displaced(there.members, log_missed_there, edit source) else return
+  gain = @length - displaced.sum(span => i128(occupancy.lengths[span]))
+  here_then =
+    Crowding.of(here_now.size, here.load - gain, here_now.count - 1 + displaced.size) else return
+  there_then =
+    Crowding.of(there_now.size, there.load + gain, there_now.count + 1 - displaced.size) else return
+
+  log_odds = (there_then.log_share() - there_now.log_share())
+    + (here_then.log_share() - here_now.log_share())
+    + (F64(here_now.count) * @log_missed(here_now.size) - F64(there_then.count) * log_missed_there)
+  odds = log_odds.exp() * @fair_share(there_now.size) / @fair_share(here_now.size)
+  if draw_fraction(edit source) > odds { return }
+
+  for span in displaced { occupancy.move(span, from) }
+  occupancy.move(@span, to)
+}
+
+// Returns the index of the stretch with the winning ticket.
+fn Trader.draw_offer(self, ranking: Ranking, edit source: any Source) -> Size {
+  ticket = draw_wide(edit source, @tickets_before(ranking, @fitting))
+  var rank = Size(0), count = @fitting
+  while count > 1 {
+    half = count / 2
+    if @tickets_before(ranking, rank + half) <= ticket { rank += half }
+    count -= half
+  }
+
+  ranking.homes[rank]
+}
+
+fn Trader.tickets_before(self, ranking: Ranking, rank: Size) -> i128 {
+  ranking.units(0, rank) + rank * (@bonus - (@length - 1))
+}
+
+// The share of a stretch's tickets that are for its places.
+fn Trader.fair_share(self, size: Length) -> F64 {
+  starts = F64(size - @length + 1)
+  starts / (starts + F64(@bonus))
+}
+
+// The logarithm of the chance that a given span isn't displaced from a stretch of this size.
+fn Trader.log_missed(self, size: Length) -> F64 { (F64(size - @length + 1) / F64(size)).ln() }
+
+// Draws each member with the same chance, or returns none if that's too many of them. It draws how
+// many to pass over, and so takes no longer if there are more members.
+fn Trader.draw_displaced(
+  self,
+  members: [Size],
+  log_missed: F64,
+  edit source: any Source,
+) -> List<Size>? {
+  var displaced = List<Size>(), next = 0
+  while next < members.size and log_missed < 0.0 {
+    passed =
+      (draw_fraction(edit source).ln() / log_missed).to_int(0, members.size - next - 1) else break
+    if displaced.size == @most_displaced { return none }
+    displaced.push(members[next + passed])
+    next += passed + 1
+  }
+
+  displaced
+}

@@ -1,0 +1,76 @@
+import random
+import ../tests/model { Scripted, all_layouts }
+import ./homes { own_homes }
+import ./span { Span }
+
+type Small = Int where 1 <= it <= 5
+type Lengths = List<Small> where 1 <= it.size <= 3
+type StretchLength = Int where 1 <= it <= 8
+type StretchLengths = List<StretchLength> where 2 <= it.size <= 3
+type Limit = Int where 0 <= it <= 2
+
+fn ground_of(sizes: [Int]) -> Ground {
+  Ground(List.filled_by(sizes.size, track => Span(track, 0, sizes[track])))
+}
+
+// Counts how often each choice of stretches leads to each other, from equally likely layouts.
+fn count_trades(
+  ground: Ground,
+  lengths: [Length],
+  most_displaced: Size,
+  edit rng: random.Rng,
+) -> Map<(List<Size>, List<Size>), Int> {
+  var counts = Map<(List<Size>, List<Size>), Int>()
+  layouts = all_layouts(ground.stretches(), lengths.map(length => Int(length)))
+  if layouts.is_empty() { return counts }
+
+  trader = Trader(ground.ranked(), 0, lengths[0], most_displaced)
+  for _ in 0..5000 {
+    homes = own_homes(ground, layouts[rng.below(layouts.size)])
+    var occupancy = Occupancy(lengths, homes)
+    trader.try_trade(ground, edit occupancy, edit rng)
+    counts.increment((homes, occupancy.homes))
+  }
+
+  counts
+}
+
+test "each trade is as frequent as its reverse" (
+  sizes: StretchLengths,
+  lengths: Lengths,
+  most_displaced: Limit,
+  seed: Int,
+) {
+  var rng = random.new(seed)
+  ground = ground_of(sizes.map(size => Int(size)))
+  counts = count_trades(ground, lengths.map(length => Length(length)), most_displaced, edit rng)
+  for (before, after), count in counts {
+    // The limit is five standard deviations.
+    reverse_count = counts.get((after, before)) else 0
+    expect F64(count - reverse_count) <= 5.0 * F64(count + reverse_count).sqrt()
+  }
+}
+
+test "a span takes a full stretch from several others, unless that's too many" {
+  var rng = random.new(1)
+  most_displaced = each(2, 3)
+  counts = count_trades(ground_of([6, 6]), [6, 1, 2, 3], most_displaced, edit rng)
+  expect counts.has(([0, 1, 1, 1], [1, 0, 0, 0])) == (most_displaced == 3)
+}
+
+test "a stretch has a ticket for each start, and the bonus" (sizes: StretchLengths, length: Small) {
+  ground = ground_of(sizes.map(size => Int(size)) + [30])
+  trader = Trader(ground.ranked(), 0, length, 0)
+  tickets = ground.stretches().map(stretch => {
+    if stretch.length() < length { 0 } else { stretch.length() - length + 1 + Int(trader.bonus) }
+  })
+
+  var offers = List.filled(tickets.size, 0)
+  for ticket in 0..tickets.sum() {
+    var source = Scripted { script: [ticket] }
+    offers[trader.draw_offer(ground.ranked(), edit source)] += 1
+    expect source.limits == [tickets.sum()]
+  }
+
+  expect offers == tickets
+}
