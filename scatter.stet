@@ -18,6 +18,7 @@ import ./src/loads {
 import ./src/source as sources { Draw, draw_below, draws_of, draws_since, is_recorded }
 import ./src/span as spans { covers, crosses, lengths_of, none_overlap }
 import ./src/targets as measuring { Targets, distance_of, overlap_of }
+import ./src/walk { Walk }
 
 pub type Span = spans.Span
 pub type Position = spans.Position
@@ -37,7 +38,7 @@ pub type NoRoom = failures.NoRoom
 pub type RetriesExhausted = failures.RetriesExhausted
 pub type Overlapping = failures.Overlapping
 
-// How `compare` relocates spans: as `shuffle_within` does, or as `shuffle_across` does.
+// Where `compare` may relocate a span: in its own stretch, or in any stretch on any track.
 pub type Mode = within_stretch | across_stretches
 pub type Trials = Int where it >= 1
 
@@ -156,11 +157,13 @@ pub fn measure(spans: [Span], targets: [Span]) -> List<Nearness> {
 }
 
 // Relocates the spans `trials` times, and compares how they met the targets then with how they do
-// now. The layouts are those that as many calls of the mode's function would return.
+// now. Within stretches, the layouts are those that as many calls of `shuffle_within` would return.
+// Across them, luck means that every valid layout is equally likely, and the trials are reached by
+// random trades from the observed one. On ground so tight that spans can hardly trade stretches,
+// the p-values may be too large, but never too small.
 //
 // The spans have to be a layout that a trial could give. If they overlapped each other or left the
-// ground, that alone would set them apart from every trial, and pass for a pattern. For the same
-// reason, a trial that runs out of retries fails the whole call, and isn't skipped.
+// ground, that alone would set them apart from every trial, and pass for a pattern.
 pub fn compare(
   ground: Ground,
   spans: [Span],
@@ -168,8 +171,7 @@ pub fn compare(
   mode: Mode,
   edit source: any Source,
   trials: Trials = 999,
-  retries: Size = default_retries,
-) -> Comparison fails TooLong | OffGround | Overlapping | RetriesExhausted {
+) -> Comparison fails TooLong | OffGround | Overlapping {
   // Comparing two mean distances could overflow, but only with more than 2^32 spans.
   claim never panics except [draw_below, findings.Ratio.excess]
   claim terminates
@@ -195,8 +197,6 @@ pub fn compare(
     pair.first < pair.second < spans.size and spans[pair.first].overlaps(spans[pair.second])
   }
 
-  claim if fails RetriesExhausted(spent) { spent.retries == retries }
-
   // Any layout can be compared.
   claim succeeds == (ground.holds(spans) and none_overlap(spans))
 
@@ -208,6 +208,11 @@ pub fn compare(
   proof apart_spans_fit(spans, ground.stretches())
 
   index = Targets(targets)
+  var walk: Walk? = match mode {
+    :within_stretch => none
+    :across_stretches => Walk(ground, lengths, homes, trials, edit source)
+  }
+
   var outcomes = List<Totals>()
   spec var run = Run { trials: [] }
   for done in 0..trials {
@@ -219,7 +224,7 @@ pub fn compare(
     invariant if is_recorded(source) { run.used(draws_since(old source, source), ground, mode) }
 
     spec earlier = draws_of(source)
-    if mode is :across_stretches { homes = draw_homes(ground, lengths, edit source, retries) }
+    if edit walk is some(across) { homes = across.step(ground, edit source) }
 
     layout = lay_out(ground.stretches(), lengths, homes, edit source)
     outcomes.push(index.totals(layout))

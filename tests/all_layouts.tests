@@ -49,6 +49,7 @@ test "with room to move, the findings are close to those over all layouts" (
   var rng = random.new(seed)
   pick = rng.below(layouts.size)
   found = compare(Ground(stretches), layouts[pick], targets, :across_stretches, edit rng, 2999)
+  expect Set.of(all).has_all(Set.of(found.trials))
   for statistic in Statistic.all {
     finding = statistic.finding(found) else continue
     values = all.filter_map(totals => statistic.of(totals))
@@ -78,7 +79,8 @@ test "luck gives a p-value at or below any level no more often than that level" 
   var rng = random.new(seed), p_values = List.filled(2 * Statistic.all.size, List<F64>())
   (ground, trials, runs) = (Ground(stretches), 1 + rng.below(7), 600)
   for _ in 0..runs {
-    lucky = layouts[rng.below(layouts.size)]
+    // Callers often list their spans by position, which is how `merge` returns them.
+    lucky = scatter.merge(layouts[rng.below(layouts.size)])
     found = compare(ground, lucky, targets, :across_stretches, edit rng, trials)
     for i, statistic in Statistic.all {
       finding = statistic.finding(found) else continue

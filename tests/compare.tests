@@ -1,13 +1,11 @@
 import random
-import scatter {
-  Ground, Mode, OffGround, Overlapping, RetriesExhausted, Span, TooLong, compare, merge,
-}
+import scatter { Ground, Mode, OffGround, Overlapping, Span, TooLong, compare, merge }
 import ../src/samples { Sample, spans_of, units_of }
 import ./model { all_layouts, plain_totals }
 
 fn two_tracks() -> Ground { Ground([Span(0, -8, 30), Span(1, -8, 30)], [Span(0, 3, 5)]) }
 
-test "the trials are the layouts that the same random numbers give" (
+test "the same random numbers give the same trials, which within stretches are the shuffles" (
   samples: List<Sample>,
   fixed: List<Sample>,
   mode: Mode,
@@ -19,13 +17,12 @@ test "the trials are the layouts that the same random numbers give" (
   var rng = random.new(seed), again = random.new(seed)
   found = compare(ground, spans, targets, mode, edit rng, trials: 5)
   expect found.observed == plain_totals(spans, targets) and found.trials.size == 5
-  for totals in found.trials {
-    layout = match mode {
-      :within_stretch => scatter.shuffle_within(ground, spans, edit again)
-      :across_stretches => scatter.shuffle_across(ground, spans, edit again)
+  match mode {
+    :within_stretch => for totals in found.trials {
+      expect totals == plain_totals(scatter.shuffle_within(ground, spans, edit again), targets)
     }
-
-    expect totals == plain_totals(layout, targets)
+    :across_stretches =>
+      expect compare(ground, spans, targets, mode, edit again, trials: 5) == found
   }
 }
 
@@ -89,15 +86,6 @@ test "spans are refused exactly when two share a unit" (samples: List<Sample>) {
     expect compare(ground, spans, [], :within_stretch, edit rng, trials: 1) fails Overlapping { .. }
   } else {
     expect compare(ground, spans, [], :within_stretch, edit rng, trials: 1) succeeds
-  }
-}
-
-test "a trial that runs out of retries isn't skipped" {
-  var rng = random.new(1)
-  ground = Ground([Span(0, 0, 10), Span(1, 0, 10)])
-  full = [Span(0, 0, 5), Span(0, 5, 10), Span(1, 0, 4), Span(1, 4, 7), Span(1, 7, 10)]
-  expect compare(ground, full, [], :across_stretches, edit rng, retries: 0) fails RetriesExhausted {
-    retries: 0,
   }
 }
 

@@ -11,9 +11,8 @@ test "spans of any size are shuffled and compared" (
   var rng = random.new(seed)
   ground = Ground(allowed)
 
-  // One span for each stretch always fits, since the longest go first.
   spans = ground.stretches().map(own => Span { ..own, end: own.start + own.length().ceil_div(2) })
-  found = scatter.compare(ground, spans, targets, mode, edit rng, trials: 3, retries: 0)
+  found = scatter.compare(ground, spans, targets, mode, edit rng, trials: 3)
   for finding in [found.overlap, found.hits, found.distance else found.hits] {
     expect finding.below + finding.tied + finding.above > 0 and finding.deviation.is_finite()
     expect 0.0 < finding.p_high() <= 1.0 and 0.0 < finding.p_low() <= 1.0

@@ -25,9 +25,9 @@ Unlucky is Source {
   }
 }
 
-type Call = place | shuffle_across | compare
+type Call = place | shuffle_across
 
-// Makes one layout, or two for `compare`. With no `retries`, it leaves that argument out.
+// Makes one layout. With no `retries`, it leaves that argument out.
 fn run(call: Call, retries: Size?, edit source: Unlucky) {
   (ground, lengths) = (Ground(two_tens), tight.list().map(span => span.length()))
   match (call, retries) {
@@ -35,9 +35,6 @@ fn run(call: Call, retries: Size?, edit source: Unlucky) {
     (:place, none) => _ = scatter.place(ground, lengths, edit source)
     (:shuffle_across, some(n)) => _ = scatter.shuffle_across(ground, tight, edit source, n)
     (:shuffle_across, none) => _ = scatter.shuffle_across(ground, tight, edit source)
-    (:compare, some(n)) =>
-      _ = scatter.compare(ground, tight, [], :across_stretches, edit source, 2, n)
-    (:compare, none) => _ = scatter.compare(ground, tight, [], :across_stretches, edit source, 2)
   }
 }
 
@@ -47,7 +44,7 @@ test "each layout may use all of its retries, which are 100 unless the caller sa
   allowed = retries else 100
   var source = Unlucky { misses: allowed }
   expect run(call, retries, edit source) succeeds
-  expect source.attempts == (allowed + 1) * if call is :compare { 2 } else { 1 }
+  expect source.attempts == allowed + 1
 }
 
 test "a layout that needs one retry more is a failure, which gives the bound" {
@@ -63,7 +60,6 @@ test "a layout that needs one retry more is a failure, which gives the bound" {
 
 test "there are no more attempts after one succeeds" {
   var source = Unlucky { misses: 3 }
-  call = each(Call.all)
-  run(call, 7, edit source)
-  expect source.attempts == if call is :compare { 8 } else { 4 }
+  run(each(Call.all), 7, edit source)
+  expect source.attempts == 4
 }

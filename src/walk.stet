@@ -1,0 +1,72 @@
+// The stretches for a comparison's trials, which it reaches by trades from the observed ones.
+//
+// Trials that are near each other on such a walk are alike, and the first is like the observed
+// layout. So if the walk only led away from it, that layout would be at one end, and would be the
+// most extreme too often. It's put at a random point instead, by walking from it twice. A step is
+// as likely as its reverse, so the first leg can be read backward, and the two then make one walk.
+// If the observed layout came by luck, nothing tells it from the trials on that walk, and so it's
+// as likely to have one rank among them as another, however little the spans move.
+// (Besag and Clifford, "Generalized Monte Carlo significance tests", 1989.)
+
+import ./ground { Ground }
+import ./occupancy { Occupancy }
+import ./source { Source, draw_below, draw_wide }
+import ./span { Length }
+import ./trade { Trader }
+
+// More would make the trials less alike, and take longer.
+const rounds_per_step = 2
+
+// `first_leg` is the number of steps after which the walk goes back to `start`.
+pub type Walk {
+  traders: List<Trader>,
+  start: Occupancy,
+  now: Occupancy,
+  first_leg: Int,
+  steps_taken: Int,
+}
+
+// Starts a walk of this many steps, from the stretches that `homes` gives.
+pub fn Walk.new(
+  ground: Ground,
+  lengths: [Length],
+  homes: [Size],
+  steps: Int,
+  edit source: any Source,
+) -> Walk {
+  require steps >= 0
+
+  // The nth longest span has at most an nth of the room, and so seldom lands on more than an nth of
+  // the spans. Holding it to that keeps a round from taking quadratic time.
+  order = draw_order(lengths, edit source)
+  traders = List.filled_by(order.size, nth => {
+    Trader(ground.ranked(), order[nth], lengths[order[nth]], 2 + order.size / (nth + 1))
+  })
+
+  start = Occupancy(lengths, homes)
+  first_leg = Int(draw_wide(edit source, i128(steps) + 1))
+  Walk { traders, start, now: start, first_leg, steps_taken: 0 }
+}
+
+// Takes a step, and returns the stretch that each span then has.
+pub fn Walk.step(edit self, ground: Ground, edit source: any Source) -> List<Size> {
+  if @steps_taken == @first_leg { @now = @start }
+  @steps_taken += 1
+
+  // A round goes there and back, so that it's the same in reverse.
+  for _ in 0..rounds_per_step {
+    for trader in @traders { trader.try_trade(ground, edit @now, edit source) }
+    for trader in reverse @traders { trader.try_trade(ground, edit @now, edit source) }
+  }
+
+  @now.homes
+}
+
+// Returns the spans' indexes, longest first. Ties are broken at random, since the caller's order
+// often follows where the spans are, and the trades mustn't depend on that.
+fn draw_order(lengths: [Length], edit source: any Source) -> List<Size> {
+  var order = List.filled_by(lengths.size, i => Size(i))
+  for i in 1..order.size { order.swap(i, draw_below(edit source, i + 1)) }
+  order.sort_by_int(i => -lengths[i])
+  order
+}
