@@ -3,47 +3,52 @@
 
 import ./span { Length }
 
-// What that number depends on: the stretch's length, its free units and its number of spans.
-pub data Crowding { size: Length, free: Int, count: Size }
-
-// Returns none if spans that are `load` long in all would overfill the stretch.
-pub fn Crowding.of(size: Length, load: i128, count: Size) -> Crowding? {
-  if load <= size { Crowding { size, free: Int(size - load), count } } else { none }
-}
+// What that number depends on.
+pub data Crowding { free: Int, count: Size }
 
 // From here on, the terms that `stirling_rest` leaves out come to less than 1e-13.
 const stirling_from = 16
 
-// The logarithm of the number of placements, as a share of `size` to the power of `count`.
+// The logarithm of the number of placements, over `base` to the power of the number of spans.
 //
 // `ln_gamma` is no use here. A stretch may have 2^62 free units, and the difference between two
 // factorials of that size would be lost in rounding them.
-pub fn Crowding.log_share(self) -> F64 {
-  (size, free) = (F64(@size), F64(@free))
-  plain = if @count <= stirling_from {
-    @count
-  } else if @free < stirling_from {
-    stirling_from
-  } else {
-    0
-  }
+pub fn Crowding.log_placements(self, base: Length) -> F64 {
+  (free, count, unit) = (F64(@free), F64(@count), 1.0 / F64(base))
+  if @count <= stirling_from { return log_of_few(free, @count, unit) }
+  if free >= 100.0 * count { return log_of_close(free, count, unit) }
+  if @free >= stirling_from { return log_of_many(free, count, unit) }
 
-  var share = 1.0
-  for i in 1..=plain { share *= (free + F64(i)) / size }
-  if plain == @count { return share.ln() }
+  few = F64(stirling_from)
+  log_of_few(free, stirling_from, unit) + log_of_many(free + few, count - few, unit)
+}
 
-  // The other factors are those above `low`, up to `high`.
-  rest = F64(@count - plain)
-  (low, high) = (free + F64(plain), free + F64(@count))
-  (low + 0.5) * (rest / low).log1p()
-    + rest * ((high / size).ln() - 1.0)
+// These return the logarithm of the product of the `count` numbers after `low`, each times `unit`.
+fn log_of_few(low: F64, count: Size, unit: F64) -> F64 {
+  var product = 1.0
+  for i in 1..=count { product *= (low + F64(i)) * unit }
+  product.ln()
+}
+
+// If they're within 1% of each other, a short series about the middle one is as good, and faster.
+fn log_of_close(low: F64, count: F64, unit: F64) -> F64 {
+  middle = low + (count + 1.0) / 2.0
+  (square, scale) = (count * count, 1.0 / (middle * middle))
+  spread = (square - 1.0) * scale * (1.0 / 24.0 + (3.0 * square - 7.0) * scale * (1.0 / 960.0))
+  count * ((middle * unit).ln() - spread)
+}
+
+fn log_of_many(low: F64, count: F64, unit: F64) -> F64 {
+  high = low + count
+  (low + 0.5) * (count / low).log1p()
+    + count * ((high * unit).ln() - 1.0)
     + (stirling_rest(high) - stirling_rest(low))
-    + share.ln()
 }
 
 // What ln(x!) has beyond Stirling's (x + 1/2) ln(x) - x + ln(2π) / 2.
 fn stirling_rest(x: F64) -> F64 {
   inverse = 1.0 / x
   square = inverse * inverse
-  inverse * (1.0 / 12.0 - square * (1.0 / 360.0 - square * (1.0 / 1260.0 - square / 1680.0)))
+  inverse
+    * (1.0 / 12.0 - square * (1.0 / 360.0 - square * (1.0 / 1260.0 - square * (1.0 / 1680.0))))
 }

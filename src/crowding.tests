@@ -3,19 +3,19 @@ import ./span { Span }
 
 test "a small stretch has the placements that can be listed" {
   (size, lengths) = (each(6..=9), [1, 3, 2].list().first_items(each(0..=3)))
-  crowding = Crowding { size, free: size - lengths.sum(), count: lengths.size }
-  placements = crowding.log_share().exp() * F64(size).powi(lengths.size)
+  crowding = Crowding { free: size - lengths.sum(), count: lengths.size }
+  placements = crowding.log_placements(1).exp()
   expect placements.is_near(F64(all_layouts([Span(0, 0, size)], lengths).size), 1e-9)
 }
 
-test "the share is accurate for any number of spans and of free units" {
+test "the logarithm is accurate for any number of spans and of free units" {
   count = each(1, 15, 16, 17, 18, 40, 3000)
-  free = each(0, 1, 15, 16, 17, 1000, 1 << 30, 1 << 53, 1 << 62)
+  free = each(0, 1, 15, 16, 17, 1699, 1700, 4000, 299_999, 300_000, 1 << 30, 1 << 53, 1 << 62)
   size = free + count * each(1, 7, 1 << 50)
   logs = List.filled_by(count, i => (F64(free + i + 1) / F64(size)).ln())
 
   // One running total of thousands would be less accurate than the code that it checks.
   total = logs.chunks(50).map(chunk => chunk.sum()).sum()
   error = 1e-14 * (F64(count) + total.abs())
-  expect Crowding { size, free, count }.log_share().is_near(total, error)
+  expect Crowding { free, count }.log_placements(size).is_near(total, error)
 }

@@ -1,6 +1,7 @@
 // Which spans each stretch holds, while they move from one to another. Only the stretches that hold
 // any are stored, so nothing here depends on the size of the ground.
 
+import ./crowding { Crowding }
 import ./span { Length }
 
 // `seats` has each span's position among its stretch's members, so that it can leave without a
@@ -16,6 +17,11 @@ pub type Occupancy {
 pub data Tenants { members: List<Size> = [], load: i128 = 0 }
 
 const nobody = Tenants {}
+
+// How crowded a stretch of this size would be, with this many more units and spans.
+pub fn Tenants.crowding(self, size: Length, units: i128 = 0, count: Int = 0) -> Crowding {
+  Crowding { free: Int(size - (@load + units)), count: @members.size + count }
+}
 
 pub fn Occupancy.new(lengths: [Length], homes: [Size]) -> Occupancy {
   require homes.size == lengths.size

@@ -37,22 +37,20 @@ pub fn Trader.try_trade(self, ground: Ground, edit occupancy: Occupancy, edit so
   if to == from { return }
 
   (here, there) = (occupancy.tenants_of(from), occupancy.tenants_of(to))
-  here_now = Crowding.of(ground.stretches()[from].length(), here.load, here.members.size)
-    else panic("overfull")
-  there_now = Crowding.of(ground.stretches()[to].length(), there.load, there.members.size)
-    else panic("overfull")
-  log_missed_there = @log_missed(there_now.size)
-  displaced = @draw_displaced(there.members, log_missed_there, edit source) else return
-  gain = @length - displaced.sum(span => i128(occupancy.lengths[span]))
-  here_then =
-    Crowding.of(here_now.size, here.load - gain, here_now.count - 1 + displaced.size) else return
-  there_then =
-    Crowding.of(there_now.size, there.load + gain, there_now.count + 1 - displaced.size) else return
+  (here_size, there_size) = (ground.stretches()[from].length(), ground.stretches()[to].length())
+  displaced = @draw_displaced(there.members, there_size, edit source) else return
 
-  log_odds = (there_then.log_share() - there_now.log_share())
-    + (here_then.log_share() - here_now.log_share())
-    + (F64(here_now.count) * @log_missed(here_now.size) - F64(there_then.count) * log_missed_there)
-  odds = log_odds.exp() * @fair_share(there_now.size) / @fair_share(here_now.size)
+  // The offered stretch gains this many units and spans, and the span's own loses them.
+  (units, count) =
+    (@length - displaced.sum(span => i128(occupancy.lengths[span])), 1 - displaced.size)
+  if there.load + units > there_size or here.load - units > here_size { return }
+
+  log_odds = @log_pull(
+    there_size,
+    there.crowding(there_size, units, count),
+    there.crowding(there_size),
+  ) - @log_pull(here_size, here.crowding(here_size), here.crowding(here_size, -units, -count))
+  odds = log_odds.exp() * @fair_share(there_size) / @fair_share(here_size)
   if draw_fraction(edit source) > odds { return }
 
   for span in displaced { occupancy.move(span, from) }
@@ -82,17 +80,23 @@ fn Trader.fair_share(self, size: Length) -> F64 {
   starts / (starts + F64(@bonus))
 }
 
-// The logarithm of the chance that a given span isn't displaced from a stretch of this size.
-fn Trader.log_missed(self, size: Length) -> F64 { (F64(size - @length + 1) / F64(size)).ln() }
+// A trade's odds are the layouts after it, times the chance of offering its reverse, over the
+// layouts before it, times the chance of offering it. The lottery's bonus aside, that comes to this
+// factor for the stretch that the span goes to, over the same for the one that it leaves. `holding`
+// is the stretch with the span, and `lacking` is with the displaced ones in its place.
+fn Trader.log_pull(self, size: Length, holding: Crowding, lacking: Crowding) -> F64 {
+  holding.log_placements(size - @length + 1) - lacking.log_placements(size)
+}
 
-// Draws each member with the same chance, or returns none if that's too many of them. It draws how
-// many to pass over, and so takes no longer if there are more members.
+// Draws each of a stretch's members with a chance of `(length - 1) / size`, or returns none if
+// that's too many. It draws how many to pass over, so that it needn't go through them all.
 fn Trader.draw_displaced(
   self,
   members: [Size],
-  log_missed: F64,
+  size: Length,
   edit source: any Source,
 ) -> List<Size>? {
+  log_missed = (F64(size - @length + 1) / F64(size)).ln()
   var displaced = List<Size>(), next = 0
   while next < members.size and log_missed < 0.0 {
     passed =

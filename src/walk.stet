@@ -14,9 +14,6 @@ import ./source { Source, draw_below, draw_wide }
 import ./span { Length }
 import ./trade { Trader }
 
-// More would make the trials less alike, and take longer.
-const rounds_per_step = 2
-
 // `first_leg` is the number of steps after which the walk goes back to `start`.
 pub type Walk {
   traders: List<Trader>,
@@ -37,7 +34,7 @@ pub fn Walk.new(
   require steps >= 0
 
   // The nth longest span has at most an nth of the room, and so seldom lands on more than an nth of
-  // the spans. Holding it to that keeps a round from taking quadratic time.
+  // the spans. Holding it to that keeps a step from taking quadratic time.
   order = draw_order(lengths, edit source)
   traders = List.filled_by(order.size, nth => {
     Trader(ground.ranked(), order[nth], lengths[order[nth]], 2 + order.size / (nth + 1))
@@ -53,12 +50,9 @@ pub fn Walk.step(edit self, ground: Ground, edit source: any Source) -> List<Siz
   if @steps_taken == @first_leg { @now = @start }
   @steps_taken += 1
 
-  // A round goes there and back, so that it's the same in reverse.
-  for _ in 0..rounds_per_step {
-    for trader in @traders { trader.try_trade(ground, edit @now, edit source) }
-    for trader in reverse @traders { trader.try_trade(ground, edit @now, edit source) }
-  }
-
+  // The spans take their turns there and back, so that a step is the same in reverse.
+  for trader in @traders { trader.try_trade(ground, edit @now, edit source) }
+  for trader in reverse @traders { trader.try_trade(ground, edit @now, edit source) }
   @now.homes
 }
 
