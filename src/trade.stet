@@ -17,18 +17,25 @@ import ./span { Length }
 //
 // It's offered one of the `fitting` stretches that are long enough, by a lottery. Each has a ticket
 // for every place where the span could start, and `bonus` more. Without those, a huge stretch that
-// another span fills would get every offer.
+// other spans fill would get every offer.
 pub type Trader { span: Size, length: Length, most_displaced: Size, fitting: Size, bonus: i128 }
 
-// `span` is the span's index. A trade that would displace more than `most_displaced` isn't made.
-pub fn Trader.new(ranking: Ranking, span: Size, length: Length, most_displaced: Size) -> Trader {
+// `span` is the span's index, and `taken` is the length of all the spans. A trade that would
+// displace more than `most_displaced` isn't made.
+pub fn Trader.new(
+  ranking: Ranking,
+  span: Size,
+  length: Length,
+  taken: i128,
+  most_displaced: Size,
+) -> Trader {
   require length <= ranking.longest()
 
   fitting = ranking.count_fitting(length)
   starts = ranking.units(0, fitting) - i128(fitting) * (length - 1)
 
-  // The bonuses come to a quarter of the tickets.
-  Trader { span, length, most_displaced, fitting, bonus: starts / (3 * i128(fitting)) }
+  // The bonuses make up for the places that are taken, and come to at most half of the tickets.
+  Trader { span, length, most_displaced, fitting, bonus: min(taken, starts) / fitting }
 }
 
 pub fn Trader.try_trade(self, ground: Ground, edit occupancy: Occupancy, edit source: any Source) {

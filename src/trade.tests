@@ -24,7 +24,7 @@ fn count_trades(
   layouts = all_layouts(ground.stretches(), lengths.map(length => Int(length)))
   if layouts.is_empty() { return counts }
 
-  trader = Trader(ground.ranked(), 0, lengths[0], most_displaced)
+  trader = Trader(ground.ranked(), 0, lengths[0], lengths.sum(), most_displaced)
   for _ in 0..5000 {
     homes = own_homes(ground, layouts[rng.below(layouts.size)])
     var occupancy = Occupancy(lengths, homes)
@@ -60,7 +60,7 @@ test "a span takes a full stretch from several others, unless that's too many" {
 
 test "a stretch has a ticket for each start, and the bonus" (sizes: StretchLengths, length: Small) {
   ground = ground_of(sizes.map(size => Int(size)) + [30])
-  trader = Trader(ground.ranked(), 0, length, 0)
+  trader = Trader(ground.ranked(), 0, length, each(1, 9, 1000), 0)
   tickets = ground.stretches().map(stretch => {
     if stretch.length() < length { 0 } else { stretch.length() - length + 1 + Int(trader.bonus) }
   })

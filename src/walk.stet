@@ -33,11 +33,13 @@ pub fn Walk.new(
 ) -> Walk {
   require steps >= 0
 
+  order = draw_order(lengths, edit source)
+  taken = lengths.sum(length => i128(length))
+
   // The nth longest span has at most an nth of the room, and so seldom lands on more than an nth of
   // the spans. Holding it to that keeps a step from taking quadratic time.
-  order = draw_order(lengths, edit source)
   traders = List.filled_by(order.size, nth => {
-    Trader(ground.ranked(), order[nth], lengths[order[nth]], 2 + order.size / (nth + 1))
+    Trader(ground.ranked(), order[nth], lengths[order[nth]], taken, 2 + order.size / (nth + 1))
   })
 
   start = Occupancy(lengths, homes)

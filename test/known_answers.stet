@@ -37,11 +37,38 @@ fn false_alarms_at_the_shop(edit rng: random.Rng) -> Int {
   alarms
 }
 
+// All 1,000 spans are in slots that just fit them, where luck would put 1.0 ± 1.0.
+fn all_in_slots(edit rng: random.Rng) -> Comparison {
+  slots = List.filled_by(100_000, i => Span(1, 20 * i, 20 * i + 10))
+  ground = Ground(slots + [Span(0, 0, 100_000_000)])
+  compare(ground, slots[..1000], slots, :across_stretches, edit rng)
+}
+
+// Spans of 50,000 units in all are in one of two equal stretches, so luck would put half there.
+// Most of that is one span, which can only leave if hundreds of short ones make way.
+fn one_long_among_many(edit rng: random.Rng) -> Comparison {
+  (first, second) = (Span(0, 0, 100_000), Span(1, 0, 100_000))
+  spans = List.filled_by(2000, i => Span(0, 10 * i, 10 * i + 10)) + [Span(0, 20_000, 50_000)]
+  compare(Ground([first, second]), spans, [first], :across_stretches, edit rng)
+}
+
+// One span fills a huge stretch. The other 1,000 fill a tenth of the equal stretches that are left.
+fn beside_a_full_stretch(edit rng: random.Rng) -> Comparison {
+  (huge, small) =
+    (Span(0, 0, 1 << 40), List.filled_by(100, i => Span(1, 1000 * i, 1000 * i + 1000)))
+  spans = List.filled_by(1000, i => Span(1, 10 * i, 10 * i + 10)) + [huge]
+  compare(Ground(small + [huge]), spans, small[..10], :across_stretches, edit rng)
+}
+
 fn main() -> u8 {
   var rng = random.new(1)
   ordinary = long_and_short(218, edit rng).hits
   few = long_and_short(183, edit rng).hits
   many = long_and_short(253, edit rng).hits
+  all = long_and_short(600, edit rng).hits
+  slotted = all_in_slots(edit rng).hits
+  long = one_long_among_many(edit rng).overlap
+  beside = beside_a_full_stretch(edit rng).hits
   verdicts = [
     check("the high p-value of 218 hits", ordinary.p_high(), 0.3, 0.75),
     check("the low p-value of 218 hits", ordinary.p_low(), 0.3, 0.75),
@@ -51,6 +78,12 @@ fn main() -> u8 {
     check("the mean, given 183 hits", few.expected, 213.0, 222.0),
     check("the high p-value of 253 hits", many.p_high(), 0.0, 0.01),
     check("the mean, given 253 hits", many.expected, 213.0, 222.0),
+    check("the mean, given 600 hits", all.expected, 213.0, 222.0),
+    check("the deviation, given 600 hits", all.deviation, 8.5, 11.0),
+    check("the mean in slots", slotted.expected, 0.85, 1.15),
+    check("the deviation in slots", slotted.deviation, 0.85, 1.15),
+    check("the mean with a long span", long.expected, 22_500.0, 27_500.0),
+    check("the mean beside a full stretch", beside.expected, 97.0, 103.0),
     check("the shop's count of false alarms", F64(false_alarms_at_the_shop(edit rng)), 0.0, 13.0),
   ]
 
