@@ -27,3 +27,32 @@ test "totals can be more than an Int holds" {
   found = scatter.compare(Ground(tracks), spans, tracks, each(Mode.all), edit rng, trials: 9)
   expect found.observed.overlap == i128(far) * 3 and found.overlap.tied == 9
 }
+
+// In fifths of a stretch, there's room for 1 × 1 of the two spans' starts in either stretch, and
+// for 3 × 3 either way apart. So both are on the target in 1 layout of 20.
+test "the p-values across stretches are right for the longest stretches too" {
+  var rng = random.new(1)
+  (fifth, start) = (each(1_000_000, Int.max_value() / 5 - 1), 1 - (1 << 62))
+  stretches = List.filled_by(2, track => Span(track, start, start + 5 * fifth))
+  spans = List.filled_by(2, i => Span(0, start + 2 * fifth * i, start + 2 * fifth * (i + 1)))
+  found =
+    scatter.compare(Ground(stretches), spans, stretches[..1], :across_stretches, edit rng, 9999)
+  expect found.hits.p_high().is_near(0.05, 0.01)
+}
+
+// Gives the least number that it may, or the greatest.
+type Stuck { is_high: Bool }
+
+Stuck is scatter.Source {
+  fn below(edit self, n: Int) -> Int {
+    if @is_high { n - 1 } else { 0 }
+  }
+}
+
+test "a comparison succeeds whatever numbers the source gives" {
+  var source = Stuck { is_high: each(false, true) }
+  ground = Ground([Span(0, 0, 10), Span(1, 0, 10)])
+  full = [Span(0, 0, 5), Span(0, 5, 10), Span(1, 0, 4), Span(1, 4, 7), Span(1, 7, 10)]
+  found = scatter.compare(ground, full, [Span(0, 0, 10)], each(Mode.all), edit source, trials: 9)
+  expect found.overlap.tied == 9
+}

@@ -1,0 +1,74 @@
+import random
+import ../tests/model { Odometer, all_layouts }
+import ./homes { own_homes }
+import ./span { Span }
+
+test "a step is as frequent as its reverse" {
+  var rng = random.new(1), counts = Map<(List<Size>, List<Size>), Int>()
+  ground = Ground([Span(0, 0, 4), Span(1, 0, 3), Span(2, 0, 2)])
+  layouts = all_layouts(ground.stretches(), [3, 2, 1, 1])
+  for _ in 0..20_000 {
+    homes = own_homes(ground, layouts[rng.below(layouts.size)])
+    var walk = Walk(ground, [3, 2, 1, 1], homes, 1, edit rng)
+    counts.increment((homes, walk.step(ground, edit rng)))
+  }
+
+  for (before, after), count in counts {
+    // The limit is five standard deviations.
+    reverse_count = counts.get((after, before)) else 0
+    expect F64(count - reverse_count) <= 5.0 * F64(count + reverse_count).sqrt()
+  }
+}
+
+// With one stretch free, a step only moves a few of the spans.
+test "a start that came by luck is the lowest of 30 about one time in 30, though the walk is slow" {
+  set_time_limit(120s)
+  var rng = random.new(1), lowest = 0
+  ground = Ground(List.filled_by(41, track => Span(track, 0, 1)))
+  for _ in 0..1500 {
+    homes = rng.sample(List.filled_by(41, home => Size(home)), 40)
+    weights = List.filled_by(40, _ => rng.below(1 << 40))
+    var walk = Walk(ground, List.filled(40, Length(1)), homes, 29, edit rng), is_lowest = true
+    for _ in 0..29 {
+      stepped = walk.step(ground, edit rng)
+      change = List.filled_by(40, i => weights[i] * (stepped[i] - homes[i])).sum()
+      if change <= 0 { is_lowest = false }
+    }
+
+    lowest += Int(is_lowest)
+  }
+
+  // The limit is five standard deviations. A walk that only led away would give over 100.
+  expect (lowest - 50).abs() < 35
+}
+
+test "the longest spans go first, and those that tie go in each order with the same chance" {
+  var source = Odometer.new(), counts = Map<List<Size>, Int>()
+  loop {
+    counts.increment(draw_order([2, 2, 5, 2], edit source))
+    if not source.advance() { break }
+  }
+
+  expect counts.size == 6 and counts.all((order, count) => order[0] == 2 and count == 4)
+}
+
+// Gives fair numbers, and counts them.
+type Counting { rng: random.Rng, calls: Int = 0 }
+
+Counting is Source {
+  fn below(edit self, n: Int) -> Int {
+    @calls += 1
+    @rng.below(n)
+  }
+}
+
+test "many long spans that would each land on many short ones don't take quadratic work" {
+  ground =
+    Ground(List.filled_by(1001, track => Span(track, 0, if track == 0 { 8000 } else { 4000 })))
+  lengths = List.filled(4000, Length(1)) + List.filled(1000, Length(4000))
+  homes = List.filled(4000, Size(0)) + List.filled_by(1000, i => Size(i + 1))
+  var source = Counting { rng: random.new(1) }
+  var walk = Walk(ground, lengths, homes, 1, edit source)
+  _ = walk.step(ground, edit source)
+  expect source.calls < 20 * lengths.size
+}
