@@ -208,6 +208,7 @@ pub fn compare(
   proof apart_spans_fit(spans, ground.stretches())
 
   index = Targets(targets)
+  spec var earlier = draws_of(source)
   var walk: Walk? = match mode {
     :within_stretch => none
     :across_stretches => Walk(ground, lengths, homes, trials, edit source)
@@ -220,10 +221,16 @@ pub fn compare(
     invariant mode is :across_stretches or are_at_home(spans, ground.stretches(), homes)
     invariant have_room(ground.stretches(), lengths, homes)
     invariant outcomes.size == done and run.gave(outcomes, ground, spans, targets, mode)
-    invariant draws_of(old source).is_prefix_of(draws_of(source))
-    invariant if is_recorded(source) { run.used(draws_since(old source, source), ground, mode) }
+    invariant if walk is some(across) { across.is_for(ground, lengths) }
+    invariant (walk is none) == (mode is :within_stretch)
 
-    spec earlier = draws_of(source)
+    // The trials so far made the `earlier` draws. Those that start a walk count for the first.
+    invariant draws_of(old source).is_prefix_of(earlier) and earlier.is_prefix_of(draws_of(source))
+    invariant (done == 0 and mode is :across_stretches) or earlier == draws_of(source)
+    invariant if is_recorded(source) {
+      run.used(earlier[draws_of(old source).size..], ground, mode)
+    }
+
     if edit walk is some(across) { homes = across.step(ground, edit source) }
 
     layout = lay_out(ground.stretches(), lengths, homes, edit source)
@@ -231,6 +238,8 @@ pub fn compare(
     spec run = Run {
       trials: run.trials + [Trial { layout, draws: draws_of(source)[earlier.size..] }],
     }
+
+    spec earlier = draws_of(source)
   }
 
   findings.summarize(index.totals(spans), outcomes)

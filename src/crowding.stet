@@ -4,7 +4,15 @@
 import ./span { Length }
 
 // What that number depends on.
-pub data Crowding { free: Int, count: Size }
+pub data Crowding { free: Int, count: Size } where free >= 0
+
+// The crowding with this many more units and spans, or none if the stretch would be overfull.
+pub fn Crowding.plus(self, units: i128, count: Int) -> Crowding? {
+  proved require @free - units <= Int.max_value() and 0 <= @count + count <= 1 << 56
+  claim (result is none) == (units > @free)
+
+  if units > @free { none } else { Crowding { free: Int(@free - units), count: @count + count } }
+}
 
 // From here on, the terms that `stirling_rest` leaves out come to less than 1e-13.
 const stirling_from = 16

@@ -24,6 +24,30 @@ pub spec fn share(lengths: [Length], homes: [Size], home: Int, i: Int) -> Int {
   if 0 <= i < min(lengths.size, homes.size) and homes[i] == home { lengths[i] } else { 0 }
 }
 
+// This rules out overflow.
+pub proof fn load_is_bounded(count: Size, lengths: [Length], homes: [Size], home: Int) {
+  claim 0 <= load(range_list(0, count), lengths, homes, home) <= count * Int.max_value()
+
+  sum_bounds(range_list(0, count), i => share(lengths, homes, home, i), 0, Int.max_value())
+}
+
+// Some of the spans have no more of a stretch's load than all of them do.
+pub proof fn part_of_the_load(
+  some_spans: [Int],
+  all: [Int],
+  lengths: [Length],
+  homes: [Size],
+  home: Int,
+) {
+  require some_spans.all_distinct(i => i), every i in some_spans { all.has(i) }
+  decreases some_spans.size
+  claim load(some_spans, lengths, homes, home) <= load(all, lengths, homes, home)
+
+  if some_spans.last() is some(last) and all.find(last) is some(at) {
+    part_of_the_load(some_spans[..some_spans.size - 1], all.without(at), lengths, homes, home)
+  }
+}
+
 // Each span has more places where it could start than the other spans have units. Each of those
 // units takes away at most one place, so no choice of stretches for them can shut it out.
 pub spec fn is_roomy(stretches: [Span], lengths: [Length]) -> Bool {

@@ -1,7 +1,7 @@
 // Which spans each stretch holds, while they move from one to another. Only the stretches that hold
 // any are stored, so nothing here depends on the size of the ground.
 
-import ./crowding { Crowding }
+import ./loads { load, load_is_bounded, share }
 import ./span { Length }
 
 // `seats` has each span's position among its stretch's members, so that it can leave without a
@@ -12,22 +12,29 @@ pub type Occupancy {
   seats: List<Size>,
   tenants: Map<Size, Tenants>,
 }
+  claim @homes.size == @lengths.size and @seats.size == @lengths.size
+  claim are_seated(@tenants, @homes, @seats)
+  claim every home: Size {
+    load_at(@tenants, home) == load(range_list(0, @homes.size), @lengths, @homes, home)
+  }
 
 // The indexes of a stretch's spans, in no particular order, and their total length.
 pub data Tenants { members: List<Size> = [], load: i128 = 0 }
 
 const nobody = Tenants {}
 
-// How crowded a stretch of this size would be, with this many more units and spans.
-pub fn Tenants.crowding(self, size: Length, units: i128 = 0, count: Int = 0) -> Crowding {
-  Crowding { free: Int(size - (@load + units)), count: @members.size + count }
-}
-
 pub fn Occupancy.new(lengths: [Length], homes: [Size]) -> Occupancy {
-  require homes.size == lengths.size
+  proved require homes.size == lengths.size
+  claim result.lengths == lengths and result.homes == homes
 
   var seats = List<Size>(), tenants = Map<Size, Tenants>()
   for span, home in homes {
+    invariant seats.size == span and are_seated(tenants, homes[..span], seats)
+    invariant every other: Size {
+      load_at(tenants, other) == load(range_list(0, span), lengths, homes, other)
+    }
+
+    proof load_is_bounded(span, lengths, homes, home)
     edit own = tenants.get_or_insert(home, Tenants {})
     seats.push(own.members.size)
     own.members.push(span)
@@ -37,21 +44,87 @@ pub fn Occupancy.new(lengths: [Length], homes: [Size]) -> Occupancy {
   Occupancy { lengths: copy lengths, homes: copy homes, seats, tenants }
 }
 
-pub fn Occupancy.tenants_of(self, home: Size) -> read Tenants { @tenants.get(home) else nobody }
+pub fn Occupancy.tenants_of(self, home: Size) -> read Tenants {
+  claim result.load == @load_of(home) and result.members.all_distinct(span => span)
+  claim every span in result.members { span < @homes.size and @homes[span] == home }
+  claim every span, own in @homes { own != home or result.members.has(span) }
+
+  @tenants.get(home) else nobody
+}
 
 pub fn Occupancy.move(edit self, span: Size, to: Size) {
-  require span < @homes.size
+  proved require span < @homes.size
+  claim @lengths == old @lengths and @homes == (old @homes).with_item_at(span, to)
+  claim every home: Size {
+    @load_of(home)
+      == (old self).load_of(home)
+        - share(@lengths, old @homes, home, span)
+        + share(@lengths, @homes, home, span)
+  }
 
   (from, seat) = (@homes[span], @seats[span])
+  proof load_is_bounded(@homes.size, @lengths, @homes, from)
+  proof load_is_bounded(@homes.size, @lengths, @homes, to)
+  proof one_span_moves(@lengths, @homes, span, to)
   edit left = @tenants[from]
   left.members.swap_remove(seat)
   left.load -= @lengths[span]
   if left.members.get(seat) is some(shifted) { @seats[shifted] = seat }
-  if left.members.is_empty() { @tenants.swap_remove(from) }
+  if left.members.is_empty() {
+    proof alone_is_the_load(@lengths, @homes, span)
+    @tenants.swap_remove(from)
+  }
 
   edit joined = @tenants.get_or_insert(to, Tenants {})
   @homes[span] = to
   @seats[span] = joined.members.size
   joined.members.push(span)
   joined.load += @lengths[span]
+}
+
+// The total length of the spans in a stretch.
+pub spec fn Occupancy.load_of(self, home: Int) -> Int {
+  load(range_list(0, @homes.size), @lengths, @homes, home)
+}
+
+spec fn load_at(tenants: Map<Size, Tenants>, home: Size) -> Int {
+  if tenants.get(home) is some(own) { own.load } else { 0 }
+}
+
+// Each span is in its seat, and nothing else is in any.
+spec fn are_seated(tenants: Map<Size, Tenants>, homes: [Size], seats: [Size]) -> Bool {
+  homes.size == seats.size
+    and (every span, home in homes {
+      tenants.get(home) is some(own) and own.members.get(seats[span]) == span
+    })
+    and every home, own in tenants {
+      every seat, span in own.members {
+        span < homes.size and homes[span] == home and seats[span] == seat
+      }
+    }
+}
+
+proof fn one_span_moves(lengths: [Length], homes: [Size], span: Size, to: Size) {
+  require homes.size == lengths.size, span < homes.size
+
+  spec all = range_list(0, homes.size)
+  spec after = homes.with_item_at(span, to)
+  claim every home: Int {
+    load(all, lengths, after, home) - share(lengths, after, home, span)
+      == load(all, lengths, homes, home) - share(lengths, homes, home, span)
+  } by {
+    sum_same(
+      all.without(span),
+      i => share(lengths, after, home, i),
+      i => share(lengths, homes, home, i),
+    )
+  }
+}
+
+proof fn alone_is_the_load(lengths: [Length], homes: [Size], span: Size) {
+  require homes.size == lengths.size, span < homes.size
+  require every i, home in homes { home != homes[span] or i == span }
+  claim load(range_list(0, homes.size), lengths, homes, homes[span]) == lengths[span]
+
+  prove load(range_list(0, homes.size).without(span), lengths, homes, homes[span]) == 0
 }

@@ -59,6 +59,8 @@ pub fn draw_wide(edit source: any Source, n: i128) -> i128 {
 
 // Returns a number that's above 0 and at most 1, so that it has a logarithm.
 pub fn draw_fraction(edit source: any Source) -> F64 {
+  claim draws_of(old source).is_prefix_of(draws_of(source))
+
   F64(draw_below(edit source, 1 << 53) + 1) / F64(1 << 53)
 }
 

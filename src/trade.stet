@@ -7,10 +7,11 @@
 
 import ./crowding { Crowding }
 import ./ground { Ground }
+import ./loads { have_room, load, part_of_the_load, share }
 import ./occupancy { Occupancy }
 import ./ranking { Ranking }
-import ./source { Source, draw_fraction, draw_wide }
-import ./span { Length }
+import ./source { Source, draw_fraction, draw_wide, draws_of, draws_since, is_recorded }
+import ./span { Length, Span }
 
 // How one span makes its trades. None of this may depend on where the spans are, since a trade's
 // reverse has to be made in the same way.
@@ -18,7 +19,14 @@ import ./span { Length }
 // It's offered one of the `fitting` stretches that are long enough, by a lottery. Each has a ticket
 // for every place where the span could start, and `bonus` more. Without those, a huge stretch that
 // other spans fill would get every offer.
-pub type Trader { span: Size, length: Length, most_displaced: Size, fitting: Size, bonus: i128 }
+pub type Trader {
+  pub readonly span: Size,
+  pub readonly length: Length,
+  most_displaced: Size,
+  fitting: Size,
+  bonus: Int,
+}
+  claim @fitting >= 1 and @bonus >= 0
 
 // `span` is the span's index, and `taken` is the length of all the spans. A trade that would
 // displace more than `most_displaced` isn't made.
@@ -29,46 +37,98 @@ pub fn Trader.new(
   taken: i128,
   most_displaced: Size,
 ) -> Trader {
-  require length <= ranking.longest()
+  proved require length <= ranking.longest() and taken >= 0
+  claim result.span == span and result.length == length and result.fits(ranking)
 
   fitting = ranking.count_fitting(length)
+  proof sum_bounds(ranking.lengths[..fitting], own => own, length, Int.max_value())
   starts = ranking.units(0, fitting) - i128(fitting) * (length - 1)
 
   // The bonuses make up for the places that are taken, and come to at most half of the tickets.
-  Trader { span, length, most_displaced, fitting, bonus: min(taken, starts) / fitting }
+  Trader { span, length, most_displaced, fitting, bonus: Int(min(taken, starts) / fitting) }
 }
 
 pub fn Trader.try_trade(self, ground: Ground, edit occupancy: Occupancy, edit source: any Source) {
+  spec stretches = ground.stretches()
+
+  proved require @fits(ground.ranked()) and occupancy.lengths.get(@span) == @length
+  proved require is_valid(occupancy, stretches)
+  claim is_valid(occupancy, stretches) and occupancy.lengths == (old occupancy).lengths
+  claim draws_of(old source).is_prefix_of(draws_of(source))
+  claim if is_recorded(source) { draws_since(old source, source).size >= 1 }
+
   from = occupancy.homes[@span]
   to = @draw_offer(ground.ranked(), edit source)
   if to == from { return }
 
-  (here, there) = (occupancy.tenants_of(from), occupancy.tenants_of(to))
   (here_size, there_size) = (ground.stretches()[from].length(), ground.stretches()[to].length())
+  (here, there) = (occupancy.tenants_of(from), occupancy.tenants_of(to))
   displaced = @draw_displaced(there.members, there_size, edit source) else return
 
   // The offered stretch gains this many units and spans, and the span's own loses them.
-  (units, count) =
-    (@length - displaced.sum(span => i128(occupancy.lengths[span])), 1 - displaced.size)
-  if there.load + units > there_size or here.load - units > here_size { return }
+  units = @length - displaced.sum(span => i128(occupancy.lengths[span]))
+  count = 1 - displaced.size
+  proof trade_is_from_the_loads(occupancy, @span, displaced, to)
+  here_now = Crowding { free: Int(here_size - here.load), count: here.members.size }
+  there_now = Crowding { free: Int(there_size - there.load), count: there.members.size }
+  here_after = here_now.plus(-units, -count) else return
+  there_after = there_now.plus(units, count) else return
 
-  log_odds = @log_pull(
-    there_size,
-    there.crowding(there_size, units, count),
-    there.crowding(there_size),
-  ) - @log_pull(here_size, here.crowding(here_size), here.crowding(here_size, -units, -count))
+  log_odds =
+    @log_pull(there_size, there_after, there_now) - @log_pull(here_size, here_now, here_after)
   odds = log_odds.exp() * @fair_share(there_size) / @fair_share(here_size)
-  if draw_fraction(edit source) > odds { return }
+  if draw_fraction(edit source) <= odds { exchange(edit occupancy, @span, displaced, to) }
+}
 
-  for span in displaced { occupancy.move(span, from) }
-  occupancy.move(@span, to)
+// Moves the span to the stretch `to`, and the displaced spans from there to where it was.
+fn exchange(edit occupancy: Occupancy, span: Size, displaced: [Size], to: Size) {
+  spec before = old occupancy
+  spec lengths = before.lengths
+
+  proved require span < before.homes.size and before.homes[span] != to
+  proved require are_among(displaced, before.homes, to)
+  claim occupancy.lengths == lengths
+  claim every i, home in occupancy.homes {
+    home == before.homes[i] or home == before.homes[span] or home == to
+  }
+
+  claim every home: Size {
+    units = lengths[span] - length_of(displaced, lengths)
+    occupancy.load_of(home) - before.load_of(home)
+      == if home == to { units } else if home == before.homes[span] { -units } else { 0 }
+  }
+
+  from = occupancy.homes[span]
+  for done, other in displaced {
+    invariant occupancy.lengths == lengths
+    invariant every i, home in occupancy.homes {
+      home == if displaced[..done].has(i) { from } else { before.homes[i] }
+    }
+
+    invariant every home: Size {
+      units = length_of(displaced[..done], lengths)
+      occupancy.load_of(home) - before.load_of(home)
+        == if home == to { -units } else if home == from { units } else { 0 }
+    }
+
+    occupancy.move(other, from)
+  }
+
+  occupancy.move(span, to)
 }
 
 // Returns the index of the stretch with the winning ticket.
 fn Trader.draw_offer(self, ranking: Ranking, edit source: any Source) -> Size {
+  proved require @fits(ranking)
+  claim any rank in 0..@fitting { result == ranking.homes[rank] }
+  claim draws_of(old source).is_prefix_of(draws_of(source))
+  claim if is_recorded(source) { draws_since(old source, source).size >= 1 }
+
   ticket = draw_wide(edit source, @tickets_before(ranking, @fitting))
   var rank = Size(0), count = @fitting
   while count > 1 {
+    invariant count >= 1 and rank + count <= @fitting
+
     half = count / 2
     if @tickets_before(ranking, rank + half) <= ticket { rank += half }
     count -= half
@@ -78,7 +138,11 @@ fn Trader.draw_offer(self, ranking: Ranking, edit source: any Source) -> Size {
 }
 
 fn Trader.tickets_before(self, ranking: Ranking, rank: Size) -> i128 {
-  ranking.units(0, rank) + rank * (@bonus - (@length - 1))
+  proved require @fits(ranking) and rank <= @fitting
+  claim result >= rank
+
+  proof sum_bounds(ranking.lengths[..rank], own => own, @length, Int.max_value())
+  ranking.units(0, rank) + i128(rank) * (@bonus - (@length - 1))
 }
 
 // The share of a stretch's tickets that are for its places.
@@ -92,6 +156,8 @@ fn Trader.fair_share(self, size: Length) -> F64 {
 // factor for the stretch that the span goes to, over the same for the one that it leaves. `holding`
 // is the stretch with the span, and `lacking` is with the displaced ones in its place.
 fn Trader.log_pull(self, size: Length, holding: Crowding, lacking: Crowding) -> F64 {
+  proved require size >= @length
+
   holding.log_placements(size - @length + 1) - lacking.log_placements(size)
 }
 
@@ -103,9 +169,21 @@ fn Trader.draw_displaced(
   size: Length,
   edit source: any Source,
 ) -> List<Size>? {
+  proved require members.all_distinct(span => span)
+  claim if result is some(drawn) {
+    drawn.size <= members.size
+      and drawn.all_distinct(span => span)
+      and every span in drawn { members.has(span) }
+  }
+
+  claim draws_of(old source).is_prefix_of(draws_of(source))
+
   log_missed = (F64(size - @length + 1) / F64(size)).ln()
   var displaced = List<Size>(), next = 0
   while next < members.size and log_missed < 0.0 {
+    invariant displaced.size <= next <= members.size and displaced.all_distinct(span => span)
+    invariant every span in displaced { members[..next].has(span) }
+
     passed =
       (draw_fraction(edit source).ln() / log_missed).to_int(0, members.size - next - 1) else break
     if displaced.size == @most_displaced { return none }
@@ -114,4 +192,40 @@ fn Trader.draw_displaced(
   }
 
   displaced
+}
+
+// The span fits in each of the stretches that it may be offered.
+pub spec fn Trader.fits(self, ranking: Ranking) -> Bool {
+  @fitting <= ranking.lengths.size and ranking.lengths[@fitting - 1] >= @length
+}
+
+// Every span has a stretch, and no stretch is overfull.
+pub spec fn is_valid(occupancy: Occupancy, stretches: [Span]) -> Bool {
+  (every home in occupancy.homes { home < stretches.size })
+    and have_room(stretches, occupancy.lengths, occupancy.homes)
+}
+
+// These are the indexes of different spans that all have this home.
+spec fn are_among(spans: [Size], homes: [Size], home: Size) -> Bool {
+  spans.all_distinct(span => span) and every span in spans { homes.get(span) == home }
+}
+
+spec fn length_of(spans: [Size], lengths: [Length]) -> Int {
+  spans.sum(span => lengths.get(span) else 0)
+}
+
+// Neither stretch gives up more than it holds.
+proof fn trade_is_from_the_loads(occupancy: Occupancy, span: Size, displaced: [Size], to: Size) {
+  spec lengths = occupancy.lengths
+  spec homes = occupancy.homes
+
+  require span < homes.size, are_among(displaced, homes, to)
+
+  claim lengths[span] <= occupancy.load_of(homes[span])
+  claim 0 <= length_of(displaced, lengths) <= occupancy.load_of(to)
+
+  part_of_the_load([span], range_list(0, homes.size), lengths, homes, homes[span])
+  prove every i in displaced { i < homes.size and range_list(0, homes.size)[i] == i }
+  part_of_the_load(displaced, range_list(0, homes.size), lengths, homes, to)
+  sum_same(displaced, i => lengths.get(i) else 0, i => share(lengths, homes, to, i))
 }

@@ -9,19 +9,15 @@
 // (Besag and Clifford, "Generalized Monte Carlo significance tests", 1989.)
 
 import ./ground { Ground }
+import ./loads { have_room }
 import ./occupancy { Occupancy }
-import ./source { Source, draw_below, draw_wide }
+import ./source { Source, draw_below, draw_wide, draws_of, draws_since, is_recorded }
 import ./span { Length }
-import ./trade { Trader }
+import ./trade { Trader, is_valid }
 
-// `first_leg` is the number of steps after which the walk goes back to `start`.
-pub type Walk {
-  traders: List<Trader>,
-  start: Occupancy,
-  now: Occupancy,
-  first_leg: Int,
-  steps_taken: Int,
-}
+// `first_leg` is the number of steps that are left before the walk goes back to `start`, or none
+// once it has.
+pub type Walk { traders: List<Trader>, start: Occupancy, now: Occupancy, first_leg: Int? }
 
 // Starts a walk of this many steps, from the stretches that `homes` gives.
 pub fn Walk.new(
@@ -31,7 +27,12 @@ pub fn Walk.new(
   steps: Int,
   edit source: any Source,
 ) -> Walk {
-  require steps >= 0
+  proved require steps >= 0 and every length in lengths { not ground.is_too_short_for(length) }
+  proved require homes.size == lengths.size
+    and every home in homes { home < ground.stretches().size }
+  proved require have_room(ground.stretches(), lengths, homes)
+  claim result.is_for(ground, lengths)
+  claim draws_of(old source).is_prefix_of(draws_of(source))
 
   order = draw_order(lengths, edit source)
   taken = lengths.sum(length => i128(length))
@@ -44,25 +45,63 @@ pub fn Walk.new(
 
   start = Occupancy(lengths, homes)
   first_leg = Int(draw_wide(edit source, i128(steps) + 1))
-  Walk { traders, start, now: start, first_leg, steps_taken: 0 }
+  Walk { traders, start, now: start, first_leg }
 }
 
 // Takes a step, and returns the stretch that each span then has.
 pub fn Walk.step(edit self, ground: Ground, edit source: any Source) -> List<Size> {
-  if @steps_taken == @first_leg { @now = @start }
-  @steps_taken += 1
+  spec lengths = old @start.lengths
+
+  proved require @is_for(ground, lengths)
+  claim @is_for(ground, lengths)
+  claim result.size == lengths.size and every home in result { home < ground.stretches().size }
+  claim have_room(ground.stretches(), lengths, result)
+  claim draws_of(old source).is_prefix_of(draws_of(source))
+  claim if is_recorded(source) { draws_since(old source, source).size >= lengths.size }
+
+  if @first_leg == 0 { @now = @start }
+  @first_leg = if @first_leg is some(left) and left > 0 { left - 1 } else { none }
 
   // The spans take their turns there and back, so that a step is the same in reverse.
-  for trader in @traders { trader.try_trade(ground, edit @now, edit source) }
-  for trader in reverse @traders { trader.try_trade(ground, edit @now, edit source) }
+  for done, trader in @traders {
+    invariant @now.lengths == lengths and is_valid(@now, ground.stretches())
+    invariant draws_of(old source).is_prefix_of(draws_of(source))
+    invariant if is_recorded(source) { draws_since(old source, source).size >= done }
+
+    trader.try_trade(ground, edit @now, edit source)
+  }
+
+  for trader in reverse @traders {
+    invariant @now.lengths == lengths and is_valid(@now, ground.stretches())
+    invariant draws_of(old source).is_prefix_of(draws_of(source))
+    invariant if is_recorded(source) { draws_since(old source, source).size >= lengths.size }
+
+    trader.try_trade(ground, edit @now, edit source)
+  }
+
   @now.homes
 }
 
 // Returns the spans' indexes, longest first. Ties are broken at random, since the caller's order
 // often follows where the spans are, and the trades mustn't depend on that.
 fn draw_order(lengths: [Length], edit source: any Source) -> List<Size> {
+  claim result.size == lengths.size and every i in result { i < lengths.size }
+  claim draws_of(old source).is_prefix_of(draws_of(source))
+
   var order = List.filled_by(lengths.size, i => Size(i))
   for i in 1..order.size { order.swap(i, draw_below(edit source, i + 1)) }
   order.sort_by_int(i => -lengths[i])
   order
+}
+
+// The walk has a trader for each of these spans, and valid stretches for them on this ground.
+pub spec fn Walk.is_for(self, ground: Ground, lengths: [Length]) -> Bool {
+  @start.lengths == lengths
+    and @now.lengths == lengths
+    and is_valid(@start, ground.stretches())
+    and is_valid(@now, ground.stretches())
+    and @traders.size == lengths.size
+    and every trader in @traders {
+      trader.fits(ground.ranked()) and lengths.get(trader.span) == trader.length
+    }
 }
