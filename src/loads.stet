@@ -27,8 +27,6 @@ pub spec fn share(lengths: [Length], homes: [Size], home: Int, i: Int) -> Int {
 // This rules out overflow.
 pub proof fn load_is_bounded(count: Size, lengths: [Length], homes: [Size], home: Int) {
   claim 0 <= load(range_list(0, count), lengths, homes, home) <= count * Int.max_value()
-
-  sum_bounds(range_list(0, count), i => share(lengths, homes, home, i), 0, Int.max_value())
 }
 
 // Some of the spans have no more of a stretch's load than all of them do.

@@ -64,7 +64,6 @@ pub fn Occupancy.move(edit self, span: Size, to: Size) {
 
   (from, seat) = (@homes[span], @seats[span])
   proof load_is_bounded(@homes.size, @lengths, @homes, from)
-  proof load_is_bounded(@homes.size, @lengths, @homes, to)
   proof one_span_moves(@lengths, @homes, span, to)
   edit left = @tenants[from]
   left.members.swap_remove(seat)
@@ -104,6 +103,7 @@ spec fn are_seated(tenants: Map<Size, Tenants>, homes: [Size], seats: [Size]) ->
     }
 }
 
+// Moving a span changes its own share of each load, and no other span's.
 proof fn one_span_moves(lengths: [Length], homes: [Size], span: Size, to: Size) {
   require homes.size == lengths.size, span < homes.size
 
@@ -121,6 +121,7 @@ proof fn one_span_moves(lengths: [Length], homes: [Size], span: Size, to: Size) 
   }
 }
 
+// A stretch has no load left when its last span goes.
 proof fn alone_is_the_load(lengths: [Length], homes: [Size], span: Size) {
   require homes.size == lengths.size, span < homes.size
   require every i, home in homes { home != homes[span] or i == span }

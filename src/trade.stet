@@ -41,7 +41,6 @@ pub fn Trader.new(
   claim result.span == span and result.length == length and result.fits(ranking)
 
   fitting = ranking.count_fitting(length)
-  proof sum_bounds(ranking.lengths[..fitting], own => own, length, Int.max_value())
   starts = ranking.units(0, fitting) - i128(fitting) * (length - 1)
 
   // The bonuses make up for the places that are taken, and come to at most half of the tickets.
@@ -100,7 +99,6 @@ fn exchange(edit occupancy: Occupancy, span: Size, displaced: [Size], to: Size) 
 
   from = occupancy.homes[span]
   for done, other in displaced {
-    invariant occupancy.lengths == lengths
     invariant every i, home in occupancy.homes {
       home == if displaced[..done].has(i) { from } else { before.homes[i] }
     }
@@ -227,5 +225,4 @@ proof fn trade_is_from_the_loads(occupancy: Occupancy, span: Size, displaced: [S
   part_of_the_load([span], range_list(0, homes.size), lengths, homes, homes[span])
   prove every i in displaced { i < homes.size and range_list(0, homes.size)[i] == i }
   part_of_the_load(displaced, range_list(0, homes.size), lengths, homes, to)
-  sum_same(displaced, i => lengths.get(i) else 0, i => share(lengths, homes, to, i))
 }

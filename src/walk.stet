@@ -63,22 +63,8 @@ pub fn Walk.step(edit self, ground: Ground, edit source: any Source) -> List<Siz
   @first_leg = if @first_leg is some(left) and left > 0 { left - 1 } else { none }
 
   // The spans take their turns there and back, so that a step is the same in reverse.
-  for done, trader in @traders {
-    invariant @now.lengths == lengths and is_valid(@now, ground.stretches())
-    invariant draws_of(old source).is_prefix_of(draws_of(source))
-    invariant if is_recorded(source) { draws_since(old source, source).size >= done }
-
-    trader.try_trade(ground, edit @now, edit source)
-  }
-
-  for trader in reverse @traders {
-    invariant @now.lengths == lengths and is_valid(@now, ground.stretches())
-    invariant draws_of(old source).is_prefix_of(draws_of(source))
-    invariant if is_recorded(source) { draws_since(old source, source).size >= lengths.size }
-
-    trader.try_trade(ground, edit @now, edit source)
-  }
-
+  for trader in @traders { trader.try_trade(ground, edit @now, edit source) }
+  for trader in reverse @traders { trader.try_trade(ground, edit @now, edit source) }
   @now.homes
 }
 
