@@ -1,25 +1,27 @@
 # Notes
 
 ## Open questions about the spec
-- **Should whole layouts across stretches be equally likely?** The spec only asks for that within a stretch. Across stretches, the longest span goes first, and picks a stretch in proportion to the places where it could start in the room that's left. That gives short stretches too few spans, so a comparison can find a pattern that isn't there. With 1,000 spans of 10, half the ground in one stretch, half in stretches of 15, and targets on the short ones, pure luck got p ≤ 0.05 in 30 runs out of 100 on ground that was 5% full, 70 at 10%, and all of them at 20%. The alternative is for `compare` to reach each trial by many small random moves from the observed layout. That can give true p-values and needs no retries, but it's slower, and its trials would no longer be those of `shuffle_across`.
-- **Should nearly full ground be shuffled across stretches?** Retries are bounded, as the spec says, so a call may fail although the given spans are themselves a layout. A year of 8-hour days with spans of 1 to 4 hours always succeeded at 83% full, and never at 97%. The same alternative would cure that.
-- **May a span change tracks?** "Across stretches" is taken to mean any stretch of the ground, on any track. To keep spans on their track, give each track a ground of its own.
-- **What if the observed spans overlap each other, or leave the ground?** No new layout can look like that, so a comparison would find a pattern that isn't there. It refuses them. Relocating accepts overlapping spans, and pulls them apart.
+None.
 
 ## Rules that must always hold
 1. Every span comes back, at its own position in the list, with its exact length.
 2. No relocated span covers forbidden ground or leaves the allowed stretches, and one that's to stay in its own stretch does.
 3. No two relocated spans overlap.
-4. Within a stretch, all valid placements are equally likely.
+4. Within a stretch, all valid placements are equally likely. This and the rules above go for every trial of a comparison too.
 5. A span that's too long for every stretch is named. Running out of retries is a different failure, and retries never exceed their bound.
 6. A comparison measures the observed spans and the new layouts in the same way, and counts every layout that it makes.
 7. The same input and the same random numbers give the same answer.
 8. Once a ground is made, no layout, trial or retry goes through all of its stretches.
+9. When only luck is at work, a comparison gives p ≤ 0.05 no more than one time in twenty in the long run, and likewise at any other level. Across stretches, luck means that every valid layout of the spans' lengths, over the whole ground, is equally likely.
+10. Any valid layout can be compared, with a bounded amount of work.
 
 ## Other rules
+- Across stretches, a span may change tracks. To keep spans on their track, give each track a ground of its own.
+- `place` and `shuffle_across` may run out of retries on nearly full ground, even if the given spans are themselves a layout.
+- A comparison refuses observed spans that overlap or leave the ground. The shuffles accept overlapping spans, and pull them apart.
 - Where several spans are too long or off the ground, the failure names the first.
-- Each trial of a comparison gets all the retries. A comparison fails if any trial runs out of retries, since skipping that trial would bias the rest.
 - A trial in which no span has a target on its track is left out of the finding on distance, and only that one. The finding is none if the observed spans, or all of the trials, have no distance.
 - A finding's `deviation` is 0 just when its trials all give the same value, however large that is.
 - A unit that several targets cover counts once in a span's overlap.
-- A comparison keeps each trial's totals and not its layout. The same random numbers give the same layouts through `shuffle_within` or `shuffle_across`.
+- A comparison keeps each trial's totals and not its layout. Within stretches, the same random numbers give the same layouts through `shuffle_within`. Across them, no other call gives those layouts.
+- A comparison is limited to 2^32 spans. With more, comparing mean distances may overflow, which is a panic.

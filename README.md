@@ -36,25 +36,29 @@ demo/main.stet is a longer example, which draws its layouts. Build it with `stet
 | `shuffle_within(ground, spans, edit rng)` | The spans, each moved within its own stretch. |
 | `shuffle_across(ground, spans, edit rng)` | The spans, each moved to any stretch, on any track. |
 | `measure(spans, targets)` | For each span, its `overlap` with the targets, and its `distance` from the nearest one on its track, if there is one. Spans that overlap or touch are 0 apart. |
-| `compare(ground, spans, targets, mode, edit rng)` | How the spans meet the targets, beside how they do in 999 shuffles, or as many as `trials` says. The mode is `:within_stretch` or `:across_stretches`. |
+| `compare(ground, spans, targets, mode, edit rng)` | How the spans meet the targets, beside how they do in 999 random layouts, or as many as `trials` says. The mode is `:within_stretch` or `:across_stretches`. |
 | `merge(spans)` | The spans in order, with those that overlap joined. |
 
 A layout lists its spans in the order that you gave them. In place of a `random.Rng`, you can pass a type of your own that's a `scatter.Source`, whose `below(n)` returns a fair number from 0 to `n - 1`.
 
-Across stretches, the longest span goes first, and picks a stretch in proportion to the places where it could start in the room that's left. If a span finds no room, they all start again, up to 100 times, or as many as `retries` says. Within each stretch all placements are then equally likely, but **whole layouts aren't**. Stretches that can only hold a span or two get less than their share, and more so as the ground fills.
+In `place` and `shuffle_across`, the longest span goes first, and picks a stretch in proportion to the places where it could start in the room that's left. If a span finds no room, they all start again, up to 100 times, or as many as `retries` says. Within each stretch all placements are then equally likely, but **whole layouts aren't**. Stretches that can only hold a span or two get less than their share, and more so as the ground fills. So these layouts are no baseline for a test of your own. Use `compare` for that.
 
 ## Reading a comparison
 It has a finding for each of `overlap` (units), `hits` (spans that overlap a target) and `distance` (the mean, over spans whose track has a target). A finding has the `observed` value, and the mean (`expected`) and `deviation` of the trials. A small `p_high()` says that the value is higher than chance would give, and a small `p_low()` that it's lower. So spans that follow the targets have a small `overlap.p_high()` or `distance.p_low()`.
 
-Each p-value is one-sided, and is (1 + the trials that were at least as extreme) / (1 + the trials). Choose the one that you'll use before you look. The shuffles treat spans as unrelated to each other, so spans that come in bursts can look more significant than they are.
+Each p-value is one-sided, and is (1 + the trials that were at least as extreme) / (1 + the trials). Choose the one that you'll use before you look. The trials treat spans as unrelated to each other, so spans that come in bursts can look more significant than they are.
 
-**`:across_stretches` can report a pattern that isn't there, if the targets favor short stretches or long ones.** In one experiment, 1,000 spans filled a tenth of the ground, and the targets covered its short stretches. Layouts that were drawn with equal chances got p ≤ 0.05 in 70 runs out of 100. With targets that were unrelated to the stretches' lengths, it was 4. `:within_stretch` has no such bias, so use it if you're in doubt.
+Luck means that every valid layout of the spans' lengths is equally likely: with each span in its own stretch for `:within_stretch`, and over the whole ground, on any track, for `:across_stretches`. If the observed layout came by such luck, a p-value is 0.05 or less at most one time in twenty, and likewise at any other level. That holds on any ground, and with any number of trials.
+
+Across stretches, the trials lie on a walk from the observed layout, in which spans trade stretches at random (src/walk.stet). So they aren't independent of each other. Where spans have room to move, the findings are still close to those over all valid layouts. There are two limits:
+- **On ground so tight that spans can hardly trade stretches, p-values may be too large, but never too small.** The trials then mostly keep the observed stretches. So `expected` leans toward what a comparison within stretches would give, and so toward the observed value, and `deviation` may be too small. If spans of 5 and 5 fill one stretch, and spans of 4, 3 and 3 fill another, no trial swaps the two groups.
+- **A layout that's extremely unusual can leave a trace in the trials next to it,** if many trades are refused. That makes `deviation` too large, and moves `expected` a little toward the observed value. With an observed value 100 deviations out, and a huge stretch that one span filled, 999 trials gave 1.6 times the true deviation. More trials lessen it.
 
 ## Failures
 | Failure | Meaning |
 |-|-|
 | `TooLong` | The span at `index` is too long for every stretch. It's reported ahead of any other failure. |
-| `RetriesExhausted` | No attempt found room for every span, though a layout may exist. |
+| `RetriesExhausted` | No attempt of `place` or `shuffle_across` found room for every span, though a layout may exist. |
 | `NoRoom` | The spans are longer in all than the stretches, so no layout exists. |
 | `OffGround` | The span at `index` isn't wholly inside one stretch, as `shuffle_within` and `compare` need. |
 | `Overfull` | The spans of one `stretch` overlap, and `shuffle_within` has no room to pull them apart. |
@@ -66,20 +70,21 @@ Proved, for every input:
 - **Layouts.** In one from `place`, `shuffle_within` or `shuffle_across`, every span has its exact length, covers only units that are allowed and not forbidden, and overlaps no other. `shuffle_within` keeps each one in its own stretch.
 - **Equal chances.** Once the spans have their stretches, each stretch asks the source for numbers of its own, over ranges that depend only on its length and its spans' lengths. Every valid placement there comes from exactly one list of answers, and the call returns the placement for the answers that it got. So if the source is fair, all are equally likely (src/drawn.stet). A `random.Rng`'s numbers are passed on as they are.
 - **Failures.** `TooLong`, `NoRoom`, `OffGround`, `Overfull` and `Overlapping` happen just when the table says, and `TooLong` and `OffGround` name the first such span. Where several apply, `TooLong` comes first, and then `OffGround`.
-- **Success.** `shuffle_within`, and `compare` within stretches, succeed on any spans that lie in stretches and don't overlap. Across stretches, a call never runs out of retries if each span has more places where it could start than the other spans have units, as when one stretch could hold them all.
+- **Success.** `shuffle_within`, and `compare` in either mode, succeed on any spans that lie in stretches and don't overlap. `place` and `shuffle_across` never run out of retries if each span has more places where it could start than the other spans have units, as when one stretch could hold them all.
 - **Measures.** `measure` and the totals give the number of units that a target covers, and the least gap to a target on the same track.
-- **Comparisons.** There are as many trials as you ask for. Each has the totals of a valid layout that's freshly drawn as above, measured as the observed spans are. Each finding counts every trial that has its statistic as below, tied or above, and the p-values follow from those counts by the formula above.
+- **Comparisons.** There are as many trials as you ask for. Each has the totals of a valid layout, whose places within the stretches are freshly drawn as above, measured as the observed spans are. Each finding counts every trial that has its statistic as below, tied or above, and the p-values follow from those counts by the formula above.
 - **No crashes.** `Ground`, `place`, the shuffles, `measure`, `compare` and `merge` end, and only panic in the cases below, as long as the source returns and memory lasts.
 
 Checked on every call, with a panic: that a source's numbers are in range, and that comparing two mean distances doesn't overflow, which would take over 2^32 spans.
 
 Only tested, mostly against slow models or with scripted random numbers:
-- Which stretch a span picks, and with what chance. It's proved to have the room.
+- That p-values across stretches are true, and that the findings are close to those over all layouts. They're tested against every layout of small grounds, against known answers, and by counting false alarms. A trade's chance is worked out in floats, so it's exact only up to their rounding.
+- Which stretch a span picks in `place` and `shuffle_across`, and with what chance. It's proved to have the room.
 - The number of attempts before `RetriesExhausted`, and that retries help on crowded ground, where a call may fail although a layout exists.
-- That `compare` picks the same stretches as `shuffle_across` would, and that a seed always gives the same layouts.
+- That a seed always gives the same layouts and findings.
 - A finding's `observed`, `expected` and `deviation`, the defaults of 999 trials and 100 retries, and the failures' messages.
-- That the time for a layout hardly grows with the number of stretches.
+- That the time for a layout or a trial hardly grows with the number of stretches.
 
 The proofs take the claims of Stet's own libraries as given, and don't show that a source is fair. The claims about random numbers are proved for any source that keeps a record of them, which only proofs can read, so the code can't treat other sources differently. A `random.Rng` keeps no record, which is why `stet prove` also calls those claims "empty" in the demo.
 
-Make a `Ground` once and keep it, since that's where the stretches are sorted. On one core, 999 trials of 10,000 spans took about a second within stretches. Across them it took 1.4 seconds on 24 stretches, and 10 on 100,000. With 100 spans on a million stretches, it took 0.15.
+Make a `Ground` once and keep it, since that's where the stretches are sorted. On one core, 999 trials of 10,000 spans took about a second within stretches. Across them it took 5 seconds on 24 stretches, and 15 on 100,000. With 100 spans on a million stretches, it took 0.4.
