@@ -2,6 +2,7 @@
 
 pub module
 
+import ./src/bursts as grouping { Bursts, are_bursts }
 import ./src/cover { Cover, are_in_order }
 import ./src/drawn { is_drawn, is_picked_and_drawn }
 import ./src/failures
@@ -23,6 +24,7 @@ import ./src/walk { Walk }
 pub type Span = spans.Span
 pub type Position = spans.Position
 pub type Length = spans.Length
+pub type Gap = grouping.Gap
 pub type Ground = grounds.Ground
 pub trait Source = sources.Source
 pub type Nearness = measuring.Nearness
@@ -203,7 +205,7 @@ pub fn compare(
   lengths = spans.map(span => span.length())
   check_lengths(ground, lengths)
   var homes = own_homes(ground, spans)
-  check_apart(spans)
+  _ = check_apart(spans)
   proof loads_are_lengths_within(spans, ground.stretches(), lengths, homes)
   proof apart_spans_fit(spans, ground.stretches())
 
@@ -243,6 +245,18 @@ pub fn compare(
   }
 
   findings.summarize(index.totals(spans), outcomes)
+}
+
+// Returns the bursts by track and then by start, each as its spans' indexes in order of start. Two
+// spans that follow each other in a stretch share a burst if at most `gap` units lie between them.
+pub fn list_bursts(ground: Ground, spans: [Span], gap: Gap) -> List<List<Size>>
+    fails TooLong | OffGround | Overlapping {
+  claim never panics
+  claim terminates
+  claim if succeeds { are_bursts(result, ground, spans, gap) }
+  claim succeeds == (ground.holds(spans) and none_overlap(spans))
+
+  Bursts(ground, spans, gap).members
 }
 
 // Joins the spans that overlap, and returns them by track and then by start. Those that only touch

@@ -53,7 +53,8 @@ pub fn check_room(stretches: [Span], lengths: [Length], homes: [Size]) fails Ove
   }
 }
 
-pub fn check_apart(spans: [Span]) fails Overlapping {
+// Returns the spans' indexes by track and then by start, if no two overlap.
+pub fn check_apart(spans: [Span]) -> List<Int> fails Overlapping {
   claim succeeds == none_overlap(spans)
   claim if fails Overlapping(pair) {
     pair.first < pair.second < spans.size and spans[pair.first].overlaps(spans[pair.second])
@@ -70,6 +71,8 @@ pub fn check_apart(spans: [Span]) fails Overlapping {
     (a, b) = (order[at - 1], order[at])
     if spans[a].overlaps(spans[b]) { fail Overlapping { first: min(a, b), second: max(a, b) } }
   }
+
+  order
 }
 
 pub fn check_total(ground: Ground, lengths: [Length]) fails NoRoom {

@@ -5,6 +5,7 @@ import ./span { Span }
 pub type SmallTrack = Int where 0 <= it <= 1
 pub type SmallStart = Int where -8 <= it <= 16
 pub type SmallLength = Int where 1 <= it <= 9
+pub type SmallGap = Int where 0 <= it <= 4
 pub data Sample { track: SmallTrack, start: SmallStart, length: SmallLength }
 
 pub fn spans_of(samples: [Sample]) -> List<Span> {

@@ -28,6 +28,41 @@ pub fn shared_units(a: Span, b: Span) -> Int {
   shared
 }
 
+// Keeps each span that lies in a stretch, and overlaps none that was kept before it.
+pub fn valid_among(spans: [Span], stretches: [Span]) -> List<Span> {
+  var kept = List<Span>()
+  for span in spans {
+    is_on_ground = stretches.any(stretch => shared_units(span, stretch) == span.end - span.start)
+    if is_on_ground and kept.all(other => shared_units(span, other) == 0) { kept.push(span) }
+  }
+
+  kept
+}
+
+// Finds the bursts by going along each stretch a unit at a time, and counting the empty ones.
+pub fn plain_bursts(stretches: [Span], spans: [Span], gap: Int) -> List<List<Size>> {
+  var bursts = List<List<Size>>()
+  for stretch in stretches.sorted_by(stretch => (stretch.track, stretch.start)) {
+    var pause: Int? = none
+    for at in stretch.start..stretch.end {
+      if spans.find_where(span => span.track == stretch.track and span.start <= at < span.end)
+          is some(i) {
+        if pause is some(units) and units <= gap {
+          bursts[bursts.size - 1].push_unique(i)
+        } else {
+          bursts.push([i])
+        }
+
+        pause = 0
+      } else {
+        pause = pause.map(units => units + 1)
+      }
+    }
+  }
+
+  bursts
+}
+
 // Measures a span by looking at each of its units, and at each unit of each target.
 pub fn plain_nearness(span: Span, targets: [Span]) -> Nearness {
   var covered = Set<Int>(), between = List<Int>()
