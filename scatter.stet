@@ -60,7 +60,7 @@ pub fn place(
   claim terminates
   claim if succeeds { is_layout(result, ground, lengths) }
   claim if succeeds and is_recorded(source) {
-    is_picked_and_drawn(result, ground.stretches(), draws_since(old source, source))
+    is_picked_and_drawn(result, ground.stretches(), draws_since(old source, source), spacing: 0)
   }
 
   claim (fails TooLong) == any length in lengths { ground.is_too_short_for(length) }
@@ -91,7 +91,7 @@ pub fn shuffle_across(
   claim terminates
   claim if succeeds { is_layout(result, ground, lengths_of(spans)) }
   claim if succeeds and is_recorded(source) {
-    is_picked_and_drawn(result, ground.stretches(), draws_since(old source, source))
+    is_picked_and_drawn(result, ground.stretches(), draws_since(old source, source), spacing: 0)
   }
 
   claim (fails TooLong) == any span in spans { ground.is_too_short_for(span.length()) }
@@ -116,7 +116,7 @@ pub fn shuffle_within(ground: Ground, spans: [Span], edit source: any Source) ->
   claim if succeeds { is_layout(result, ground, lengths_of(spans)) }
   claim if succeeds { keeps_stretches(result, ground, spans) }
   claim if succeeds and is_recorded(source) {
-    is_drawn(result, ground.stretches(), draws_since(old source, source))
+    is_drawn(result, ground.stretches(), draws_since(old source, source), spacing: 0)
   }
 
   claim (fails TooLong) == any span in spans { ground.is_too_short_for(span.length()) }
@@ -221,7 +221,7 @@ pub fn compare(
   for done in 0..trials {
     invariant homes.size == spans.size and every home in homes { home < ground.stretches().size }
     invariant mode is :across_stretches or are_at_home(spans, ground.stretches(), homes)
-    invariant have_room(ground.stretches(), lengths, homes)
+    invariant have_room(ground.stretches(), lengths, homes, spacing: 0)
     invariant outcomes.size == done and run.gave(outcomes, ground, spans, targets, mode)
     invariant if walk is some(across) { across.is_for(ground, lengths) }
     invariant (walk is none) == (mode is :within_stretch)
@@ -314,8 +314,9 @@ spec fn Run.gave(
 spec fn Run.used(self, draws: [Draw], ground: Ground, mode: Mode) -> Bool {
   draws == @trials.flat_map(trial => trial.draws) and every trial in @trials {
     match mode {
-      :within_stretch => is_drawn(trial.layout, ground.stretches(), trial.draws)
-      :across_stretches => is_picked_and_drawn(trial.layout, ground.stretches(), trial.draws)
+      :within_stretch => is_drawn(trial.layout, ground.stretches(), trial.draws, spacing: 0)
+      :across_stretches =>
+        is_picked_and_drawn(trial.layout, ground.stretches(), trial.draws, spacing: 0)
     }
   }
 }

@@ -7,20 +7,33 @@
 
 part fairness
 
+import ./spacing { Padded, Spacing, pad, padded }
 import ./span { Length }
 
 // Returns each span's offset from the start of a stretch of `size` units. There is one draw for
 // each span, and the one at index i is from 0 to `slack + i`.
-pub fn arrange(size: Length, lengths: [Length], draws: [Int]) -> List<Int> {
-  proved require lengths.sum() <= size
-  proved require draws.size == lengths.size and are_draws(draws, size - lengths.sum())
-  claim is_placement(result, lengths, size)
-  claim result == arranged(size, lengths, draws)
+pub fn arrange(size: Length, lengths: [Length], draws: [Int], spacing: Spacing = 0) -> List<Int> {
+  spec room = pad(size, spacing)
+  spec needs = padded(lengths, spacing)
 
-  slack = size - lengths.sum()
+  proved require needs.sum() <= room and not lengths.is_empty()
+  proved require draws.size == lengths.size and are_draws(draws, room - needs.sum())
+  claim is_placement(result, needs, room)
+  claim result == arranged(room, needs, draws)
+
+  slack = slack_in(size, lengths, spacing)
   slots = deal(draws, slack)
-  proof grown_is_placement(slots, lengths, slack)
-  grow(slots, lengths)
+  proof grown_is_placement(slots, needs, slack)
+  grow(slots, lengths, spacing)
+}
+
+// The units that neither the spans nor the spacing between them need.
+pub fn slack_in(size: Length, lengths: [Length], spacing: Spacing) -> Int {
+  proved require padded(lengths, spacing).sum() <= size + spacing and not lengths.is_empty()
+  claim result == size + spacing - padded(lengths, spacing).sum()
+  claim result + lengths.size <= size
+
+  Int(pad(size, spacing) - lengths.sum(length => i128(pad(length, spacing))))
 }
 
 // This is an inside-out Fisher-Yates shuffle that starts with the free units already in the row,
@@ -49,36 +62,38 @@ fn deal(draws: [Int], slack: Int) -> List<Int> {
   slots
 }
 
-fn grow(slots: [Int], lengths: [Length]) -> List<Int> {
+fn grow(slots: [Int], lengths: [Length], spacing: Spacing) -> List<Int> {
+  spec needs = padded(lengths, spacing)
+
   proved require slots.size == lengths.size and slots.all_distinct(slot => slot)
-  claim result == grown(slots, lengths)
+  claim result == grown(slots, needs)
 
   var order = List.filled_by(slots.size, i => i)
   prove order == range_list(0, slots.size)
   order.sort_by_int(i => slots[i])
 
-  var offsets = List.filled(slots.size, 0), push = 0
+  var offsets = List.filled(slots.size, 0), push = i128(0)
   for done, span in order {
-    invariant push == order[..done].sum(i => lengths[i] - 1)
+    invariant push == order[..done].sum(i => needs[i] - 1)
     invariant every i in order[..done] {
-      offsets[i] == slots[i] + growth_below(slots, lengths, slots[i])
+      offsets[i] == slots[i] + growth_below(slots, needs, slots[i])
     }
 
-    proof growth_in_order(slots, lengths, order, done)
-    offsets[span] = slots[span] + push
-    push += lengths[span] - 1
+    proof growth_in_order(slots, needs, order, done)
+    offsets[span] = Int(slots[span] + push)
+    push += pad(lengths[span], spacing) - 1
   }
 
   offsets
 }
 
 // The offsets that some draws stand for.
-pub spec fn arranged(size: Int, lengths: [Length], draws: [Int]) -> List<Int> {
+pub spec fn arranged(size: Int, lengths: [Padded], draws: [Int]) -> List<Int> {
   grown(dealt(draws, size - lengths.sum()), lengths)
 }
 
 // Each span lies within `size` units, and no two overlap.
-pub spec fn is_placement(offsets: [Int], lengths: [Length], size: Int) -> Bool {
+pub spec fn is_placement(offsets: [Int], lengths: [Padded], size: Int) -> Bool {
   offsets.size == lengths.size
     and (every i in 0..offsets.size { 0 <= offsets[i] and offsets[i] + lengths[i] <= size })
     and every j in 0..offsets.size {
@@ -105,20 +120,20 @@ spec fn dealt(draws: [Int], slack: Int) -> List<Int> {
   earlier.map(slot => if slot == draw { slack + draws.size - 1 } else { slot }) + [draw]
 }
 
-spec fn grown(slots: [Int], lengths: [Length]) -> List<Int> {
+spec fn grown(slots: [Int], lengths: [Padded]) -> List<Int> {
   slots.map(slot => slot + growth_below(slots, lengths, slot))
 }
 
 // The units gained by all the spans whose place is below `limit`, when they grow from one unit.
-spec fn growth_below(places: [Int], lengths: [Length], limit: Int) -> Int {
+spec fn growth_below(places: [Int], lengths: [Padded], limit: Int) -> Int {
   range_list(0, places.size).sum(i => growth_of(places, lengths, limit, i))
 }
 
-spec fn growth_of(places: [Int], lengths: [Length], limit: Int, i: Int) -> Int {
+spec fn growth_of(places: [Int], lengths: [Padded], limit: Int, i: Int) -> Int {
   if 0 <= i < min(places.size, lengths.size) and places[i] < limit { lengths[i] - 1 } else { 0 }
 }
 
-proof fn growth_in_order(slots: [Int], lengths: [Length], order: [Int], done: Int) {
+proof fn growth_in_order(slots: [Int], lengths: [Padded], order: [Int], done: Int) {
   require slots.size == lengths.size, 0 <= done < order.size
   require is_permutation(order, range_list(0, slots.size))
   require every i in order { 0 <= i < slots.size }
@@ -134,7 +149,7 @@ proof fn growth_in_order(slots: [Int], lengths: [Length], order: [Int], done: In
 }
 
 // Raising the limit past a span adds at least that span's growth.
-proof fn growth_passes(places: [Int], lengths: [Length], span: Int, limit: Int) {
+proof fn growth_passes(places: [Int], lengths: [Padded], span: Int, limit: Int) {
   require places.size == lengths.size, 0 <= span < places.size, places[span] < limit
   claim growth_below(places, lengths, places[span]) + lengths[span] - 1
     <= growth_below(places, lengths, limit)
@@ -148,12 +163,12 @@ proof fn growth_passes(places: [Int], lengths: [Length], span: Int, limit: Int) 
   )
 }
 
-proof fn growth_in_all(places: [Int], lengths: [Length], limit: Int) {
+proof fn growth_in_all(places: [Int], lengths: [Padded], limit: Int) {
   require places.size == lengths.size, every place in places { place < limit }
   claim growth_below(places, lengths, limit) == lengths.sum() - lengths.size
 }
 
-proof fn grown_is_placement(slots: [Int], lengths: [Length], slack: Int) {
+proof fn grown_is_placement(slots: [Int], lengths: [Padded], slack: Int) {
   require slots.size == lengths.size, are_slots(slots, slack)
   claim is_placement(grown(slots, lengths), lengths, slack + lengths.sum())
 

@@ -13,3 +13,14 @@ test "the longest stretch doesn't overflow" {
   expect arrange(size, [1, 1], [size - 2, size - 2]) == [size - 1, size - 2]
   expect arrange(size, [size - 1, 1], [0, 0]) == [1, 0]
 }
+
+test "the spacing lies between the spans, and not at the stretch's ends" {
+  expect arrange(9, [3, 2], [0, 1], spacing: 4) == [0, 7]
+  expect arrange(9, [3, 2], [0, 0], spacing: 4) == [6, 0]
+}
+
+test "the widest spacings don't overflow" {
+  size = Int.max_value() - 1
+  expect arrange(size, [1], [size - 1], spacing: 1 << 63) == [size - 1]
+  expect arrange(size, [1, 1], [0, 0], spacing: size - 2) == [size - 1, 0]
+}

@@ -3,18 +3,25 @@
 
 import ./arrange { arranged, every_placement_is_reached, no_placement_is_reached_twice, unarranged }
 import ./source { Draw }
-import ./span { Span, lengths_of, none_overlap }
+import ./spacing { Spacing, are_spaced_in, pad, padded }
+import ./span { Span, lengths_of }
 
 // The stretches take turns, in the order of their first spans, and each has draws of its own.
-pub spec fn is_drawn(layout: [Span], stretches: [Span], draws: [Draw]) -> Bool {
+pub spec fn is_drawn(layout: [Span], stretches: [Span], draws: [Draw], spacing: Spacing) -> Bool {
   homes = homes_of(layout, stretches)
   draws.size == layout.size
-    and every home in homes { had_its_turn(layout, stretches, homes, home, draws) }
+    and every home in homes { had_its_turn(layout, stretches, homes, home, draws, spacing) }
 }
 
 // At least one draw for each span picks the stretches, and fresh ones then give the places there.
-pub spec fn is_picked_and_drawn(layout: [Span], stretches: [Span], draws: [Draw]) -> Bool {
-  draws.size >= 2 * layout.size and is_drawn(layout, stretches, draws[draws.size - layout.size..])
+pub spec fn is_picked_and_drawn(
+  layout: [Span],
+  stretches: [Span],
+  draws: [Draw],
+  spacing: Spacing,
+) -> Bool {
+  draws.size >= 2 * layout.size
+    and is_drawn(layout, stretches, draws[draws.size - layout.size..], spacing)
 }
 
 // The spans with this home lie where its share of the draws says.
@@ -24,23 +31,24 @@ pub spec fn had_its_turn(
   homes: [Int],
   home: Int,
   draws: [Draw],
+  spacing: Spacing,
 ) -> Bool {
   own = spans_at(layout, homes, home)
   from = draws_before(homes, home)
   0 <= home < stretches.size
     and from + own.size <= draws.size
-    and is_drawn_in(own, stretches[home], draws[from..from + own.size])
+    and is_drawn_in(own, stretches[home], draws[from..from + own.size], spacing)
 }
 
 // There is one draw for each span, over the whole of its range, and the spans lie where those say.
-pub spec fn is_drawn_in(spans: [Span], stretch: Span, draws: [Draw]) -> Bool {
-  slack = stretch.length() - lengths_of(spans).sum()
+pub spec fn is_drawn_in(spans: [Span], stretch: Span, draws: [Draw], spacing: Spacing) -> Bool {
+  (room, needs) = (pad(stretch.length(), spacing), padded(lengths_of(spans), spacing))
+  slack = room - needs.sum()
   draws.size == spans.size
     and (every i, draw in draws {
       draw.limit == slack + i + 1 and 0 <= draw.number < draw.limit
     })
-    and offsets_in(spans, stretch)
-      == arranged(stretch.length(), lengths_of(spans), numbers_of(draws))
+    and offsets_in(spans, stretch) == arranged(room, needs, numbers_of(draws))
 }
 
 // The index of the stretch that each span lies in, or -1.
@@ -77,16 +85,20 @@ pub spec fn offsets_in(spans: [Span], stretch: Span) -> List<Int> {
 
 pub spec fn numbers_of(draws: [Draw]) -> List<Int> { draws.map(draw => draw.number) }
 
-spec fn is_valid_in(spans: [Span], stretch: Span) -> Bool {
-  none_overlap(spans) and every span in spans { stretch.contains(span) }
+spec fn is_valid_in(spans: [Span], stretch: Span, spacing: Spacing) -> Bool {
+  are_spaced_in(spans, stretch, spacing) and every span in spans { stretch.contains(span) }
 }
 
 // Every valid placement comes from some draws.
-pub proof fn every_placement_can_be_drawn(spans: [Span], stretch: Span) {
-  require is_valid_in(spans, stretch)
-  claim is_drawn_in(spans, stretch, draws_for(spans, stretch))
+pub proof fn every_placement_can_be_drawn(spans: [Span], stretch: Span, spacing: Spacing) {
+  require is_valid_in(spans, stretch, spacing)
+  claim is_drawn_in(spans, stretch, draws_for(spans, stretch, spacing), spacing)
 
-  every_placement_is_reached(stretch.length(), lengths_of(spans), offsets_in(spans, stretch))
+  every_placement_is_reached(
+    pad(stretch.length(), spacing),
+    padded(lengths_of(spans), spacing),
+    offsets_in(spans, stretch),
+  )
 }
 
 // Two placements of the same lengths are drawn over the same ranges, and are the same just if their
@@ -97,16 +109,18 @@ pub proof fn placements_are_equally_likely(
   a_draws: [Draw],
   b: [Span],
   b_draws: [Draw],
+  spacing: Spacing,
 ) {
-  require is_valid_in(a, stretch), is_valid_in(b, stretch), lengths_of(a) == lengths_of(b)
-  require is_drawn_in(a, stretch, a_draws), is_drawn_in(b, stretch, b_draws)
+  require is_valid_in(a, stretch, spacing), is_valid_in(b, stretch, spacing)
+  require lengths_of(a) == lengths_of(b)
+  require is_drawn_in(a, stretch, a_draws, spacing), is_drawn_in(b, stretch, b_draws, spacing)
   claim a_draws.map(draw => draw.limit) == b_draws.map(draw => draw.limit)
   claim (a == b) == (a_draws == b_draws)
 
   if a.size > 0 {
     no_placement_is_reached_twice(
-      stretch.length(),
-      lengths_of(a),
+      pad(stretch.length(), spacing),
+      padded(lengths_of(a), spacing),
       numbers_of(a_draws),
       numbers_of(b_draws),
     )
@@ -120,8 +134,9 @@ pub proof fn stretches_share_no_draw(homes: [Int], a: Int, b: Int) {
     or draws_before(homes, b) + members_of(homes, b).size <= draws_before(homes, a)
 }
 
-spec fn draws_for(spans: [Span], stretch: Span) -> List<Draw> {
-  slack = stretch.length() - lengths_of(spans).sum()
-  numbers = unarranged(stretch.length(), lengths_of(spans), offsets_in(spans, stretch))
+spec fn draws_for(spans: [Span], stretch: Span, spacing: Spacing) -> List<Draw> {
+  (room, needs) = (pad(stretch.length(), spacing), padded(lengths_of(spans), spacing))
+  slack = room - needs.sum()
+  numbers = unarranged(room, needs, offsets_in(spans, stretch))
   range_list(0, numbers.size).map(i => Draw { limit: slack + i + 1, number: numbers[i] })
 }

@@ -5,7 +5,7 @@
 part of arrange
 
 // Every valid placement comes from some valid draws.
-pub proof fn every_placement_is_reached(size: Length, lengths: [Length], offsets: [Int]) {
+pub proof fn every_placement_is_reached(size: Padded, lengths: [Padded], offsets: [Int]) {
   require is_placement(offsets, lengths, size)
 
   spec slack = size - lengths.sum()
@@ -19,7 +19,7 @@ pub proof fn every_placement_is_reached(size: Length, lengths: [Length], offsets
 }
 
 // No placement comes from two different lists of draws.
-pub proof fn no_placement_is_reached_twice(size: Length, lengths: [Length], a: [Int], b: [Int]) {
+pub proof fn no_placement_is_reached_twice(size: Padded, lengths: [Padded], a: [Int], b: [Int]) {
   spec slack = size - lengths.sum()
 
   require slack >= 0, a.size == lengths.size, b.size == lengths.size
@@ -35,12 +35,12 @@ pub proof fn no_placement_is_reached_twice(size: Length, lengths: [Length], a: [
 }
 
 // The draws that a placement came from.
-pub spec fn unarranged(size: Int, lengths: [Length], offsets: [Int]) -> List<Int> {
+pub spec fn unarranged(size: Int, lengths: [Padded], offsets: [Int]) -> List<Int> {
   undealt(shrunk(offsets, lengths), size - lengths.sum())
 }
 
 // The slots that a placement grew from.
-spec fn shrunk(offsets: [Int], lengths: [Length]) -> List<Int> {
+spec fn shrunk(offsets: [Int], lengths: [Padded]) -> List<Int> {
   offsets.map(offset => offset - growth_below(offsets, lengths, offset))
 }
 
@@ -76,7 +76,7 @@ proof fn dealt_undoes_undealt(slots: [Int], slack: Int) {
 }
 
 // A span's growth depends only on which spans come before it.
-proof fn same_order_same_growth(a: [Int], b: [Int], lengths: [Length]) {
+proof fn same_order_same_growth(a: [Int], b: [Int], lengths: [Padded]) {
   require a.size == b.size, are_in_same_order(a, b)
   claim every k in 0..a.size {
     growth_below(a, lengths, a[k]) == growth_below(b, lengths, b[k])
@@ -89,7 +89,7 @@ spec fn are_in_same_order(a: [Int], b: [Int]) -> Bool {
   }
 }
 
-proof fn shrunk_undoes_grown(slots: [Int], lengths: [Length], slack: Int) {
+proof fn shrunk_undoes_grown(slots: [Int], lengths: [Padded], slack: Int) {
   require slots.size == lengths.size, are_slots(slots, slack)
   claim shrunk(grown(slots, lengths), lengths) == slots
 
@@ -104,7 +104,7 @@ proof fn shrunk_undoes_grown(slots: [Int], lengths: [Length], slack: Int) {
   same_order_same_growth(slots, offsets, lengths)
 }
 
-proof fn shrunk_are_slots(offsets: [Int], lengths: [Length], size: Length) {
+proof fn shrunk_are_slots(offsets: [Int], lengths: [Padded], size: Padded) {
   require is_placement(offsets, lengths, size)
   claim lengths.sum() <= size
   claim are_slots(shrunk(offsets, lengths), size - lengths.sum())
@@ -134,7 +134,7 @@ proof fn shrunk_are_slots(offsets: [Int], lengths: [Length], size: Length) {
 
 // Spans that don't overlap can't fill a part of the stretch with their growth alone. The induction
 // takes the last of the first `count` spans, and looks at what's on either side of it.
-proof fn growth_fits(offsets: [Int], lengths: [Length], size: Int, count: Int, from: Int, to: Int) {
+proof fn growth_fits(offsets: [Int], lengths: [Padded], size: Int, count: Int, from: Int, to: Int) {
   require is_placement(offsets, lengths, size), 0 <= count <= offsets.size, from <= to
   require every i in 0..count {
     if from <= offsets[i] < to { offsets[i] + lengths[i] <= to }
@@ -161,6 +161,6 @@ proof fn growth_fits(offsets: [Int], lengths: [Length], size: Int, count: Int, f
   }
 }
 
-spec fn growth_among(places: [Int], lengths: [Length], count: Int, limit: Int) -> Int {
+spec fn growth_among(places: [Int], lengths: [Padded], count: Int, limit: Int) -> Int {
   range_list(0, count).sum(i => growth_of(places, lengths, limit, i))
 }

@@ -30,7 +30,7 @@ pub fn own_homes(ground: Ground, spans: [Span]) -> List<Size> fails OffGround {
 
 pub fn check_room(stretches: [Span], lengths: [Length], homes: [Size]) fails Overfull {
   proved require homes.size == lengths.size and every home in homes { home < stretches.size }
-  claim succeeds == have_room(stretches, lengths, homes)
+  claim succeeds == have_room(stretches, lengths, homes, spacing: 0)
   claim if fails Overfull(named) {
     any home, stretch in stretches {
       stretch == named.stretch
@@ -100,7 +100,7 @@ pub fn draw_homes(
     result.size == lengths.size and every home in result { home < stretches.size }
   }
 
-  claim if succeeds { have_room(stretches, lengths, result) }
+  claim if succeeds { have_room(stretches, lengths, result, spacing: 0) }
   claim if is_roomy(stretches, lengths) { succeeds }
   claim if fails RetriesExhausted(spent) { spent.retries == retries }
   claim draws_of(old source).is_prefix_of(draws_of(source))
@@ -137,7 +137,7 @@ fn attempt(
     homes.size == lengths.size and every home in homes { home < stretches.size }
   }
 
-  claim if result is some(homes) { have_room(stretches, lengths, homes) }
+  claim if result is some(homes) { have_room(stretches, lengths, homes, spacing: 0) }
   claim if is_roomy(stretches, lengths) { result is not none }
   claim draws_of(old source).is_prefix_of(draws_of(source))
   claim if is_recorded(source) and result is not none {

@@ -1,6 +1,7 @@
 // What it means for a stretch to have room for its spans. This is only used by claims.
 
 import ./cover { are_in_order }
+import ./spacing { Padded, Spacing, padded }
 import ./span { Length, Span, none_overlap }
 
 // The total length of the spans that lie wholly inside `stretch`.
@@ -8,19 +9,25 @@ pub spec fn length_within(spans: [Span], stretch: Span) -> Int {
   spans.sum(span => if stretch.contains(span) { span.length() } else { 0 })
 }
 
-// No stretch is the home of spans that are longer in all than it is.
-pub spec fn have_room(stretches: [Span], lengths: [Length], homes: [Size]) -> Bool {
+// No stretch is the home of spans that are longer in all than it is, with the spacing between them.
+pub spec fn have_room(
+  stretches: [Span],
+  lengths: [Length],
+  homes: [Size],
+  spacing: Spacing,
+) -> Bool {
   every home, stretch in stretches {
-    load(range_list(0, homes.size), lengths, homes, home) <= stretch.length()
+    load(range_list(0, homes.size), padded(lengths, spacing), homes, home)
+      <= stretch.length() + spacing
   }
 }
 
 // The total length of those spans among `indexes` that have this home.
-pub spec fn load(indexes: [Int], lengths: [Length], homes: [Size], home: Int) -> Int {
+pub spec fn load(indexes: [Int], lengths: [Padded], homes: [Size], home: Int) -> Int {
   indexes.sum(i => share(lengths, homes, home, i))
 }
 
-pub spec fn share(lengths: [Length], homes: [Size], home: Int, i: Int) -> Int {
+pub spec fn share(lengths: [Padded], homes: [Size], home: Int, i: Int) -> Int {
   if 0 <= i < min(lengths.size, homes.size) and homes[i] == home { lengths[i] } else { 0 }
 }
 

@@ -200,7 +200,7 @@ pub spec fn Trader.fits(self, ranking: Ranking) -> Bool {
 // Every span has a stretch, and no stretch is overfull.
 pub spec fn is_valid(occupancy: Occupancy, stretches: [Span]) -> Bool {
   (every home in occupancy.homes { home < stretches.size })
-    and have_room(stretches, occupancy.lengths, occupancy.homes)
+    and have_room(stretches, occupancy.lengths, occupancy.homes, spacing: 0)
 }
 
 // These are the indexes of different spans that all have this home.

@@ -30,7 +30,7 @@ pub fn Walk.new(
   proved require steps >= 0 and every length in lengths { not ground.is_too_short_for(length) }
   proved require homes.size == lengths.size
     and every home in homes { home < ground.stretches().size }
-  proved require have_room(ground.stretches(), lengths, homes)
+  proved require have_room(ground.stretches(), lengths, homes, spacing: 0)
   claim result.is_for(ground, lengths)
   claim draws_of(old source).is_prefix_of(draws_of(source))
 
@@ -55,7 +55,7 @@ pub fn Walk.step(edit self, ground: Ground, edit source: any Source) -> List<Siz
   proved require @is_for(ground, lengths)
   claim @is_for(ground, lengths)
   claim result.size == lengths.size and every home in result { home < ground.stretches().size }
-  claim have_room(ground.stretches(), lengths, result)
+  claim have_room(ground.stretches(), lengths, result, spacing: 0)
   claim draws_of(old source).is_prefix_of(draws_of(source))
   claim if is_recorded(source) { draws_since(old source, source).size >= lengths.size }
 
