@@ -2,7 +2,7 @@
 
 pub module
 
-import ./src/bursts as grouping { Bursts, are_bursts }
+import ./src/bursts as grouping { Bursts, are_bursts, keeps_bursts }
 import ./src/cover { Cover, are_in_order }
 import ./src/drawn { is_drawn, is_picked_and_drawn }
 import ./src/failures
@@ -257,6 +257,27 @@ pub fn list_bursts(ground: Ground, spans: [Span], gap: Gap) -> List<List<Size>>
   claim succeeds == (ground.holds(spans) and none_overlap(spans))
 
   Bursts(ground, spans, gap).members
+}
+
+// Moves each burst as one piece to a random place in the stretch that it's in, and returns the
+// spans in the order that they were given. All the placements that leave more than `gap` units
+// between bursts are equally likely.
+pub fn shuffle_bursts_within(
+  ground: Ground,
+  spans: [Span],
+  gap: Gap,
+  edit source: any Source,
+) -> List<Span> fails TooLong | OffGround | Overlapping {
+  claim never panics except [draw_below]
+  claim terminates
+  claim if succeeds { is_layout(result, ground, lengths_of(spans)) }
+  claim if succeeds { keeps_bursts(result, ground, spans, gap) }
+  claim if succeeds { keeps_stretches(result, ground, spans) }
+  claim succeeds == (ground.holds(spans) and none_overlap(spans))
+
+  bursts = Bursts(ground, spans, gap)
+  extents = lay_out(ground.stretches(), bursts.lengths, bursts.homes, edit source, bursts.spacing)
+  bursts.moved_to(extents)
 }
 
 // Joins the spans that overlap, and returns them by track and then by start. Those that only touch

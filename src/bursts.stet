@@ -3,18 +3,25 @@
 import ./failures { OffGround, Overlapping, TooLong }
 import ./ground { Ground }
 import ./homes { check_apart, check_lengths, own_homes }
-import ./span { Span }
+import ./spacing { Spacing }
+import ./span { Length, Span }
 
 // The most units that may lie between one span of a burst and the next.
 pub type Gap = Int where it >= 0
 
 // For each burst, by track and then by start, `members` has the indexes of its spans in order of
-// start, `extents` has the units from its first start to its last end, and `homes` has its stretch.
+// start, `lengths` has the units from its first start to its last end, and `homes` has its stretch.
+// `parts` has an item for each span. Bursts that are closer than `spacing` would fuse.
 pub type Bursts {
   pub readonly members: List<List<Size>>,
-  pub readonly extents: List<Span>,
+  pub readonly lengths: List<Length>,
   pub readonly homes: List<Size>,
+  pub readonly spacing: Spacing,
+  parts: List<Part>,
 }
+
+// A span, as it lies `offset` units from the start of its burst.
+data Part { burst: Size, offset: Int, length: Length }
 
 pub fn Bursts.new(ground: Ground, spans: [Span], gap: Gap) -> Bursts
     fails TooLong | OffGround | Overlapping {
@@ -23,6 +30,7 @@ pub fn Bursts.new(ground: Ground, spans: [Span], gap: Gap) -> Bursts
   order = check_apart(spans)
 
   var members = List<List<Size>>(), extents = List<Span>(), homes = List<Size>()
+  var owners = List.filled(spans.size, Size(0))
   for i in order {
     last = extents.size - 1
     if homes.last() == span_homes[i] and spans[i].start - extents[last].end <= gap {
@@ -33,9 +41,42 @@ pub fn Bursts.new(ground: Ground, spans: [Span], gap: Gap) -> Bursts
       extents.push(spans[i])
       homes.push(span_homes[i])
     }
+
+    owners[i] = extents.size - 1
   }
 
-  Bursts { members, extents, homes }
+  parts = List.filled_by(spans.size, i => {
+    Part {
+      burst: owners[i],
+      offset: spans[i].start - extents[owners[i]].start,
+      length: spans[i].length(),
+    }
+  })
+
+  lengths = extents.map(extent => extent.length())
+  Bursts { members, lengths, homes, spacing: i128(gap) + 1, parts }
+}
+
+// Returns the spans, in the order that they were given, with the bursts moved to these extents.
+pub fn Bursts.moved_to(self, extents: [Span]) -> List<Span> {
+  @parts.map(part => {
+    start = extents[part.burst].start + part.offset
+    Span { track: extents[part.burst].track, start, end: start + part.length }
+  })
+}
+
+// The layout has just the links that the spans have, and so the same bursts. Linked spans also lie
+// as far apart as they did, and in the same order.
+pub spec fn keeps_bursts(layout: [Span], ground: Ground, spans: [Span], gap: Int) -> Bool {
+  layout.size == spans.size and every i in 0..spans.size {
+    every j in 0..spans.size {
+      were_linked = are_linked(spans[i], spans[j], ground, gap)
+      are_linked(layout[i], layout[j], ground, gap) == were_linked
+        and if were_linked {
+          layout[j].start - layout[i].start == spans[j].start - spans[i].start
+        }
+    }
+  }
 }
 
 // Every span is in a burst. Each span of a burst is linked to the next, and none is linked to a

@@ -1,3 +1,4 @@
+import random
 import scatter { Gap, Ground, OffGround, Overlapping, Span, TooLong, list_bursts }
 import ../src/samples { Sample, SmallGap, spans_of }
 import ./model { plain_bursts, valid_among }
@@ -27,12 +28,14 @@ test "the bursts are those of the slow model" (samples: List<Sample>, gap: Small
 
 test "a gap can't be negative" { expect Gap.of(-1) is none and Gap.of(0) == 0 }
 
-type Call = list
+type Call = list | shuffle_within
 
 fn run(call: Call, ends: [(Int, Int)]) {
   (ground, spans) = (Ground([Span(0, 0, 20)]), ends.map(((start, end)) => Span(0, start, end)))
+  var rng = random.new(1)
   match call {
     :list => _ = list_bursts(ground, spans, 2)
+    :shuffle_within => _ = scatter.shuffle_bursts_within(ground, spans, 2, edit rng)
   }
 }
 

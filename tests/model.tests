@@ -1,6 +1,6 @@
 // Slow, plain answers to check the package against. They use nothing of it but its types.
 
-import scatter { Nearness, Source, Span, Totals }
+import scatter { Mode, Nearness, Source, Span, Totals }
 
 // Lists every way to put spans of these lengths in the stretches, by trying each start for each.
 pub fn all_layouts(stretches: [Span], lengths: [Int]) -> List<List<Span>> {
@@ -61,6 +61,34 @@ pub fn plain_bursts(stretches: [Span], spans: [Span], gap: Int) -> List<List<Siz
   }
 
   bursts
+}
+
+// Lists every layout of the spans that has the same bursts, with the same spacing inside each.
+pub fn all_burst_layouts(
+  stretches: [Span],
+  spans: [Span],
+  gap: Int,
+  mode: Mode,
+) -> List<List<Span>> {
+  bursts = plain_bursts(stretches, spans, gap)
+  all_layouts(stretches, spans.map(span => span.end - span.start)).filter(layout => {
+    shapes_of(bursts, layout) == shapes_of(bursts, spans)
+      and Set.of(plain_bursts(stretches, layout, gap)) == Set.of(bursts)
+      and (mode is :across_stretches
+        or plain_homes(stretches, layout) == plain_homes(stretches, spans))
+  })
+}
+
+// The start and end of each span of each burst, counted from the start of the burst's first.
+pub fn shapes_of(bursts: [List<Size>], spans: [Span]) -> List<List<(Int, Int)>> {
+  bursts.map(burst => {
+    origin = spans[burst[0]].start
+    burst.map(i => (spans[i].start - origin, spans[i].end - origin))
+  })
+}
+
+pub fn plain_homes(stretches: [Span], spans: [Span]) -> List<Span?> {
+  spans.map(span => stretches.first_where(stretch => shared_units(span, stretch) > 0))
 }
 
 // Measures a span by looking at each of its units, and at each unit of each target.
