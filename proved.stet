@@ -3,6 +3,7 @@
 
 import ./scatter { Ground, Length, Span, is_layout }
 import ./src/loads { is_roomy }
+import ./src/spacing { Spacing }
 import ./src/span { covers, crosses }
 
 // No unit of a layout is forbidden, outside what was allowed, or in two of its spans.
@@ -47,7 +48,13 @@ pub proof fn ground_holds_what_it_should(allowed: [Span], forbidden: [Span], spa
 }
 
 // The condition on which calls across stretches are sure to succeed isn't a rare one.
-pub proof fn one_long_stretch_is_roomy(stretches: [Span], lengths: [Length], index: Size) {
-  require index < stretches.size, lengths.sum() <= stretches[index].length()
-  claim is_roomy(stretches, lengths)
+pub proof fn one_long_stretch_is_roomy(
+  stretches: [Span],
+  lengths: [Length],
+  spacing: Spacing,
+  index: Size,
+) {
+  require index < stretches.size
+  require lengths.sum() + (lengths.size - 1) * spacing <= stretches[index].length()
+  claim is_roomy(stretches, lengths, spacing)
 }

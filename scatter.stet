@@ -71,7 +71,7 @@ pub fn place(
   }
 
   claim if fails RetriesExhausted(spent) { spent.retries == retries }
-  claim if is_roomy(ground.stretches(), lengths) { succeeds }
+  claim if is_roomy(ground.stretches(), lengths, spacing: 0) { succeeds }
 
   check_lengths(ground, lengths)
   check_total(ground, lengths)
@@ -102,7 +102,7 @@ pub fn shuffle_across(
   }
 
   claim if fails RetriesExhausted(spent) { spent.retries == retries }
-  claim if is_roomy(ground.stretches(), lengths_of(spans)) { succeeds }
+  claim if is_roomy(ground.stretches(), lengths_of(spans), spacing: 0) { succeeds }
 
   place(ground, spans.map(span => span.length()), edit source, retries)
 }
@@ -277,6 +277,27 @@ pub fn shuffle_bursts_within(
 
   bursts = Bursts(ground, spans, gap)
   extents = lay_out(ground.stretches(), bursts.lengths, bursts.homes, edit source, bursts.spacing)
+  bursts.moved_to(extents)
+}
+
+// Moves each burst as one piece to a random place in any stretch, on any track. The bursts pick
+// stretches by their extents, as spans do in `place`, and keep more than `gap` units between them.
+pub fn shuffle_bursts_across(
+  ground: Ground,
+  spans: [Span],
+  gap: Gap,
+  edit source: any Source,
+  retries: Size = default_retries,
+) -> List<Span> fails TooLong | OffGround | Overlapping | RetriesExhausted {
+  claim never panics except [draw_below]
+  claim terminates
+  claim if succeeds { is_layout(result, ground, lengths_of(spans)) }
+  claim if succeeds { keeps_bursts(result, ground, spans, gap) }
+  claim if fails RetriesExhausted(spent) { spent.retries == retries }
+
+  bursts = Bursts(ground, spans, gap)
+  homes = draw_homes(ground, bursts.lengths, edit source, retries, bursts.spacing)
+  extents = lay_out(ground.stretches(), bursts.lengths, homes, edit source, bursts.spacing)
   bursts.moved_to(extents)
 }
 

@@ -5,6 +5,7 @@ import ./ground { Ground }
 import ./loads { are_at_home, have_room, is_roomy, load, share, stuck_is_not_roomy }
 import ./picker { Picker }
 import ./source { Source, draws_of, draws_since, is_recorded }
+import ./spacing { Spacing, padded }
 import ./span { Length, Span, none_overlap }
 
 // Names the first span that no stretch could hold, even by itself.
@@ -92,6 +93,7 @@ pub fn draw_homes(
   lengths: [Length],
   edit source: any Source,
   retries: Size,
+  spacing: Spacing = 0,
 ) -> List<Size> fails RetriesExhausted {
   spec stretches = ground.stretches()
 
@@ -100,8 +102,8 @@ pub fn draw_homes(
     result.size == lengths.size and every home in result { home < stretches.size }
   }
 
-  claim if succeeds { have_room(stretches, lengths, result, spacing: 0) }
-  claim if is_roomy(stretches, lengths) { succeeds }
+  claim if succeeds { have_room(stretches, lengths, result, spacing) }
+  claim if is_roomy(stretches, lengths, spacing) { succeeds }
   claim if fails RetriesExhausted(spent) { spent.retries == retries }
   claim draws_of(old source).is_prefix_of(draws_of(source))
   claim if is_recorded(source) and succeeds { draws_since(old source, source).size >= lengths.size }
@@ -110,9 +112,9 @@ pub fn draw_homes(
   prove longest_first == range_list(0, lengths.size)
   longest_first.sort_by_int(i => -lengths[i])
   for tried in 0..=retries {
-    invariant tried == 0 or not is_roomy(stretches, lengths)
+    invariant tried == 0 or not is_roomy(stretches, lengths, spacing)
 
-    if attempt(ground, lengths, longest_first, edit source) is some(homes) { return homes }
+    if attempt(ground, lengths, longest_first, spacing, edit source) is some(homes) { return homes }
   }
 
   fail RetriesExhausted { retries }
@@ -122,6 +124,7 @@ fn attempt(
   ground: Ground,
   lengths: [Length],
   longest_first: [Int],
+  spacing: Spacing,
   edit source: any Source,
 ) -> List<Size>? {
   spec stretches = ground.stretches()
@@ -137,8 +140,8 @@ fn attempt(
     homes.size == lengths.size and every home in homes { home < stretches.size }
   }
 
-  claim if result is some(homes) { have_room(stretches, lengths, homes, spacing: 0) }
-  claim if is_roomy(stretches, lengths) { result is not none }
+  claim if result is some(homes) { have_room(stretches, lengths, homes, spacing) }
+  claim if is_roomy(stretches, lengths, spacing) { result is not none }
   claim draws_of(old source).is_prefix_of(draws_of(source))
   claim if is_recorded(source) and result is not none {
     draws_since(old source, source).size >= lengths.size
@@ -148,42 +151,42 @@ fn attempt(
   ranking = ground.ranked()
   var picker = Picker(ranking, lengths.size, lengths[first])
   var homes = List.filled(lengths.size, Size(0))
+  spec needs = padded(lengths, spacing)
   spec var free = stretches.map(stretch => Int(stretch.length()))
   for done, i in longest_first {
     // The room that's gone is what the spans so far have taken, in each stretch and in all.
     invariant every home, room in free {
-      room >= 0
-        and room == stretches[home].length() - load(longest_first[..done], lengths, homes, home)
+      room >= -spacing
+        and room == stretches[home].length() - load(longest_first[..done], needs, homes, home)
     }
 
     invariant free.sum()
       == stretches.sum(stretch => stretch.length())
-        - longest_first[..done].sum(k => lengths.get(k) else 0)
+        - longest_first[..done].sum(k => needs.get(k) else 0)
 
-    invariant every rank, home in ranking.homes { picker.free[rank] == free[home] }
+    invariant every rank, home in ranking.homes { picker.free[rank] == max(0, free[home]) }
     invariant picker.expects(longest_first.size - done)
 
-    proof stuck_is_not_roomy(stretches, lengths, free, longest_first, done)
+    proof stuck_is_not_roomy(stretches, lengths, spacing, free, longest_first, done)
     spec before = homes
-    homes[i] = ranking.homes[try picker.reserve(lengths[i], edit source)]
-    spec free = free.with_item_at(homes[i], free[homes[i]] - lengths[i])
+    homes[i] = ranking.homes[try picker.reserve(lengths[i], edit source, spacing)]
+    spec free = free.with_item_at(homes[i], free[homes[i]] - needs[i])
 
     // The earlier spans keep their homes.
     prove every home in 0..stretches.size {
-      load(longest_first[..done], lengths, homes, home)
-        == load(longest_first[..done], lengths, before, home)
+      load(longest_first[..done], needs, homes, home)
+        == load(longest_first[..done], needs, before, home)
     } by {
       sum_same(
         longest_first[..done],
-        k => share(lengths, homes, home, k),
-        k => share(lengths, before, home, k),
+        k => share(needs, homes, home, k),
+        k => share(needs, before, home, k),
       )
     }
   }
 
   prove every home in 0..stretches.size {
-    load(longest_first, lengths, homes, home)
-      == load(range_list(0, lengths.size), lengths, homes, home)
+    load(longest_first, needs, homes, home) == load(range_list(0, lengths.size), needs, homes, home)
   }
 
   homes

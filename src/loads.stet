@@ -53,10 +53,12 @@ pub proof fn part_of_the_load(
   }
 }
 
-// Each span has more places where it could start than the other spans have units. Each of those
-// units takes away at most one place, so no choice of stretches for them can shut it out.
-pub spec fn is_roomy(stretches: [Span], lengths: [Length]) -> Bool {
-  every length in lengths { lengths.sum() - length < starts_for(stretches, length) }
+// Each span has more places where it could start than the other spans have units, with their
+// spacing. Each of those takes away at most one place, so no choice of stretches can shut it out.
+pub spec fn is_roomy(stretches: [Span], lengths: [Length], spacing: Spacing) -> Bool {
+  every length in lengths {
+    padded(lengths, spacing).sum() - (length + spacing) < starts_for(stretches, length)
+  }
 }
 
 spec fn starts_for(stretches: [Span], length: Int) -> Int {
@@ -118,23 +120,26 @@ proof fn fit_between(spans: [Span], track: Int, from: Int, to: Int) {
 pub proof fn stuck_is_not_roomy(
   stretches: [Span],
   lengths: [Length],
+  spacing: Spacing,
   free: [Int],
   order: [Int],
   done: Int,
 ) {
+  spec needs = padded(lengths, spacing)
+
   require is_permutation(order, range_list(0, lengths.size)),
     0 <= done < order.size,
     0 <= order[done] < lengths.size
   require free.size == stretches.size, every home, room in free { room <= stretches[home].length() }
   require free.sum()
-    == stretches.sum(stretch => stretch.length()) - order[..done].sum(k => lengths.get(k) else 0)
+    == stretches.sum(stretch => stretch.length()) - order[..done].sum(k => needs.get(k) else 0)
 
   spec length = lengths[order[done]]
-  claim if every room in free { room < length } { not is_roomy(stretches, lengths) }
+  claim if every room in free { room < length } { not is_roomy(stretches, lengths, spacing) }
 
   if every room in free { room < length } {
     // Every start has been lost to a unit of an earlier span, and those are among the others.
-    prove starts_for(stretches, length) <= order[..done].sum(k => lengths.get(k) else 0)
-    prove order[..done + 1].sum(k => lengths.get(k) else 0) <= lengths.sum()
+    prove starts_for(stretches, length) <= order[..done].sum(k => needs.get(k) else 0)
+    prove order[..done + 1].sum(k => needs.get(k) else 0) <= needs.sum()
   }
 }

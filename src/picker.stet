@@ -4,6 +4,7 @@
 import ./ranking { Ranking }
 import ./rooms { Rooms }
 import ./source { Source, draw_wide, draws_of, draws_since, is_recorded }
+import ./spacing { Spacing, room_after }
 import ./span { Length }
 import ./unused { Unused }
 
@@ -48,7 +49,13 @@ pub fn Picker.new(ranking: Frozen<Ranking>, count: Size, longest: Length) -> Pic
 // Takes room for a span, and returns the rank of its stretch, or none if no stretch has the room.
 // Each stretch's chance is in proportion to the places where the span could start in its room.
 // Spans have to come longest first, since a shorter one can then only open more stretches.
-pub fn Picker.reserve(edit self, length: Length, edit source: any Source) -> Size? {
+// The span also takes the `spacing` that has to come before another, or as much of it as is left.
+pub fn Picker.reserve(
+  edit self,
+  length: Length,
+  edit source: any Source,
+  spacing: Spacing = 0,
+) -> Size? {
   proved require length <= @longest() and @expects(1)
   claim @longest() == length and @free.size == (old @free).size
   claim every count: Size {
@@ -59,7 +66,7 @@ pub fn Picker.reserve(edit self, length: Length, edit source: any Source) -> Siz
   claim if result is some(rank) {
     rank < @free.size
       and (old @free)[rank] >= length
-      and @free == (old @free).with_item_at(rank, (old @free)[rank] - length)
+      and @free == (old @free).with_item_at(rank, max(0, (old @free)[rank] - length - spacing))
   }
 
   claim draws_of(old source).is_prefix_of(draws_of(source))
@@ -72,12 +79,12 @@ pub fn Picker.reserve(edit self, length: Length, edit source: any Source) -> Siz
   start = draw_wide(edit source, in_used + in_unused)
   var rank = Size(0)
   if start < in_used {
-    rank = @ranks[@used.reserve(start)]
+    rank = @ranks[@used.reserve(start, spacing)]
   } else {
     rank = @unused.remove(start - in_used)
     @ranks.push(rank)
     proof pigeonhole_in_range(@ranks, own => own, 0, @free.size)
-    @used.put(@ranks.size - 1, @unused.ranking.lengths[rank] - length)
+    @used.put(@ranks.size - 1, room_after(@unused.ranking.lengths[rank], length, spacing))
   }
 
   @free = proof_only(@free.with_item_at(rank, @free[rank] - length))

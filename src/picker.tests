@@ -21,20 +21,23 @@ test "a stretch gets one draw for each start in its room" (
 ) {
   ranking = Frozen.of(Ranking(List.filled_by(sizes.size, track => Span(track, 0, sizes[track]))))
   var picker = Picker(ranking, lengths.size, 12), rng = random.new(seed)
+  spacing = each(0, 1, 3)
   var free = sizes.map(size => Int(size))
   for length in reverse lengths.sorted() {
     starts = free.map(room => max(0, room - length + 1))
     var picks = List.filled(sizes.size, 0)
     for answer in 0..starts.sum() {
       var trial = copy picker, source = Fixed { answer }
-      picks[ranking.homes[trial.reserve(length, edit source) else panic("there is room")]] += 1
+      picks[
+        ranking.homes[trial.reserve(length, edit source, spacing) else panic("there is room")]
+      ] += 1
       expect source.choices == starts.sum()
     }
 
     expect picks == starts
-    picked = picker.reserve(length, edit rng)
+    picked = picker.reserve(length, edit rng, spacing)
     expect (picked is none) == (starts.sum() == 0)
-    if picked is some(rank) { free[ranking.homes[rank]] -= length }
+    if picked is some(rank) { free[ranking.homes[rank]] -= length + spacing }
   }
 }
 

@@ -2,6 +2,7 @@
 
 part tree
 
+import ./spacing { Spacing, room_after }
 import ./span { Length }
 
 // A binary tree with a leaf for each stretch, so that a pick takes logarithmic time. The root is
@@ -54,11 +55,12 @@ pub fn Rooms.open_for(edit self, length: Length) -> i128 {
 }
 
 // Takes room for the span from the stretch with the place numbered `start`, and returns its index.
-pub fn Rooms.reserve(edit self, start: i128) -> Size {
+pub fn Rooms.reserve(edit self, start: i128, spacing: Spacing) -> Size {
   proved require 0 <= start < @starts()
   claim @stretch_count() == (old self).stretch_count() and @longest() == (old self).longest()
   claim result < @stretch_count() and (old self).free()[result] >= @longest()
-  claim @free() == (old self).free().with_item_at(result, (old self).free()[result] - @longest())
+  claim @free() == (old self).free()
+    .with_item_at(result, max(0, (old self).free()[result] - @longest() - spacing))
 
   var rest = start, at = 1
   while at < @stretch_count() {
@@ -72,7 +74,7 @@ pub fn Rooms.reserve(edit self, start: i128) -> Size {
     }
   }
 
-  @set_room(at, Int(@nodes[at].open_room) - @length)
+  @set_room(at, room_after(Int(@nodes[at].open_room), @length, spacing))
   at - @stretch_count()
 }
 

@@ -12,6 +12,11 @@ pub type Padded = i128 where 1 <= it < 1 << 64
 
 pub fn pad(length: Length, spacing: Spacing) -> Padded { length + spacing }
 
+// The longest span that still fits in this much room, beside one of this length.
+pub fn room_after(room: Int, length: Length, spacing: Spacing) -> Int {
+  Int(max(0, room - pad(length, spacing)))
+}
+
 pub spec fn padded(lengths: [Length], spacing: Spacing) -> List<Padded> {
   lengths.map(length => pad(length, spacing))
 }
