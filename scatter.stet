@@ -223,7 +223,7 @@ pub fn compare(
     invariant mode is :across_stretches or are_at_home(spans, ground.stretches(), homes)
     invariant have_room(ground.stretches(), lengths, homes, spacing: 0)
     invariant outcomes.size == done and run.gave(outcomes, ground, spans, targets, mode)
-    invariant if walk is some(across) { across.is_for(ground, lengths) }
+    invariant if walk is some(across) { across.is_for(ground, lengths, spacing: 0) }
     invariant (walk is none) == (mode is :within_stretch)
 
     // The trials so far made the `earlier` draws. Those that start a walk count for the first.

@@ -1,17 +1,17 @@
 // How many placements a stretch's spans have, which is what makes one choice of stretches likelier
 // than another. With `free` units left over, n spans have (free + 1)(free + 2)…(free + n).
 
-import ./span { Length }
+import ./spacing { Padded }
 
-// What that number depends on.
-pub data Crowding { free: Int, count: Size } where free >= 0
+// What that number depends on. An empty stretch's padding counts as free, so that needs 64 bits.
+pub data Crowding { free: u64, count: Size }
 
 // The crowding with this many more units and spans, or none if the stretch would be overfull.
 pub fn Crowding.plus(self, units: i128, count: Int) -> Crowding? {
-  proved require @free - units <= Int.max_value() and 0 <= @count + count <= 1 << 56
+  proved require @free - units <= u64.max_value() and 0 <= @count + count <= 1 << 56
   claim (result is none) == (units > @free)
 
-  if units > @free { none } else { Crowding { free: Int(@free - units), count: @count + count } }
+  if units > @free { none } else { Crowding { free: u64(@free - units), count: @count + count } }
 }
 
 // From here on, the terms that `stirling_rest` leaves out come to less than 1e-13.
@@ -21,8 +21,8 @@ const stirling_from = 16
 //
 // `ln_gamma` is no use here. A stretch may have 2^62 free units, and the difference between two
 // factorials of that size would be lost in rounding them.
-pub fn Crowding.log_placements(self, base: Length) -> F64 {
-  (free, count, unit) = (F64(@free), F64(@count), 1.0 / F64(base))
+pub fn Crowding.log_placements(self, base: Padded) -> F64 {
+  (free, count, unit) = (F64(@free), F64(@count), 1.0 / F64(u64(base)))
   if @count <= stirling_from { return log_of_few(free, @count, unit) }
   if free >= 100.0 * count { return log_of_close(free, count, unit) }
   if @free >= stirling_from { return log_of_many(free, count, unit) }

@@ -3,7 +3,7 @@ import ./span { Span }
 
 test "a small stretch has the placements that can be listed" {
   (size, lengths) = (each(6..=9), [1, 3, 2].list().first_items(each(0..=3)))
-  crowding = Crowding { free: size - lengths.sum(), count: lengths.size }
+  crowding = Crowding { free: u64(size - lengths.sum()), count: lengths.size }
   placements = crowding.log_placements(1).exp()
   expect placements.is_near(F64(all_layouts([Span(0, 0, size)], lengths).size), 1e-9)
 }
@@ -17,5 +17,5 @@ test "the logarithm is accurate for any number of spans and of free units" {
   // One running total of thousands would be less accurate than the code that it checks.
   total = logs.chunks(50).map(chunk => chunk.sum()).sum()
   error = 1e-14 * (F64(count) + total.abs())
-  expect Crowding { free, count }.log_placements(size).is_near(total, error)
+  expect Crowding { free: u64(free), count }.log_placements(size).is_near(total, error)
 }

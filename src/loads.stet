@@ -32,15 +32,15 @@ pub spec fn share(lengths: [Padded], homes: [Size], home: Int, i: Int) -> Int {
 }
 
 // This rules out overflow.
-pub proof fn load_is_bounded(count: Size, lengths: [Length], homes: [Size], home: Int) {
-  claim 0 <= load(range_list(0, count), lengths, homes, home) <= count * Int.max_value()
+pub proof fn load_is_bounded(count: Size, lengths: [Padded], homes: [Size], home: Int) {
+  claim 0 <= load(range_list(0, count), lengths, homes, home) <= count * u64.max_value()
 }
 
 // Some of the spans have no more of a stretch's load than all of them do.
 pub proof fn part_of_the_load(
   some_spans: [Int],
   all: [Int],
-  lengths: [Length],
+  lengths: [Padded],
   homes: [Size],
   home: Int,
 ) {

@@ -2,12 +2,14 @@
 // any are stored, so nothing here depends on the size of the ground.
 
 import ./loads { load, load_is_bounded, share }
+import ./spacing { Padded, Spacing, pad, padded }
 import ./span { Length }
 
 // `seats` has each span's position among its stretch's members, so that it can leave without a
 // search. Nothing here stops a stretch from being overfull, as it may be halfway through a trade.
 pub type Occupancy {
   pub readonly lengths: List<Length>,
+  pub readonly spacing: Spacing,
   pub readonly homes: List<Size>,
   seats: List<Size>,
   tenants: Map<Size, Tenants>,
@@ -15,33 +17,34 @@ pub type Occupancy {
   claim @homes.size == @lengths.size and @seats.size == @lengths.size
   claim are_seated(@tenants, @homes, @seats)
   claim every home: Size {
-    load_at(@tenants, home) == load(range_list(0, @homes.size), @lengths, @homes, home)
+    load_at(@tenants, home)
+      == load(range_list(0, @homes.size), padded(@lengths, @spacing), @homes, home)
   }
 
-// The indexes of a stretch's spans, in no particular order, and their total length.
+// The indexes of a stretch's spans, in no particular order, and their total padded length.
 pub data Tenants { members: List<Size> = [], load: i128 = 0 }
 
 const nobody = Tenants {}
 
-pub fn Occupancy.new(lengths: [Length], homes: [Size]) -> Occupancy {
+pub fn Occupancy.new(lengths: [Length], homes: [Size], spacing: Spacing = 0) -> Occupancy {
   proved require homes.size == lengths.size
-  claim result.lengths == lengths and result.homes == homes
+  claim result.lengths == lengths and result.homes == homes and result.spacing == spacing
 
   var seats = List<Size>(), tenants = Map<Size, Tenants>()
   for span, home in homes {
     invariant seats.size == span and are_seated(tenants, homes[..span], seats)
     invariant every other: Size {
-      load_at(tenants, other) == load(range_list(0, span), lengths, homes, other)
+      load_at(tenants, other) == load(range_list(0, span), padded(lengths, spacing), homes, other)
     }
 
-    proof load_is_bounded(span, lengths, homes, home)
+    proof load_is_bounded(span, padded(lengths, spacing), homes, home)
     edit own = tenants.get_or_insert(home, Tenants {})
     seats.push(own.members.size)
     own.members.push(span)
-    own.load += lengths[span]
+    own.load += pad(lengths[span], spacing)
   }
 
-  Occupancy { lengths: copy lengths, homes: copy homes, seats, tenants }
+  Occupancy { lengths: copy lengths, spacing, homes: copy homes, seats, tenants }
 }
 
 pub fn Occupancy.tenants_of(self, home: Size) -> read Tenants {
@@ -53,24 +56,27 @@ pub fn Occupancy.tenants_of(self, home: Size) -> read Tenants {
 }
 
 pub fn Occupancy.move(edit self, span: Size, to: Size) {
+  spec needs = padded(old @lengths, old @spacing)
+
   proved require span < @homes.size
-  claim @lengths == old @lengths and @homes == (old @homes).with_item_at(span, to)
+  claim @lengths == old @lengths and @spacing == old @spacing
+  claim @homes == (old @homes).with_item_at(span, to)
   claim every home: Size {
     @load_of(home)
       == (old self).load_of(home)
-        - share(@lengths, old @homes, home, span)
-        + share(@lengths, @homes, home, span)
+        - share(needs, old @homes, home, span)
+        + share(needs, @homes, home, span)
   }
 
   (from, seat) = (@homes[span], @seats[span])
-  proof load_is_bounded(@homes.size, @lengths, @homes, from)
-  proof one_span_moves(@lengths, @homes, span, to)
+  proof load_is_bounded(@homes.size, needs, @homes, from)
+  proof one_span_moves(needs, @homes, span, to)
   edit left = @tenants[from]
   left.members.swap_remove(seat)
-  left.load -= @lengths[span]
+  left.load -= pad(@lengths[span], @spacing)
   if left.members.get(seat) is some(shifted) { @seats[shifted] = seat }
   if left.members.is_empty() {
-    proof alone_is_the_load(@lengths, @homes, span)
+    proof alone_is_the_load(needs, @homes, span)
     @tenants.swap_remove(from)
   }
 
@@ -78,12 +84,12 @@ pub fn Occupancy.move(edit self, span: Size, to: Size) {
   @homes[span] = to
   @seats[span] = joined.members.size
   joined.members.push(span)
-  joined.load += @lengths[span]
+  joined.load += pad(@lengths[span], @spacing)
 }
 
-// The total length of the spans in a stretch.
+// The total padded length of the spans in a stretch.
 pub spec fn Occupancy.load_of(self, home: Int) -> Int {
-  load(range_list(0, @homes.size), @lengths, @homes, home)
+  load(range_list(0, @homes.size), padded(@lengths, @spacing), @homes, home)
 }
 
 spec fn load_at(tenants: Map<Size, Tenants>, home: Size) -> Int {
@@ -104,7 +110,7 @@ spec fn are_seated(tenants: Map<Size, Tenants>, homes: [Size], seats: [Size]) ->
 }
 
 // Moving a span changes its own share of each load, and no other span's.
-proof fn one_span_moves(lengths: [Length], homes: [Size], span: Size, to: Size) {
+proof fn one_span_moves(lengths: [Padded], homes: [Size], span: Size, to: Size) {
   require homes.size == lengths.size, span < homes.size
 
   spec all = range_list(0, homes.size)
@@ -122,7 +128,7 @@ proof fn one_span_moves(lengths: [Length], homes: [Size], span: Size, to: Size) 
 }
 
 // A stretch has no load left when its last span goes.
-proof fn alone_is_the_load(lengths: [Length], homes: [Size], span: Size) {
+proof fn alone_is_the_load(lengths: [Padded], homes: [Size], span: Size) {
   require homes.size == lengths.size, span < homes.size
   require every i, home in homes { home != homes[span] or i == span }
   claim load(range_list(0, homes.size), lengths, homes, homes[span]) == lengths[span]

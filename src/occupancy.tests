@@ -7,7 +7,8 @@ test "each stretch has the spans that were last moved there" (
 ) {
   lengths = spans.map(span => span.0)
   var homes = spans.map(span => Size(span.1))
-  var occupancy = Occupancy(lengths, homes)
+  spacing = each(Spacing(0), Spacing(3), Spacing(1 << 63))
+  var occupancy = Occupancy(lengths, homes, spacing)
   for (pick, to) in moves {
     span = Int(pick) % spans.size
     occupancy.move(span, to)
@@ -16,7 +17,7 @@ test "each stretch has the spans that were last moved there" (
     for home in 0..=3 {
       members = List.filled_by(spans.size, i => Size(i)).filter(i => homes[i] == home)
       expect occupancy.tenants_of(home).members.sorted() == members
-      expect occupancy.tenants_of(home).load == members.sum(i => i128(lengths[i]))
+      expect occupancy.tenants_of(home).load == members.sum(i => lengths[i] + spacing)
     }
   }
 }

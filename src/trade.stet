@@ -11,6 +11,7 @@ import ./loads { have_room, load, part_of_the_load, share }
 import ./occupancy { Occupancy }
 import ./ranking { Ranking }
 import ./source { Source, draw_fraction, draw_wide, draws_of, draws_since, is_recorded }
+import ./spacing { Padded, Spacing, pad, padded }
 import ./span { Length, Span }
 
 // How one span makes its trades. None of this may depend on where the spans are, since a trade's
@@ -28,7 +29,7 @@ pub type Trader {
 }
   claim @fitting >= 1 and @bonus >= 0
 
-// `span` is the span's index, and `taken` is the length of all the spans. A trade that would
+// `span` is the span's index, and `taken` is the padded length of all the spans. A trade that would
 // displace more than `most_displaced` isn't made.
 pub fn Trader.new(
   ranking: Ranking,
@@ -53,6 +54,7 @@ pub fn Trader.try_trade(self, ground: Ground, edit occupancy: Occupancy, edit so
   proved require @fits(ground.ranked()) and occupancy.lengths.get(@span) == @length
   proved require is_valid(occupancy, stretches)
   claim is_valid(occupancy, stretches) and occupancy.lengths == (old occupancy).lengths
+  claim occupancy.spacing == (old occupancy).spacing
   claim draws_of(old source).is_prefix_of(draws_of(source))
   claim if is_recorded(source) { draws_since(old source, source).size >= 1 }
 
@@ -60,21 +62,26 @@ pub fn Trader.try_trade(self, ground: Ground, edit occupancy: Occupancy, edit so
   to = @draw_offer(ground.ranked(), edit source)
   if to == from { return }
 
+  spacing = occupancy.spacing
   (here_size, there_size) = (ground.stretches()[from].length(), ground.stretches()[to].length())
   (here, there) = (occupancy.tenants_of(from), occupancy.tenants_of(to))
-  displaced = @draw_displaced(there.members, there_size, edit source) else return
+  displaced = @draw_displaced(there.members, there_size, spacing, edit source) else return
 
   // The offered stretch gains this many units and spans, and the span's own loses them.
-  units = @length - displaced.sum(span => i128(occupancy.lengths[span]))
+  units = pad(@length, spacing) - displaced.sum(span => i128(pad(occupancy.lengths[span], spacing)))
   count = 1 - displaced.size
   proof trade_is_from_the_loads(occupancy, @span, displaced, to)
-  here_now = Crowding { free: Int(here_size - here.load), count: here.members.size }
-  there_now = Crowding { free: Int(there_size - there.load), count: there.members.size }
+  here_now = Crowding { free: u64(pad(here_size, spacing) - here.load), count: here.members.size }
+  there_now = Crowding {
+    free: u64(pad(there_size, spacing) - there.load),
+    count: there.members.size,
+  }
+
   here_after = here_now.plus(-units, -count) else return
   there_after = there_now.plus(units, count) else return
 
-  log_odds =
-    @log_pull(there_size, there_after, there_now) - @log_pull(here_size, here_now, here_after)
+  log_odds = @log_pull(there_size, spacing, there_after, there_now)
+    - @log_pull(here_size, spacing, here_now, here_after)
   odds = log_odds.exp() * @fair_share(there_size) / @fair_share(here_size)
   if draw_fraction(edit source) <= odds { exchange(edit occupancy, @span, displaced, to) }
 }
@@ -82,11 +89,11 @@ pub fn Trader.try_trade(self, ground: Ground, edit occupancy: Occupancy, edit so
 // Moves the span to the stretch `to`, and the displaced spans from there to where it was.
 fn exchange(edit occupancy: Occupancy, span: Size, displaced: [Size], to: Size) {
   spec before = old occupancy
-  spec lengths = before.lengths
+  spec lengths = padded(before.lengths, before.spacing)
 
   proved require span < before.homes.size and before.homes[span] != to
   proved require are_among(displaced, before.homes, to)
-  claim occupancy.lengths == lengths
+  claim occupancy.lengths == before.lengths and occupancy.spacing == before.spacing
   claim every i, home in occupancy.homes {
     home == before.homes[i] or home == before.homes[span] or home == to
   }
@@ -153,18 +160,25 @@ fn Trader.fair_share(self, size: Length) -> F64 {
 // layouts before it, times the chance of offering it. The lottery's bonus aside, that comes to this
 // factor for the stretch that the span goes to, over the same for the one that it leaves. `holding`
 // is the stretch with the span, and `lacking` is with the displaced ones in its place.
-fn Trader.log_pull(self, size: Length, holding: Crowding, lacking: Crowding) -> F64 {
+fn Trader.log_pull(
+  self,
+  size: Length,
+  spacing: Spacing,
+  holding: Crowding,
+  lacking: Crowding,
+) -> F64 {
   proved require size >= @length
 
-  holding.log_placements(size - @length + 1) - lacking.log_placements(size)
+  holding.log_placements(size - @length + 1) - lacking.log_placements(pad(size, spacing))
 }
 
-// Draws each of a stretch's members with a chance of `(length - 1) / size`, or returns none if
-// that's too many. It draws how many to pass over, so that it needn't go through them all.
+// Draws each of a stretch's members with a chance of `(length - 1) / size`, both padded, or returns
+// none if that's too many. It draws how many to pass over, so that it needn't go through them all.
 fn Trader.draw_displaced(
   self,
   members: [Size],
   size: Length,
+  spacing: Spacing,
   edit source: any Source,
 ) -> List<Size>? {
   proved require members.all_distinct(span => span)
@@ -176,7 +190,7 @@ fn Trader.draw_displaced(
 
   claim draws_of(old source).is_prefix_of(draws_of(source))
 
-  log_missed = (F64(size - @length + 1) / F64(size)).ln()
+  log_missed = (F64(size - @length + 1) / F64(u64(pad(size, spacing)))).ln()
   var displaced = List<Size>(), next = 0
   while next < members.size and log_missed < 0.0 {
     invariant displaced.size <= next <= members.size and displaced.all_distinct(span => span)
@@ -200,7 +214,7 @@ pub spec fn Trader.fits(self, ranking: Ranking) -> Bool {
 // Every span has a stretch, and no stretch is overfull.
 pub spec fn is_valid(occupancy: Occupancy, stretches: [Span]) -> Bool {
   (every home in occupancy.homes { home < stretches.size })
-    and have_room(stretches, occupancy.lengths, occupancy.homes, spacing: 0)
+    and have_room(stretches, occupancy.lengths, occupancy.homes, occupancy.spacing)
 }
 
 // These are the indexes of different spans that all have this home.
@@ -208,13 +222,13 @@ spec fn are_among(spans: [Size], homes: [Size], home: Size) -> Bool {
   spans.all_distinct(span => span) and every span in spans { homes.get(span) == home }
 }
 
-spec fn length_of(spans: [Size], lengths: [Length]) -> Int {
+spec fn length_of(spans: [Size], lengths: [Padded]) -> Int {
   spans.sum(span => lengths.get(span) else 0)
 }
 
 // Neither stretch gives up more than it holds.
 proof fn trade_is_from_the_loads(occupancy: Occupancy, span: Size, displaced: [Size], to: Size) {
-  spec lengths = occupancy.lengths
+  spec lengths = padded(occupancy.lengths, occupancy.spacing)
   spec homes = occupancy.homes
 
   require span < homes.size, are_among(displaced, homes, to)

@@ -1,5 +1,5 @@
 import random
-import ../tests/model { Scripted, all_layouts }
+import ../tests/model { Scripted, spaced_layouts }
 import ./homes { own_homes }
 import ./span { Span }
 
@@ -17,17 +17,18 @@ fn ground_of(sizes: [Int]) -> Ground {
 fn count_trades(
   ground: Ground,
   lengths: [Length],
+  spacing: Size,
   most_displaced: Size,
   edit rng: random.Rng,
 ) -> Map<(List<Size>, List<Size>), Int> {
   var counts = Map<(List<Size>, List<Size>), Int>()
-  layouts = all_layouts(ground.stretches(), lengths.map(length => Int(length)))
+  layouts = spaced_layouts(ground.stretches(), lengths.map(length => Int(length)), spacing)
   if layouts.is_empty() { return counts }
 
   trader = Trader(ground.ranked(), 0, lengths[0], lengths.sum(), most_displaced)
   for _ in 0..5000 {
     homes = own_homes(ground, layouts[rng.below(layouts.size)])
-    var occupancy = Occupancy(lengths, homes)
+    var occupancy = Occupancy(lengths, homes, spacing)
     trader.try_trade(ground, edit occupancy, edit rng)
     counts.increment((homes, occupancy.homes))
   }
@@ -38,12 +39,15 @@ fn count_trades(
 test "each trade is as frequent as its reverse" (
   sizes: StretchLengths,
   lengths: Lengths,
+  some_spacing: Small,
   most_displaced: Limit,
   seed: Int,
 ) {
   var rng = random.new(seed)
   ground = ground_of(sizes.map(size => Int(size)))
-  counts = count_trades(ground, lengths.map(length => Length(length)), most_displaced, edit rng)
+  spacing = each(0, Size(some_spacing))
+  counts =
+    count_trades(ground, lengths.map(length => Length(length)), spacing, most_displaced, edit rng)
   for (before, after), count in counts {
     // The limit is five standard deviations.
     reverse_count = counts.get((after, before)) else 0
@@ -54,7 +58,7 @@ test "each trade is as frequent as its reverse" (
 test "a span takes a full stretch from several others, unless that's too many" {
   var rng = random.new(1)
   most_displaced = each(2, 3)
-  counts = count_trades(ground_of([6, 6]), [6, 1, 2, 3], most_displaced, edit rng)
+  counts = count_trades(ground_of([6, 6]), [6, 1, 2, 3], 0, most_displaced, edit rng)
   expect counts.has(([0, 1, 1, 1], [1, 0, 0, 0])) == (most_displaced == 3)
 }
 
@@ -73,4 +77,9 @@ test "a stretch has a ticket for each start, and the bonus" (sizes: StretchLengt
   }
 
   expect offers == tickets
+}
+
+test "short spans swap stretches that only their spacing fills" {
+  var rng = random.new(1)
+  expect count_trades(ground_of([6, 6]), [1, 1], 5, 1, edit rng).has(([0, 1], [1, 0]))
 }

@@ -12,6 +12,7 @@ import ./ground { Ground }
 import ./loads { have_room }
 import ./occupancy { Occupancy }
 import ./source { Source, draw_below, draw_wide, draws_of, draws_since, is_recorded }
+import ./spacing { Spacing, pad }
 import ./span { Length }
 import ./trade { Trader, is_valid }
 
@@ -26,16 +27,17 @@ pub fn Walk.new(
   homes: [Size],
   steps: Int,
   edit source: any Source,
+  spacing: Spacing = 0,
 ) -> Walk {
   proved require steps >= 0 and every length in lengths { not ground.is_too_short_for(length) }
   proved require homes.size == lengths.size
     and every home in homes { home < ground.stretches().size }
-  proved require have_room(ground.stretches(), lengths, homes, spacing: 0)
-  claim result.is_for(ground, lengths)
+  proved require have_room(ground.stretches(), lengths, homes, spacing)
+  claim result.is_for(ground, lengths, spacing)
   claim draws_of(old source).is_prefix_of(draws_of(source))
 
   order = draw_order(lengths, edit source)
-  taken = lengths.sum(length => i128(length))
+  taken = lengths.sum(length => i128(pad(length, spacing)))
 
   // The nth longest span has at most an nth of the room, and so seldom lands on more than an nth of
   // the spans. Holding it to that keeps a step from taking quadratic time.
@@ -43,7 +45,7 @@ pub fn Walk.new(
     Trader(ground.ranked(), order[nth], lengths[order[nth]], taken, 2 + order.size / (nth + 1))
   })
 
-  start = Occupancy(lengths, homes)
+  start = Occupancy(lengths, homes, spacing)
   first_leg = Int(draw_wide(edit source, i128(steps) + 1))
   Walk { traders, start, now: start, first_leg }
 }
@@ -51,11 +53,12 @@ pub fn Walk.new(
 // Takes a step, and returns the stretch that each span then has.
 pub fn Walk.step(edit self, ground: Ground, edit source: any Source) -> List<Size> {
   spec lengths = old @start.lengths
+  spec spacing = old @start.spacing
 
-  proved require @is_for(ground, lengths)
-  claim @is_for(ground, lengths)
+  proved require @is_for(ground, lengths, spacing)
+  claim @is_for(ground, lengths, spacing)
   claim result.size == lengths.size and every home in result { home < ground.stretches().size }
-  claim have_room(ground.stretches(), lengths, result, spacing: 0)
+  claim have_room(ground.stretches(), lengths, result, spacing)
   claim draws_of(old source).is_prefix_of(draws_of(source))
   claim if is_recorded(source) { draws_since(old source, source).size >= lengths.size }
 
@@ -81,9 +84,11 @@ fn draw_order(lengths: [Length], edit source: any Source) -> List<Size> {
 }
 
 // The walk has a trader for each of these spans, and valid stretches for them on this ground.
-pub spec fn Walk.is_for(self, ground: Ground, lengths: [Length]) -> Bool {
+pub spec fn Walk.is_for(self, ground: Ground, lengths: [Length], spacing: Spacing) -> Bool {
   @start.lengths == lengths
     and @now.lengths == lengths
+    and @start.spacing == spacing
+    and @now.spacing == spacing
     and is_valid(@start, ground.stretches())
     and is_valid(@now, ground.stretches())
     and @traders.size == lengths.size

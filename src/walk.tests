@@ -1,15 +1,16 @@
 import random
-import ../tests/model { Odometer, all_layouts }
+import ../tests/model { Odometer, spaced_layouts }
 import ./homes { own_homes }
 import ./span { Span }
 
 test "a step is as frequent as its reverse" {
   var rng = random.new(1), counts = Map<(List<Size>, List<Size>), Int>()
   ground = Ground([Span(0, 0, 4), Span(1, 0, 3), Span(2, 0, 2)])
-  layouts = all_layouts(ground.stretches(), [3, 2, 1, 1])
+  spacing = each(0, 1)
+  layouts = spaced_layouts(ground.stretches(), [3, 2, 1, 1], spacing)
   for _ in 0..20_000 {
     homes = own_homes(ground, layouts[rng.below(layouts.size)])
-    var walk = Walk(ground, [3, 2, 1, 1], homes, 1, edit rng)
+    var walk = Walk(ground, [3, 2, 1, 1], homes, 1, edit rng, spacing)
     counts.increment((homes, walk.step(ground, edit rng)))
   }
 

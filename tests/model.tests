@@ -22,6 +22,13 @@ pub fn all_layouts(stretches: [Span], lengths: [Int]) -> List<List<Span>> {
   layouts
 }
 
+// Those of the layouts that have at least `spacing` units between any two spans in a stretch.
+pub fn spaced_layouts(stretches: [Span], lengths: [Int], spacing: Int) -> List<List<Span>> {
+  all_layouts(stretches, lengths).filter(layout => {
+    spacing == 0 or plain_bursts(stretches, layout, spacing - 1).size == layout.size
+  })
+}
+
 pub fn shared_units(a: Span, b: Span) -> Int {
   var shared = 0
   for at in a.start..a.end { shared += Int(a.track == b.track and b.start <= at < b.end) }
