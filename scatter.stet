@@ -18,7 +18,7 @@ import ./src/loads {
 }
 import ./src/source as sources { Draw, draw_below, draws_of, draws_since, is_recorded }
 import ./src/span as spans { covers, crosses, lengths_of, none_overlap }
-import ./src/targets as measuring { Targets, distance_of, overlap_of }
+import ./src/targets as measuring { BurstTotals, Targets, distance_of, overlap_of }
 import ./src/walk { Walk }
 
 pub type Span = spans.Span
@@ -30,6 +30,7 @@ pub trait Source = sources.Source
 pub type Nearness = measuring.Nearness
 pub type Totals = measuring.Totals
 pub type Comparison = findings.Comparison
+pub type BurstComparison = findings.BurstComparison
 pub type Finding = findings.Finding
 
 pub type InvalidSpan = spans.InvalidSpan
@@ -299,6 +300,42 @@ pub fn shuffle_bursts_across(
   homes = draw_homes(ground, bursts.lengths, edit source, retries, bursts.spacing)
   extents = lay_out(ground.stretches(), bursts.lengths, homes, edit source, bursts.spacing)
   bursts.moved_to(extents)
+}
+
+// Compares as `compare` does, but moves each burst as one piece. Luck means that every layout of
+// these bursts, with more than `gap` units between any two in a stretch, is equally likely. Within
+// stretches, the layouts are those that as many calls of `shuffle_bursts_within` would return.
+pub fn compare_bursts(
+  ground: Ground,
+  spans: [Span],
+  gap: Gap,
+  targets: [Span],
+  mode: Mode,
+  edit source: any Source,
+  trials: Trials = 999,
+) -> BurstComparison fails TooLong | OffGround | Overlapping {
+  claim never panics except [draw_below, findings.Ratio.excess]
+  claim terminates
+  claim succeeds == (ground.holds(spans) and none_overlap(spans))
+
+  bursts = Bursts(ground, spans, gap)
+  index = Targets(targets)
+  var walk: Walk? = match mode {
+    :within_stretch => none
+    :across_stretches =>
+      Walk(ground, bursts.lengths, bursts.homes, trials, edit source, bursts.spacing)
+  }
+
+  var homes = bursts.homes, outcomes = List<BurstTotals>()
+  for _ in 0..trials {
+    if edit walk is some(across) { homes = across.step(ground, edit source) }
+
+    extents = lay_out(ground.stretches(), bursts.lengths, homes, edit source, bursts.spacing)
+    outcomes.push(index.burst_totals(bursts.moved_to(extents), bursts.members))
+  }
+
+  observed = index.burst_totals(spans, bursts.members)
+  findings.summarize_bursts(bursts.members.size, observed, outcomes)
 }
 
 // Joins the spans that overlap, and returns them by track and then by start. Those that only touch

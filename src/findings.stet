@@ -1,6 +1,6 @@
 // Sets what was observed beside what chance gave in the trials.
 
-import ./targets { Totals }
+import ./targets { BurstTotals, Totals }
 
 // How one statistic compares with chance.
 pub data Finding {
@@ -24,6 +24,17 @@ pub data Comparison {
   // The exact sums behind those, for a histogram or a statistic of the caller's own.
   observed: Totals,
   trials: List<Totals>,
+}
+
+pub data BurstComparison {
+  // The findings on overlap, hits and distance, which are those of the spans themselves.
+  spans: Comparison,
+  burst_count: Size,
+  // The number of bursts that have a span that overlaps a target.
+  burst_hits: Finding,
+  // The exact counts behind that, with the trials in the order of `spans.trials`.
+  observed_burst_hits: Size,
+  trial_burst_hits: List<Size>,
 }
 
 // The p-value for "more than chance would give".
@@ -69,6 +80,28 @@ pub fn summarize(observed: Totals, take trials: List<Totals>) -> Comparison {
     distance,
     observed,
     trials,
+  }
+}
+
+pub fn summarize_bursts(
+  burst_count: Size,
+  observed: BurstTotals,
+  trials: [BurstTotals],
+) -> BurstComparison {
+  require not trials.is_empty()
+  claim result.burst_count == burst_count and result.counts_every_trial()
+  claim result.spans.observed == observed.spans
+    and result.observed_burst_hits == observed.burst_hits
+  claim result.spans.trials == trials.map(trial => trial.spans)
+  claim result.trial_burst_hits == trials.map(trial => trial.burst_hits)
+
+  hits = trials.map(trial => trial.burst_hits)
+  BurstComparison {
+    spans: summarize(observed.spans, trials.map(trial => trial.spans)),
+    burst_count,
+    burst_hits: Finding.of(Ratio { sum: observed.burst_hits }, hits.map(sum => Ratio { sum })),
+    observed_burst_hits: observed.burst_hits,
+    trial_burst_hits: hits,
   }
 }
 
@@ -129,6 +162,13 @@ pub spec fn Comparison.counts_every_trial(self) -> Bool {
         and mean.above == @trials.count(trial => is_nearer(seen, trial))
         and mean.below + mean.tied + mean.above == measured
     }
+}
+
+pub spec fn BurstComparison.counts_every_trial(self) -> Bool {
+  @spans.counts_every_trial()
+    and @burst_hits.below == @trial_burst_hits.count(hits => hits < @observed_burst_hits)
+    and @burst_hits.tied == @trial_burst_hits.count(hits => hits == @observed_burst_hits)
+    and @burst_hits.above == @trial_burst_hits.count(hits => hits > @observed_burst_hits)
 }
 
 // Whether both have a mean distance, and that of `a` is the smaller as an exact fraction.

@@ -13,6 +13,9 @@ pub data Nearness { overlap: Int, distance: Int? }
 // is the sum over the `measured` spans, which are those whose track has a target.
 pub data Totals { overlap: i128 = 0, hits: Size = 0, distance: i128 = 0, measured: Size = 0 }
 
+// The same for a layout of bursts, with the number of bursts that have a span among the hits.
+pub data BurstTotals { spans: Totals, burst_hits: Size }
+
 // `units_before` has the running total of the cover's lengths, starting from 0, so that a span
 // takes no longer to measure if it overlaps many targets. `given` is the targets as they came.
 pub type Targets {
@@ -82,16 +85,46 @@ pub fn Targets.totals(self, layout: [Span]) -> Totals {
   for done, span in layout {
     invariant totals.are_for(layout[..done], @given)
 
-    nearness = @nearness(span)
-    totals.overlap += nearness.overlap
-    totals.hits += Int(nearness.overlap > 0)
-    if nearness.distance is some(distance) {
-      totals.distance += distance
-      totals.measured += 1
-    }
+    totals.add(@nearness(span))
   }
 
   totals
+}
+
+// Each burst is a list of indexes into the layout. The targets are only searched once for a span.
+pub fn Targets.burst_totals(self, layout: [Span], bursts: [List<Size>]) -> BurstTotals {
+  proved require every burst in bursts {
+    every i in burst { i < layout.size }
+  }
+
+  claim result.spans.are_for(layout, @given)
+  claim result.burst_hits == burst_hits_of(layout, bursts, @given)
+
+  var totals = Totals {}, is_hit = List.filled(layout.size, false)
+  for done, span in layout {
+    invariant totals.are_for(layout[..done], @given)
+    invariant every i in 0..done { is_hit[i] == (overlap_of(layout[i], @given) > 0) }
+
+    nearness = @nearness(span)
+    totals.add(nearness)
+    is_hit[done] = nearness.overlap > 0
+  }
+
+  BurstTotals { spans: totals, burst_hits: bursts.count(burst => burst.any(i => is_hit[i])) }
+}
+
+inline fn Totals.add(edit self, nearness: Nearness) {
+  @overlap += nearness.overlap
+  @hits += Int(nearness.overlap > 0)
+  if nearness.distance is some(distance) {
+    @distance += distance
+    @measured += 1
+  }
+}
+
+// The number of bursts that have a span that overlaps a target.
+pub spec fn burst_hits_of(layout: [Span], bursts: [List<Size>], targets: [Span]) -> Int {
+  bursts.count(burst => any i in burst { i < layout.size and overlap_of(layout[i], targets) > 0 })
 }
 
 // The number of the span's units that any target covers.

@@ -28,7 +28,7 @@ test "the bursts are those of the slow model" (samples: List<Sample>, gap: Small
 
 test "a gap can't be negative" { expect Gap.of(-1) is none and Gap.of(0) == 0 }
 
-type Call = list | shuffle_within | shuffle_across
+type Call = list | shuffle_within | shuffle_across | compare_within | compare_across
 
 fn run(call: Call, ends: [(Int, Int)]) {
   (ground, spans) = (Ground([Span(0, 0, 20)]), ends.map(((start, end)) => Span(0, start, end)))
@@ -37,6 +37,8 @@ fn run(call: Call, ends: [(Int, Int)]) {
     :list => _ = list_bursts(ground, spans, 2)
     :shuffle_within => _ = scatter.shuffle_bursts_within(ground, spans, 2, edit rng)
     :shuffle_across => _ = scatter.shuffle_bursts_across(ground, spans, 2, edit rng)
+    :compare_within => _ = scatter.compare_bursts(ground, spans, 2, [], :within_stretch, edit rng)
+    :compare_across => _ = scatter.compare_bursts(ground, spans, 2, [], :across_stretches, edit rng)
   }
 }
 

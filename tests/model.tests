@@ -124,6 +124,10 @@ pub fn plain_totals(spans: [Span], targets: [Span]) -> Totals {
   }
 }
 
+pub fn plain_burst_hits(bursts: [List<Size>], spans: [Span], targets: [Span]) -> Size {
+  bursts.count(burst => plain_totals(burst.map(i => spans[i]), targets).hits > 0)
+}
+
 // A source that goes through every possible sequence of answers, one sequence for each run.
 pub type Odometer { answers: List<Int> = [], limits: List<Int> = [] }
 

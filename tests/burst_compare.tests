@@ -1,0 +1,79 @@
+import random
+import scatter { Ground, Mode, Span, compare_bursts }
+import ../src/samples { Sample, SmallGap, spans_of }
+import ./model { all_burst_layouts, plain_burst_hits, plain_bursts, plain_totals, valid_among }
+
+test "the same random numbers give the same trials, which within stretches are the shuffles" (
+  samples: List<Sample>,
+  fixed: List<Sample>,
+  gap: SmallGap,
+  mode: Mode,
+  seed: Int,
+) {
+  ground = Ground([Span(0, -8, 30), Span(1, -8, 30)], [Span(0, 3, 5)])
+  (spans, targets) = (valid_among(spans_of(samples), ground.stretches()), spans_of(fixed))
+  bursts = plain_bursts(ground.stretches(), spans, gap)
+  var rng = random.new(seed), again = random.new(seed)
+  found = compare_bursts(ground, spans, gap, targets, mode, edit rng, trials: 5)
+  expect found.burst_count == bursts.size and found.spans.trials.size == 5
+  expect found.spans.observed == plain_totals(spans, targets)
+  expect found.burst_hits.observed == F64(plain_burst_hits(bursts, spans, targets))
+  match mode {
+    :within_stretch => for i, totals in found.spans.trials {
+      layout = scatter.shuffle_bursts_within(ground, spans, gap, edit again)
+      expect totals == plain_totals(layout, targets)
+      expect found.trial_burst_hits[i] == plain_burst_hits(bursts, layout, targets)
+    }
+    :across_stretches =>
+      expect compare_bursts(ground, spans, gap, targets, mode, edit again, trials: 5) == found
+  }
+}
+
+test "a burst is measured by its spans, and never by the space between them" {
+  var rng = random.new(1)
+  (ground, spans) = (Ground([Span(0, 0, 10)]), [Span(0, 0, 2), Span(0, 8, 10)])
+  (target, values) =
+    each((Span(0, 3, 7), [0.0, 0.0, 0.0, 1.0]), (Span(0, 1, 9), [2.0, 2.0, 1.0, 0.0]))
+  found = compare_bursts(ground, spans, 6, [target], each(Mode.all), edit rng)
+  distance = found.spans.distance else panic("the track has a target")
+  expect found.burst_count == 1
+  for i, finding in [found.spans.overlap, found.spans.hits, found.burst_hits, distance] {
+    expect finding.observed == values[i] and finding.deviation == 0.0 and finding.tied == 999
+    expect finding.p_high() == 1.0 and finding.p_low() == 1.0
+  }
+}
+
+test "a burst that fills the longest stretch is compared with the largest gap" {
+  var rng = random.new(1)
+  far = (1 << 62) - 1
+  (ground, ends) = (Ground([Span(0, -far, far)]), [Span(0, -far, 1 - far), Span(0, far - 1, far)])
+  found = compare_bursts(ground, ends, Int.max_value(), ends, each(Mode.all), edit rng)
+  expect found.burst_count == 1 and found.burst_hits.expected == 1.0
+  expect found.spans.overlap.expected == 2.0
+}
+
+// The exact p-values are 111/911 for the overlap, and 289/911 for the burst hits.
+test "one burst that meets a target is one coincidence" {
+  var rng = random.new(1)
+  (ground, targets) = (Ground([Span(0, 0, 1000)]), [Span(0, 100, 300)])
+  spans = List.filled_by(5, i => Span(0, 100 + 20 * i, 110 + 20 * i))
+  found = compare_bursts(ground, spans, 10, targets, :within_stretch, edit rng, 9999)
+  expect found.burst_count == 1 and found.spans.overlap.observed == 50.0
+  expect 0.105 <= found.spans.overlap.p_high() <= 0.14
+  expect 0.295 <= found.burst_hits.p_high() <= 0.34
+
+  unrelated = scatter.compare(ground, spans, targets, :within_stretch, edit rng, 9999)
+  expect unrelated.overlap.p_high() <= 0.002
+}
+
+test "two bursts that share a stretch are as rare as they are among all layouts" {
+  var rng = random.new(1)
+  stretches = [Span(0, 0, 8), Span(1, 0, 4), Span(2, 0, 3)]
+  (spans, targets) = ([Span(0, 0, 1), Span(0, 2, 4), Span(0, 6, 8)], stretches[..1])
+  all = all_burst_layouts(stretches, spans, 1, :across_stretches)
+  expect all.size == 36 and all.count(layout => plain_totals(layout, targets).overlap == 5) == 2
+
+  found = compare_bursts(Ground(stretches), spans, 1, targets, :across_stretches, edit rng, 9999)
+  expect 0.04 <= found.spans.overlap.p_high() <= 0.072
+  expect 2.68 <= found.spans.overlap.expected <= 2.82
+}
