@@ -2,8 +2,8 @@
 // bias in the trials only shows with many spans, so these are too large to list their layouts.
 
 import random
-import scatter { Ground, Length, Span, compare }
-import ./luck { lucky_layout }
+import scatter { Finding, Ground, Length, Mode, Span, Trials, compare, compare_bursts }
+import ./luck { lucky_bursts, lucky_layout }
 
 const runs = 200
 
@@ -21,17 +21,51 @@ fn draw_ground(edit rng: random.Rng) -> (Ground, List<Span>) {
   (Ground(targets + others), targets)
 }
 
+type Kind = spans | bursts(Mode)
+
+// Each extent is at most 8, so with this gap the units at its ends are one burst.
+const gap = 6
+
+fn lucky_findings(
+  kind: Kind,
+  ground: Ground,
+  lengths: [Length],
+  targets: [Span],
+  trials: Trials,
+  edit rng: random.Rng,
+) -> List<Finding> {
+  match kind {
+    :spans => {
+      lucky = lucky_layout(ground, lengths, edit rng)
+      found = compare(ground, lucky, targets, :across_stretches, edit rng, trials)
+      [found.overlap, found.hits, found.distance else found.hits]
+    }
+    :bursts(mode) => {
+      lucky = lucky_bursts(ground, lengths, gap, edit rng)
+      found = compare_bursts(ground, lucky, gap, targets, mode, edit rng, trials)
+      if found.burst_count != lengths.size { panic("the bursts aren't those that were laid out") }
+      [
+        found.spans.overlap,
+        found.spans.hits,
+        found.spans.distance else found.spans.hits,
+        found.burst_hits,
+      ]
+    }
+  }
+}
+
 fn main() -> u8 {
   var rng = random.new(1), is_wrong = false
-  for shape in 0..12 {
+  kinds = List.filled(12, Kind.spans)
+    + List.filled(8, Kind.bursts(:across_stretches))
+    + List.filled(4, Kind.bursts(:within_stretch))
+  for shape, kind in kinds {
     (ground, targets) = draw_ground(edit rng)
     lengths = List.filled_by(rng.between(20, 80), _ => Length(rng.between(2, 8)))
     trials = [1, 3, 19, 59][shape % 4]
-    var p_values = List.filled(6, List<F64>())
+    var p_values = List.filled(if kind is :spans { 6 } else { 8 }, List<F64>())
     for _ in 0..runs {
-      lucky = lucky_layout(ground, lengths, edit rng)
-      found = compare(ground, lucky, targets, :across_stretches, edit rng, trials)
-      for i, finding in [found.overlap, found.hits, found.distance else found.hits] {
+      for i, finding in lucky_findings(kind, ground, lengths, targets, trials, edit rng) {
         p_values[2 * i].push(finding.p_high())
         p_values[2 * i + 1].push(finding.p_low())
       }

@@ -1,7 +1,7 @@
 // Runs each call on 100,000 spans and as many stretches, where quadratic work would never finish.
 
 import random
-import scatter { Ground, Length, Mode, Span }
+import scatter { Gap, Ground, Length, Mode, Span }
 
 const count = 100_000
 
@@ -12,6 +12,24 @@ fn check(layout: [Span], lengths: [Length], ground: Ground) {
     and scatter.merge(layout).size == layout.size
 
   if not is_valid { panic("a layout is wrong") }
+}
+
+fn check_bursts(ground: Ground, spans: [Span], gap: Gap, edit rng: random.Rng) {
+  bursts = Set.of(scatter.list_bursts(ground, spans, gap))
+  within = scatter.shuffle_bursts_within(ground, spans, gap, edit rng)
+  for layout in [within, scatter.shuffle_bursts_across(ground, spans, gap, edit rng)] {
+    check(layout, spans.map(span => span.length()), ground)
+    if Set.of(scatter.list_bursts(ground, layout, gap)) != bursts { panic("the bursts changed") }
+  }
+
+  // A burst that's nearly as long as its stretch may well land where it was.
+  for mode in Mode.all {
+    found = scatter.compare_bursts(ground, spans, gap, spans, mode, edit rng, trials: 3)
+    if found.observed_burst_hits != bursts.size { panic("a burst didn't hit itself") }
+    if bursts.size > 1 and found.spans.overlap.below != 3 {
+      panic("a perfect match didn't stand out")
+    }
+  }
 }
 
 fn main() {
@@ -30,6 +48,8 @@ fn main() {
       found = scatter.compare(ground, spans, spans, mode, edit rng, trials: 3)
       if found.overlap.below != 3 { panic("a perfect match didn't stand out") }
     }
+
+    for gap in [0, 300, Int.max_value()] { check_bursts(ground, spans, gap, edit rng) }
   }
 
   overlaps = scatter.measure(List.filled(count, whole), holes)

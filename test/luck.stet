@@ -36,3 +36,21 @@ pub fn lucky_layout(ground: Ground, lengths: [Length], edit rng: random.Rng) -> 
     Span(track, start, start + lengths[i])
   })
 }
+
+// The same for bursts, each of which has a unit at either end of its extent. It lays out lengths
+// that include the room after each burst, on stretches that are as much longer.
+pub fn lucky_bursts(
+  ground: Ground,
+  extents: [Length],
+  gap: Int,
+  edit rng: random.Rng,
+) -> List<Span> {
+  stretches = ground.stretches()
+  longer =
+    List.filled_by(stretches.size, i => Span(i, stretches[i].start, stretches[i].end + gap + 1))
+  lengths = extents.map(extent => Length(extent + gap + 1))
+  lucky_layout(Ground(longer), lengths, edit rng).flat_map(placed => {
+    (track, end) = (stretches[placed.track].track, placed.end - gap - 1)
+    [Span(track, placed.start, placed.start + 1), Span(track, end - 1, end)]
+  })
+}

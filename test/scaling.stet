@@ -13,7 +13,15 @@ const many = 300_000
 const allowed_slowdown = 40
 
 type Shape = equal | varied | one_huge | many_tracks
-type Call = place | shuffle_within | shuffle_across | compare(Mode) | exhaust_retries
+
+type Call =
+  | place
+  | shuffle_within
+  | shuffle_across
+  | compare(Mode)
+  | exhaust_retries
+  | compare_bursts(Mode)
+  | shuffle_bursts
 
 const calls: List<Call> = [
   :place,
@@ -22,6 +30,9 @@ const calls: List<Call> = [
   :compare(:within_stretch),
   :compare(:across_stretches),
   :exhaust_retries,
+  :compare_bursts(:within_stretch),
+  :compare_bursts(:across_stretches),
+  :shuffle_bursts,
 ]
 
 // Track -1 has two stretches that are longer than any other.
@@ -43,6 +54,12 @@ fn run(call: Call, ground: Ground, spans: [Span], edit rng: random.Rng) {
     :shuffle_within => for _ in 0..10 { _ = scatter.shuffle_within(ground, spans, edit rng) }
     :shuffle_across => for _ in 0..10 { _ = scatter.shuffle_across(ground, spans, edit rng) }
     :compare(mode) => _ = scatter.compare(ground, spans, spans, mode, edit rng, trials: 10)
+    :compare_bursts(mode) =>
+      _ = scatter.compare_bursts(ground, spans, 50, spans, mode, edit rng, 10)
+    :shuffle_bursts => for _ in 0..5 {
+      _ = scatter.shuffle_bursts_within(ground, spans, 50, edit rng)
+      _ = scatter.shuffle_bursts_across(ground, spans, 50, edit rng)
+    }
     :exhaust_retries => {
       // The two longest stretches have the units for all three, but can only hold one each.
       three_for_two = List.filled(3, Length(5 << 38))
