@@ -2,23 +2,26 @@
 
 pub module
 
-import ./src/bursts as grouping { Bursts, are_bursts, keeps_bursts }
+import ./src/bursts as grouping {
+  Bursts, are_bursts, are_extents, keeps_bursts, moving_keeps_bursts,
+}
 import ./src/cover { Cover, are_in_order }
 import ./src/drawn { is_drawn, is_picked_and_drawn }
 import ./src/failures
 import ./src/findings
 import ./src/ground as grounds
 import ./src/homes {
-  check_apart, check_lengths, check_room, check_total, draw_homes, is_first_off_ground,
-  is_first_too_long, own_homes,
+  check_apart, check_lengths, check_room, check_total, draw_homes, is_due_off_ground,
+  is_due_overlapping, is_first_off_ground, is_first_too_long, own_homes,
 }
 import ./src/layout { lay_out }
 import ./src/loads {
   apart_spans_fit, are_at_home, have_room, is_roomy, length_within, loads_are_lengths_within,
 }
 import ./src/source as sources { Draw, draw_below, draws_of, draws_since, is_recorded }
+import ./src/spacing { Spacing }
 import ./src/span as spans { covers, crosses, lengths_of, none_overlap }
-import ./src/targets as measuring { BurstTotals, Targets, distance_of, overlap_of }
+import ./src/targets as measuring { BurstTotals, Targets, burst_hits_of, distance_of, overlap_of }
 import ./src/walk { Walk }
 
 pub type Span = spans.Span
@@ -187,7 +190,9 @@ pub fn compare(
   claim if succeeds {
     any run: Run {
       run.gave(result.trials, ground, spans, targets, mode)
-        and if is_recorded(source) { run.used(draws_since(old source, source), ground, mode) }
+        and if is_recorded(source) {
+          run.used(draws_since(old source, source), ground, mode, spacing: 0)
+        }
     }
   }
 
@@ -231,7 +236,7 @@ pub fn compare(
     invariant draws_of(old source).is_prefix_of(earlier) and earlier.is_prefix_of(draws_of(source))
     invariant (done == 0 and mode is :across_stretches) or earlier == draws_of(source)
     invariant if is_recorded(source) {
-      run.used(earlier[draws_of(old source).size..], ground, mode)
+      run.used(earlier[draws_of(old source).size..], ground, mode, spacing: 0)
     }
 
     if edit walk is some(across) { homes = across.step(ground, edit source) }
@@ -256,6 +261,9 @@ pub fn list_bursts(ground: Ground, spans: [Span], gap: Gap) -> List<List<Size>>
   claim terminates
   claim if succeeds { are_bursts(result, ground, spans, gap) }
   claim succeeds == (ground.holds(spans) and none_overlap(spans))
+  claim if fails TooLong(named) { is_first_too_long(named, ground, lengths_of(spans)) }
+  claim if fails OffGround(named) { is_due_off_ground(named, ground, spans) }
+  claim if fails Overlapping(pair) { is_due_overlapping(pair, ground, spans) }
 
   Bursts(ground, spans, gap).members
 }
@@ -274,11 +282,24 @@ pub fn shuffle_bursts_within(
   claim if succeeds { is_layout(result, ground, lengths_of(spans)) }
   claim if succeeds { keeps_bursts(result, ground, spans, gap) }
   claim if succeeds { keeps_stretches(result, ground, spans) }
+  claim if succeeds and is_recorded(source) {
+    any outline: Outline {
+      outline.is_of(result, ground, spans, gap)
+        and is_drawn(outline.extents, ground.stretches(), draws_since(old source, source), gap + 1)
+    }
+  }
+
   claim succeeds == (ground.holds(spans) and none_overlap(spans))
+  claim if fails TooLong(named) { is_first_too_long(named, ground, lengths_of(spans)) }
+  claim if fails OffGround(named) { is_due_off_ground(named, ground, spans) }
+  claim if fails Overlapping(pair) { is_due_overlapping(pair, ground, spans) }
 
   bursts = Bursts(ground, spans, gap)
   extents = lay_out(ground.stretches(), bursts.lengths, bursts.homes, edit source, bursts.spacing)
-  bursts.moved_to(extents)
+  layout = bursts.moved_to(extents)
+  proof moving_keeps_bursts(bursts, ground, spans, gap, bursts.homes, extents, layout)
+  prove Outline { bursts: bursts.members, extents }.is_of(layout, ground, spans, gap)
+  layout
 }
 
 // Moves each burst as one piece to a random place in any stretch, on any track. The bursts pick
@@ -294,12 +315,33 @@ pub fn shuffle_bursts_across(
   claim terminates
   claim if succeeds { is_layout(result, ground, lengths_of(spans)) }
   claim if succeeds { keeps_bursts(result, ground, spans, gap) }
-  claim if fails RetriesExhausted(spent) { spent.retries == retries }
+  claim if succeeds and is_recorded(source) {
+    draws = draws_since(old source, source)
+    any outline: Outline {
+      outline.is_of(result, ground, spans, gap)
+        and is_picked_and_drawn(outline.extents, ground.stretches(), draws, gap + 1)
+    }
+  }
+
+  claim (succeeds or fails RetriesExhausted) == (ground.holds(spans) and none_overlap(spans))
+  claim if fails TooLong(named) { is_first_too_long(named, ground, lengths_of(spans)) }
+  claim if fails OffGround(named) { is_due_off_ground(named, ground, spans) }
+  claim if fails Overlapping(pair) { is_due_overlapping(pair, ground, spans) }
+  claim if fails RetriesExhausted(spent) {
+    spent.retries == retries and any outline: Outline {
+      outline.is_of(spans, ground, spans, gap)
+        and not is_roomy(ground.stretches(), lengths_of(outline.extents), gap + 1)
+    }
+  }
 
   bursts = Bursts(ground, spans, gap)
+  prove Outline { bursts: bursts.members, extents: bursts.extents }.is_of(spans, ground, spans, gap)
   homes = draw_homes(ground, bursts.lengths, edit source, retries, bursts.spacing)
   extents = lay_out(ground.stretches(), bursts.lengths, homes, edit source, bursts.spacing)
-  bursts.moved_to(extents)
+  layout = bursts.moved_to(extents)
+  proof moving_keeps_bursts(bursts, ground, spans, gap, homes, extents, layout)
+  prove Outline { bursts: bursts.members, extents }.is_of(layout, ground, spans, gap)
+  layout
 }
 
 // Compares as `compare` does, but moves each burst as one piece. Luck means that every layout of
@@ -316,10 +358,33 @@ pub fn compare_bursts(
 ) -> BurstComparison fails TooLong | OffGround | Overlapping {
   claim never panics except [draw_below, findings.Ratio.excess]
   claim terminates
+  claim if succeeds { result.spans.trials.size == trials }
+  claim if succeeds {
+    result.spans.observed.are_for(spans, targets) and result.counts_every_trial()
+  }
+
+  // The trials are the totals of fresh layouts, which between them use each random number once.
+  claim if succeeds {
+    any run: BurstRun {
+      are_bursts(run.bursts, ground, spans, gap)
+        and result.burst_count == run.bursts.size
+        and result.observed_burst_hits == burst_hits_of(spans, run.bursts, targets)
+        and run.moved(ground, spans, gap, mode)
+        and run.gave(result.spans.trials, result.trial_burst_hits, targets)
+        and if is_recorded(source) {
+          run.extents.used(draws_since(old source, source), ground, mode, gap + 1)
+        }
+    }
+  }
+
   claim succeeds == (ground.holds(spans) and none_overlap(spans))
+  claim if fails TooLong(named) { is_first_too_long(named, ground, lengths_of(spans)) }
+  claim if fails OffGround(named) { is_due_off_ground(named, ground, spans) }
+  claim if fails Overlapping(pair) { is_due_overlapping(pair, ground, spans) }
 
   bursts = Bursts(ground, spans, gap)
   index = Targets(targets)
+  spec var earlier = draws_of(source)
   var walk: Walk? = match mode {
     :within_stretch => none
     :across_stretches =>
@@ -327,11 +392,39 @@ pub fn compare_bursts(
   }
 
   var homes = bursts.homes, outcomes = List<BurstTotals>()
-  for _ in 0..trials {
+  spec var run = BurstRun { bursts: bursts.members, extents: Run { trials: [] }, layouts: [] }
+  for done in 0..trials {
+    invariant homes.size == bursts.lengths.size
+      and every home in homes { home < ground.stretches().size }
+    invariant mode is :across_stretches or homes == bursts.homes
+    invariant have_room(ground.stretches(), bursts.lengths, homes, bursts.spacing)
+    invariant outcomes.size == done and run.bursts == bursts.members
+    invariant run.moved(ground, spans, gap, mode)
+    invariant run.gave(outcomes.map(own => own.spans), outcomes.map(own => own.burst_hits), targets)
+    invariant if walk is some(across) { across.is_for(ground, bursts.lengths, bursts.spacing) }
+    invariant (walk is none) == (mode is :within_stretch)
+
+    // The draws are shared among the trials as they are in `compare`.
+    invariant draws_of(old source).is_prefix_of(earlier) and earlier.is_prefix_of(draws_of(source))
+    invariant (done == 0 and mode is :across_stretches) or earlier == draws_of(source)
+    invariant if is_recorded(source) {
+      run.extents.used(earlier[draws_of(old source).size..], ground, mode, gap + 1)
+    }
+
     if edit walk is some(across) { homes = across.step(ground, edit source) }
 
     extents = lay_out(ground.stretches(), bursts.lengths, homes, edit source, bursts.spacing)
-    outcomes.push(index.burst_totals(bursts.moved_to(extents), bursts.members))
+    layout = bursts.moved_to(extents)
+    proof moving_keeps_bursts(bursts, ground, spans, gap, homes, extents, layout)
+    outcomes.push(index.burst_totals(layout, bursts.members))
+    spec trial = Trial { layout: extents, draws: draws_of(source)[earlier.size..] }
+    spec run = BurstRun {
+      bursts: bursts.members,
+      extents: Run { trials: run.extents.trials + [trial] },
+      layouts: run.layouts + [layout],
+    }
+
+    spec earlier = draws_of(source)
   }
 
   observed = index.burst_totals(spans, bursts.members)
@@ -390,12 +483,40 @@ spec fn Run.gave(
   }
 }
 
-spec fn Run.used(self, draws: [Draw], ground: Ground, mode: Mode) -> Bool {
+spec fn Run.used(self, draws: [Draw], ground: Ground, mode: Mode, spacing: Spacing) -> Bool {
   draws == @trials.flat_map(trial => trial.draws) and every trial in @trials {
     match mode {
-      :within_stretch => is_drawn(trial.layout, ground.stretches(), trial.draws, spacing: 0)
+      :within_stretch => is_drawn(trial.layout, ground.stretches(), trial.draws, spacing)
       :across_stretches =>
-        is_picked_and_drawn(trial.layout, ground.stretches(), trial.draws, spacing: 0)
+        is_picked_and_drawn(trial.layout, ground.stretches(), trial.draws, spacing)
     }
   }
+}
+
+// The bursts of the given spans, and the extents that they have in a layout.
+spec data Outline { bursts: List<List<Size>>, extents: List<Span> }
+
+spec fn Outline.is_of(self, layout: [Span], ground: Ground, spans: [Span], gap: Int) -> Bool {
+  are_bursts(@bursts, ground, spans, gap) and are_extents(@extents, @bursts, layout)
+}
+
+// What a comparison of bursts did. It drew their `extents`, which gave the spans these `layouts`.
+spec data BurstRun { bursts: List<List<Size>>, extents: Run, layouts: List<List<Span>> }
+
+spec fn BurstRun.moved(self, ground: Ground, spans: [Span], gap: Int, mode: Mode) -> Bool {
+  @layouts.size == @extents.trials.size and every i, layout in @layouts {
+    is_layout(layout, ground, lengths_of(spans))
+      and keeps_bursts(layout, ground, spans, gap)
+      and (mode is :across_stretches or keeps_stretches(layout, ground, spans))
+      and are_extents(@extents.trials[i].layout, @bursts, layout)
+  }
+}
+
+spec fn BurstRun.gave(self, totals: [Totals], burst_hits: [Size], targets: [Span]) -> Bool {
+  totals.size == @layouts.size
+    and burst_hits.size == @layouts.size
+    and every i, layout in @layouts {
+      totals[i].are_for(layout, targets)
+        and burst_hits[i] == burst_hits_of(layout, @bursts, targets)
+    }
 }

@@ -1,10 +1,16 @@
 // Groups spans into bursts, which are chains of spans that follow each other closely in a stretch.
 
+part chains
+
+import ./cover { are_in_order }
 import ./failures { OffGround, Overlapping, TooLong }
 import ./ground { Ground }
-import ./homes { check_apart, check_lengths, own_homes }
-import ./spacing { Spacing }
-import ./span { Length, Span }
+import ./homes {
+  check_apart, check_lengths, is_due_off_ground, is_due_overlapping, is_first_too_long, own_homes,
+}
+import ./loads { are_at_home, have_room, spaced_spans_have_room }
+import ./spacing { Spacing, are_spaced }
+import ./span { Length, Span, lengths_of, none_overlap }
 
 // The most units that may lie between one span of a burst and the next.
 pub type Gap = Int where it >= 0
@@ -18,20 +24,53 @@ pub type Bursts {
   pub readonly homes: List<Size>,
   pub readonly spacing: Spacing,
   parts: List<Part>,
+  pub readonly extents: ProofOnly<List<Span>>,
 }
+  claim every part in @parts {
+    part.burst < @lengths.size and 0 <= part.offset <= @lengths[part.burst] - part.length
+  }
 
 // A span, as it lies `offset` units from the start of its burst.
 data Part { burst: Size, offset: Int, length: Length }
 
 pub fn Bursts.new(ground: Ground, spans: [Span], gap: Gap) -> Bursts
     fails TooLong | OffGround | Overlapping {
+  spec stretches = ground.stretches()
+
+  claim if succeeds { result.are_of(ground, spans, gap) }
+  claim if succeeds { are_bursts(result.members, ground, spans, gap) }
+  claim if succeeds {
+    have_room(stretches, result.lengths, result.homes, result.spacing)
+  }
+
+  claim if succeeds {
+    every length in result.lengths { not ground.is_too_short_for(length) }
+  }
+
+  claim succeeds == (ground.holds(spans) and none_overlap(spans))
+  claim if fails TooLong(named) { is_first_too_long(named, ground, lengths_of(spans)) }
+  claim if fails OffGround(named) { is_due_off_ground(named, ground, spans) }
+  claim if fails Overlapping(pair) { is_due_overlapping(pair, ground, spans) }
+
   check_lengths(ground, spans.map(span => span.length()))
   span_homes = own_homes(ground, spans)
   order = check_apart(spans)
 
   var members = List<List<Size>>(), extents = List<Span>(), homes = List<Size>()
   var owners = List.filled(spans.size, Size(0))
-  for i in order {
+  for done, i in order {
+    invariant are_at_home(extents, stretches, homes) and are_apart(extents, homes, gap)
+    invariant members.size == extents.size and owners.size == spans.size
+    invariant every b, burst in members { is_extent(extents[b], burst, spans) }
+    invariant every burst in members { is_unbroken(burst, spans, gap) }
+    invariant every extent in extents {
+      every k in done..order.size { extent.is_before(spans[order[k]]) }
+    }
+
+    invariant every k in 0..done {
+      owners[order[k]] < members.size and members[owners[order[k]]].has(order[k])
+    }
+
     last = extents.size - 1
     if homes.last() == span_homes[i] and spans[i].start - extents[last].end <= gap {
       members[last].push(i)
@@ -45,6 +84,8 @@ pub fn Bursts.new(ground: Ground, spans: [Span], gap: Gap) -> Bursts
     owners[i] = extents.size - 1
   }
 
+  prove every i, owner in owners { owner < members.size and members[owner].has(i) }
+  prove every i, owner in owners { extents[owner].contains(spans[i]) }
   parts = List.filled_by(spans.size, i => {
     Part {
       burst: owners[i],
@@ -54,11 +95,16 @@ pub fn Bursts.new(ground: Ground, spans: [Span], gap: Gap) -> Bursts
   })
 
   lengths = extents.map(extent => extent.length())
-  Bursts { members, lengths, homes, spacing: i128(gap) + 1, parts }
+  proof chains_are_bursts(members, extents, homes, ground, spans, gap)
+  proof spaced_spans_have_room(extents, stretches, homes, gap + 1)
+  Bursts { members, lengths, homes, spacing: i128(gap) + 1, parts, extents: proof_only(extents) }
 }
 
 // Returns the spans, in the order that they were given, with the bursts moved to these extents.
 pub fn Bursts.moved_to(self, extents: [Span]) -> List<Span> {
+  proved require lengths_of(extents) == @lengths
+  claim @lie_at(result, extents)
+
   @parts.map(part => {
     start = extents[part.burst].start + part.offset
     Span { track: extents[part.burst].track, start, end: start + part.length }
@@ -102,6 +148,18 @@ spec fn is_chain(burst: [Size], ground: Ground, spans: [Span], gap: Int) -> Bool
     spans[burst[at - 1]].is_before(spans[burst[at]])
       and are_linked(spans[burst[at - 1]], spans[burst[at]], ground, gap)
   }
+}
+
+// Each extent runs from its burst's first start to its last end, with all of its spans inside.
+pub spec fn are_extents(extents: [Span], bursts: [List<Size>], spans: [Span]) -> Bool {
+  extents.size == bursts.size and every b, burst in bursts { is_extent(extents[b], burst, spans) }
+}
+
+spec fn is_extent(extent: Span, burst: [Size], spans: [Span]) -> Bool {
+  burst.size >= 1
+    and (every i in burst { i < spans.size and extent.contains(spans[i]) })
+    and extent.start == spans[burst[0]].start
+    and extent.end == spans[burst[burst.size - 1]].end
 }
 
 // The two lie in one stretch, with at most `gap` units between them.

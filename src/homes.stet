@@ -57,6 +57,7 @@ pub fn check_room(stretches: [Span], lengths: [Length], homes: [Size]) fails Ove
 // Returns the spans' indexes by track and then by start, if no two overlap.
 pub fn check_apart(spans: [Span]) -> List<Int> fails Overlapping {
   claim succeeds == none_overlap(spans)
+  claim if succeeds { is_order_of(result, spans) }
   claim if fails Overlapping(pair) {
     pair.first < pair.second < spans.size and spans[pair.first].overlaps(spans[pair.second])
   }
@@ -192,6 +193,14 @@ fn attempt(
   homes
 }
 
+pub spec fn is_order_of(order: [Int], spans: [Span]) -> Bool {
+  (every i in order { 0 <= i < spans.size })
+    and (every i in 0..spans.size { order.has(i) })
+    and every j in 0..order.size {
+      every i in 0..j { spans[order[i]].is_before(spans[order[j]]) }
+    }
+}
+
 pub spec fn is_first_too_long(named: TooLong, ground: Ground, lengths: [Length]) -> Bool {
   lengths.get(named.index) == named.length
     and ground.is_too_short_for(named.length)
@@ -208,4 +217,17 @@ pub spec fn is_first_off_ground(named: OffGround, ground: Ground, spans: [Span])
   named.index < spans.size
     and ground.holds(spans[..named.index])
     and every stretch in ground.stretches() { not stretch.contains(spans[named.index]) }
+}
+
+// The span is off the ground, and no failure comes ahead of that.
+pub spec fn is_due_off_ground(named: OffGround, ground: Ground, spans: [Span]) -> Bool {
+  is_first_off_ground(named, ground, spans)
+    and every span in spans { not ground.is_too_short_for(span.length()) }
+}
+
+// The two spans overlap, and no failure comes ahead of that.
+pub spec fn is_due_overlapping(pair: Overlapping, ground: Ground, spans: [Span]) -> Bool {
+  ground.holds(spans)
+    and pair.first < pair.second < spans.size
+    and spans[pair.first].overlaps(spans[pair.second])
 }

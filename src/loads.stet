@@ -1,8 +1,8 @@
 // What it means for a stretch to have room for its spans. This is only used by claims.
 
 import ./cover { are_in_order }
-import ./spacing { Padded, Spacing, padded }
-import ./span { Length, Span, none_overlap }
+import ./spacing { Padded, Spacing, are_spaced, are_spaced_in, padded }
+import ./span { Length, Span, lengths_of, none_overlap }
 
 // The total length of the spans that lie wholly inside `stretch`.
 pub spec fn length_within(spans: [Span], stretch: Span) -> Int {
@@ -90,27 +90,51 @@ pub proof fn apart_spans_fit(spans: [Span], stretches: [Span]) {
   claim every stretch in stretches { length_within(spans, stretch) <= stretch.length() }
 
   prove every stretch in stretches { length_within(spans, stretch) <= stretch.length() } by {
-    fit_between(spans, stretch.track, stretch.start, stretch.end)
+    fit_between(spans, stretch, 0, stretch.start, stretch.end)
   }
 }
 
-spec fn length_between(span: Span, track: Int, from: Int, to: Int) -> Int {
-  if span.track == track and from <= span.start and span.end <= to { span.length() } else { 0 }
+// Nor can spans that are spaced overfill one, with their spacing.
+pub proof fn spaced_spans_have_room(
+  spans: [Span],
+  stretches: [Span],
+  homes: [Size],
+  spacing: Spacing,
+) {
+  require are_in_order(stretches), are_at_home(spans, stretches, homes)
+  require are_spaced(spans, stretches, spacing)
+  claim have_room(stretches, lengths_of(spans), homes, spacing)
+
+  needs = padded(lengths_of(spans), spacing)
+  prove every home, stretch in stretches {
+    load(range_list(0, homes.size), needs, homes, home) <= stretch.length() + spacing
+  } by {
+    fit_between(spans, stretch, spacing, stretch.start, stretch.end + spacing)
+    prove load(range_list(0, homes.size), needs, homes, home) == spans.sum(
+      span => length_between(span, stretch, spacing, stretch.start, stretch.end + spacing)
+    )
+  }
+}
+
+// The span's padded length, if it's in the stretch and lies between these two with its padding.
+spec fn length_between(span: Span, stretch: Span, spacing: Int, from: Int, to: Int) -> Int {
+  is_between = stretch.contains(span) and from <= span.start and span.end + spacing <= to
+  if is_between { span.length() + spacing } else { 0 }
 }
 
 // The induction takes the last span, and looks at what's on either side of it.
-proof fn fit_between(spans: [Span], track: Int, from: Int, to: Int) {
-  require none_overlap(spans), from <= to
+proof fn fit_between(spans: [Span], stretch: Span, spacing: Spacing, from: Int, to: Int) {
+  require are_spaced_in(spans, stretch, spacing), from <= to
   decreases spans.size
-  claim spans.sum(span => length_between(span, track, from, to)) <= to - from
+  claim spans.sum(span => length_between(span, stretch, spacing, from, to)) <= to - from
 
   if spans.last() is some(last) {
     rest = spans[..spans.size - 1]
-    if length_between(last, track, from, to) > 0 {
-      fit_between(rest, track, from, last.start)
-      fit_between(rest, track, last.end, to)
+    if length_between(last, stretch, spacing, from, to) > 0 {
+      fit_between(rest, stretch, spacing, from, last.start)
+      fit_between(rest, stretch, spacing, last.end + spacing, to)
     } else {
-      fit_between(rest, track, from, to)
+      fit_between(rest, stretch, spacing, from, to)
     }
   }
 }

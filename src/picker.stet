@@ -87,6 +87,6 @@ pub fn Picker.reserve(
     @used.put(@ranks.size - 1, room_after(@unused.ranking.lengths[rank], length, spacing))
   }
 
-  @free = proof_only(@free.with_item_at(rank, @free[rank] - length))
+  @free = proof_only(@free.with_item_at(rank, room_after(@free[rank], length, spacing)))
   rank
 }
