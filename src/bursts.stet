@@ -85,7 +85,6 @@ pub fn Bursts.new(ground: Ground, spans: [Span], gap: Gap) -> Bursts
   }
 
   prove every i, owner in owners { owner < members.size and members[owner].has(i) }
-  prove every i, owner in owners { extents[owner].contains(spans[i]) }
   parts = List.filled_by(spans.size, i => {
     Part {
       burst: owners[i],

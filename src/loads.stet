@@ -110,9 +110,6 @@ pub proof fn spaced_spans_have_room(
     load(range_list(0, homes.size), needs, homes, home) <= stretch.length() + spacing
   } by {
     fit_between(spans, stretch, spacing, stretch.start, stretch.end + spacing)
-    prove load(range_list(0, homes.size), needs, homes, home) == spans.sum(
-      span => length_between(span, stretch, spacing, stretch.start, stretch.end + spacing)
-    )
   }
 }
 
