@@ -1,10 +1,11 @@
 // The harm that must never happen, said unit by unit and in terms of what the caller passed in.
 // Callers can't import this file, which is only here for its proofs.
 
-import ./scatter { Ground, Length, Span, is_layout }
+import ./scatter { Gap, Ground, Length, Span, is_layout }
+import ./src/bursts { are_bursts, keeps_bursts }
 import ./src/loads { is_roomy }
 import ./src/spacing { Spacing }
-import ./src/span { covers, crosses }
+import ./src/span { covers, crosses, lengths_of }
 
 // No unit of a layout is forbidden, outside what was allowed, or in two of its spans.
 pub proof fn layouts_do_no_harm(
@@ -57,4 +58,35 @@ pub proof fn one_long_stretch_is_roomy(
   require index < stretches.size
   require lengths.sum() + (lengths.size - 1) * spacing <= stretches[index].length()
   claim is_roomy(stretches, lengths, spacing)
+}
+
+// No incident is torn, stretched or mirrored, and no other outage lands inside it. This is said of
+// a burst as far as any one of its spans, which is the one at `last`.
+pub proof fn bursts_stay_whole(
+  ground: Ground,
+  spans: [Span],
+  gap: Gap,
+  bursts: [List<Size>],
+  layout: [Span],
+  index: Size,
+  last: Size,
+) {
+  require are_bursts(bursts, ground, spans, gap), index < bursts.size, last < bursts[index].size
+  require is_layout(layout, ground, lengths_of(spans)), keeps_bursts(layout, ground, spans, gap)
+
+  spec burst = bursts[index]
+  spec from = layout[burst[0]]
+  spec to = layout[burst[last]]
+
+  decreases last
+
+  claim any stretch in ground.stretches() { stretch.contains(from) and stretch.contains(to) }
+  claim to.start - from.start == spans[burst[last]].start - spans[burst[0]].start
+  claim every i, span in layout {
+    if span.track == from.track and from.start < span.end and span.start < to.end { burst.has(i) }
+  }
+
+  if last > 0 {
+    bursts_stay_whole(ground, spans, gap, bursts, layout, index, last - 1)
+  }
 }
