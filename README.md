@@ -38,6 +38,10 @@ demo/main.stet is a longer example, which draws its layouts. Build it with `stet
 | `measure(spans, targets)` | For each span, its `overlap` with the targets, and its `distance` from the nearest one on its track, if there is one. Spans that overlap or touch are 0 apart. |
 | `compare(ground, spans, targets, mode, edit rng)` | How the spans meet the targets, beside how they do in 999 random layouts, or as many as `trials` says. The mode is `:within_stretch` or `:across_stretches`. |
 | `merge(spans)` | The spans in order, with those that overlap joined. |
+| `list_bursts(ground, spans, gap)` | The [bursts](#bursts), by track and then by start. Each is its spans' positions in your list, in order of start. |
+| `shuffle_bursts_within(ground, spans, gap, edit rng)` | The spans, with each burst moved as one piece within its own stretch. |
+| `shuffle_bursts_across(ground, spans, gap, edit rng)` | The spans, with each burst moved as one piece to any stretch, on any track. |
+| `compare_bursts(ground, spans, gap, targets, mode, edit rng)` | A comparison whose trials move each burst as one piece, with the number of bursts and a fourth finding. |
 
 A layout lists its spans in the order that you gave them. In place of a `random.Rng`, you can pass a type of your own that's a `scatter.Source`, whose `below(n)` returns a fair number from 0 to `n - 1`.
 
@@ -46,7 +50,7 @@ In `place` and `shuffle_across`, the longest span goes first, and picks a stretc
 ## Reading a comparison
 It has a finding for each of `overlap` (units), `hits` (spans that overlap a target) and `distance` (the mean, over spans whose track has a target). A finding has the `observed` value, and the mean (`expected`) and `deviation` of the trials. A small `p_high()` says that the value is higher than chance would give, and a small `p_low()` that it's lower. So spans that follow the targets have a small `overlap.p_high()` or `distance.p_low()`.
 
-Each p-value is one-sided, and is (1 + the trials that were at least as extreme) / (1 + the trials). Choose the one that you'll use before you look. The trials treat spans as unrelated to each other, so spans that come in bursts can look more significant than they are.
+Each p-value is one-sided, and is (1 + the trials that were at least as extreme) / (1 + the trials). Choose the one that you'll use before you look. The trials treat spans as unrelated to each other, so spans that come in bursts can look more significant than they are. Use `compare_bursts` for those.
 
 Luck means that every valid layout of the spans' lengths is equally likely: with each span in its own stretch for `:within_stretch`, and over the whole ground, on any track, for `:across_stretches`. If the observed layout came by such luck, a p-value is 0.05 or less at most one time in twenty, and likewise at any other level. That holds on any ground, and with any number of trials.
 
@@ -54,37 +58,71 @@ Across stretches, the trials lie on a walk from the observed layout, in which sp
 - **On ground so tight that spans can hardly trade stretches, p-values may be too large, but never too small.** The trials then mostly keep the observed stretches. So `expected` leans toward what a comparison within stretches would give, and so toward the observed value, and `deviation` may be too small. If spans of 5 and 5 fill one stretch, and spans of 4, 3 and 3 fill another, no trial swaps the two groups.
 - **A layout that's extremely unusual can leave a trace in the trials next to it,** if many trades are refused. That makes `deviation` too large, and moves `expected` a little toward the observed value. With an observed value 100 deviations out, and a huge stretch that one span filled, 999 trials gave 1.6 times the true deviation. More trials lessen it.
 
+## Bursts
+If one incident causes several outages, `compare` counts its meeting with a window as several coincidences. Give a burst gap to keep them together.
+
+```stet
+import random
+import you/scatter { Ground, Span }
+
+fn main() {
+  ground = Ground([Span(0, 0, 1000)])
+  windows = [Span(0, 100, 300)]
+  var rng = random.new(1)
+
+  // One incident has five outages, with pauses of 10 between them.
+  outages = List.filled_by(5, i => Span(0, 100 + 20 * i, 110 + 20 * i))
+  gap = 10
+  Console.print("{scatter.list_bursts(ground, outages, gap)}")  // [[0, 1, 2, 3, 4]]
+
+  // The p-values are about 0.12 and 0.32. For the overlap, `compare` would give about 0.001.
+  found = scatter.compare_bursts(ground, outages, gap, windows, :within_stretch, edit rng)
+  Console.print("overlap {found.spans.overlap.observed}, p = {found.spans.overlap.p_high()}")
+  hits = found.burst_hits
+  Console.print("{hits.observed} of {found.burst_count} bursts hit, p = {hits.p_high()}")
+}
+```
+
+**Choose the gap before you look at any p-values, and make it at least as long as the longest pause inside one incident.** A shorter one splits incidents, which then count more than once. Trying gaps until a p-value is small makes luck pass for a pattern. `list_bursts` shows what a gap joins, without looking at the targets.
+
+Two spans that follow each other in one stretch are in one burst if at most `gap` units lie between them. A burst is a whole chain of those, or a lone span, and its extent runs from its first start to its last end. A `Gap` is any Int from 0 up, and `Gap.of(n)` checks a number. A gap of 0 keeps touching spans together, which the calls without a gap don't.
+
+A burst is never mirrored, and its whole extent lies in one stretch. Two bursts in a stretch always have more than the gap between them, but need no margin at its ends. In `shuffle_bursts_across`, bursts pick stretches by their extents as spans do in `shuffle_across`, with the same `retries`, so its layouts are no baseline either.
+
+`compare_bursts` takes `trials` too. In its result, `spans` has the findings on overlap, hits and distance, which are those of the spans and never of the pauses between them. `burst_hits` is the finding on how many bursts have a span that overlaps a target. Luck means that every layout of the observed bursts is equally likely, each in its own stretch or over the whole ground, as the mode says. What's said above about p-values and their two limits holds here too. The room that bursts must leave between them makes the ground tighter.
+
 ## Failures
 | Failure | Meaning |
 |-|-|
 | `TooLong` | The span at `index` is too long for every stretch. It's reported ahead of any other failure. |
-| `RetriesExhausted` | No attempt of `place` or `shuffle_across` found room for every span, though a layout may exist. |
+| `RetriesExhausted` | No attempt of `place` or a shuffle across stretches found room for every span or burst, though a layout may exist. |
 | `NoRoom` | The spans are longer in all than the stretches, so no layout exists. |
-| `OffGround` | The span at `index` isn't wholly inside one stretch, as `shuffle_within` and `compare` need. |
+| `OffGround` | The span at `index` isn't wholly inside one stretch, as `shuffle_within`, `compare` and every call with a gap need. |
 | `Overfull` | The spans of one `stretch` overlap, and `shuffle_within` has no room to pull them apart. |
-| `Overlapping` | Two of the spans given to `compare` overlap, which no shuffle could match. `merge` them first. |
+| `Overlapping` | Two of the spans given to `compare`, or to a call with a gap, overlap, which no shuffle could match. `merge` them first. |
 
 ## What's proved, and what's tested
 Proved, for every input:
 - **The ground.** A span lies in a stretch exactly when all its units are allowed and not forbidden, and it passes no point where allowed stretches only touch. `merge` keeps just the units that it's given, in order, and joins just the spans that overlap.
-- **Layouts.** In one from `place`, `shuffle_within` or `shuffle_across`, every span has its exact length, covers only units that are allowed and not forbidden, and overlaps no other. `shuffle_within` keeps each one in its own stretch.
-- **Equal chances.** Once the spans have their stretches, each stretch asks the source for numbers of its own, over ranges that depend only on its length and its spans' lengths. Every valid placement there comes from exactly one list of answers, and the call returns the placement for the answers that it got. So if the source is fair, all are equally likely (src/drawn.stet). A `random.Rng`'s numbers are passed on as they are.
+- **Layouts.** In one from `place` or any shuffle, every span has its exact length, covers only units that are allowed and not forbidden, and overlaps no other. The shuffles within stretches keep each one in its own.
+- **Bursts.** `list_bursts` gives just the bursts described above, in that order. Every layout and trial made with a gap has the same bursts: the same spans in each, in the same order and as far apart, in one stretch, and more than the gap from any other span there.
+- **Equal chances.** Once the spans have their stretches, each stretch asks the source for numbers of its own, over ranges that depend only on its length and its spans' lengths, or its bursts' extents and the gap. Every valid placement there comes from exactly one list of answers, and the call returns the placement for the answers that it got. So if the source is fair, all are equally likely (src/drawn.stet). A `random.Rng`'s numbers are passed on as they are.
 - **Failures.** `TooLong`, `NoRoom`, `OffGround`, `Overfull` and `Overlapping` happen just when the table says, and `TooLong` and `OffGround` name the first such span. Where several apply, `TooLong` comes first, and then `OffGround`.
-- **Success.** `shuffle_within`, and `compare` in either mode, succeed on any spans that lie in stretches and don't overlap. `place` and `shuffle_across` never run out of retries if each span has more places where it could start than the other spans have units, as when one stretch could hold them all.
+- **Success.** `list_bursts`, the shuffles within stretches, and both comparisons in either mode, succeed on any spans that lie in stretches and don't overlap, with any gap. `place` and `shuffle_across` never run out of retries if each span has more places where it could start than the other spans have units, as when one stretch could hold them all. Nor does `shuffle_bursts_across`, if that's so when each other burst counts as its extent, the gap and one unit more.
 - **Measures.** `measure` and the totals give the number of units that a target covers, and the least gap to a target on the same track.
-- **Comparisons.** There are as many trials as you ask for. Each has the totals of a valid layout, whose places within the stretches are freshly drawn as above, measured as the observed spans are. Each finding counts every trial that has its statistic as below, tied or above, and the p-values follow from those counts by the formula above.
-- **No crashes.** `Ground`, `place`, the shuffles, `measure`, `compare` and `merge` end, and only panic in the cases below, as long as the source returns and memory lasts.
+- **Comparisons.** There are as many trials as you ask for. Each has the totals of a valid layout, whose places within the stretches are freshly drawn as above, measured as the observed spans are. With a gap, the number of bursts and each layout's burst hits are right too. Each finding counts every trial that has its statistic as below, tied or above, and the p-values follow from those counts by the formula above.
+- **No crashes.** `Ground`, `place`, the shuffles, `measure`, the comparisons, `list_bursts` and `merge` end, and only panic in the cases below, as long as the source returns and memory lasts.
 
 Checked on every call, with a panic: that a source's numbers are in range, and that comparing two mean distances doesn't overflow, which would take over 2^32 spans.
 
 Only tested, mostly against slow models or with scripted random numbers:
-- That p-values across stretches are true, and that the findings are close to those over all layouts. They're tested against every layout of small grounds, against known answers, and by counting false alarms. A trade's chance is worked out in floats, so it's exact only up to their rounding.
-- Which stretch a span picks in `place` and `shuffle_across`, and with what chance. It's proved to have the room.
+- That p-values across stretches are true, with a gap or without, and that the findings are close to those over all layouts. They're tested against every layout of small grounds, against known answers, and by counting false alarms. A trade's chance is worked out in floats, so it's exact only up to their rounding.
+- Which stretch a span or a burst picks in `place` and the shuffles across stretches, and with what chance. It's proved to have the room.
 - The number of attempts before `RetriesExhausted`, and that retries help on crowded ground, where a call may fail although a layout exists.
 - That a seed always gives the same layouts and findings.
 - A finding's `observed`, `expected` and `deviation`, the defaults of 999 trials and 100 retries, and the failures' messages.
-- That the time for a layout or a trial hardly grows with the number of stretches.
+- That the time for a layout or a trial hardly grows with the number of stretches, and that a gap at most about doubles a comparison's.
 
 The proofs take the claims of Stet's own libraries as given, and don't show that a source is fair. The claims about random numbers are proved for any source that keeps a record of them, which only proofs can read, so the code can't treat other sources differently. A `random.Rng` keeps no record, which is why `stet prove` also calls those claims "empty" in the demo.
 
-Make a `Ground` once and keep it, since that's where the stretches are sorted. On one core, 999 trials of 10,000 spans took about a second within stretches. Across them it took 5 seconds on 24 stretches, and 15 on 100,000. With 100 spans on a million stretches, it took 0.4.
+Make a `Ground` once and keep it, since that's where the stretches are sorted. On one core, 999 trials of 10,000 spans took about a second within stretches. Across them it took 5 seconds on 24 stretches, and 15 on 100,000. With 100 spans on a million stretches, it took 0.4. With a gap, a comparison mostly took 1.1 to 1.4 times as long when every span was a burst by itself, and at worst 1.7. It's faster when bursts have many spans.
