@@ -1,7 +1,9 @@
 // Compares where the answers over all valid layouts are known.
 
 import random
-import scatter { Comparison, Ground, Length, Mode, Span, compare, compare_bursts }
+import scatter {
+  BurstComparison, Comparison, Finding, Ground, Length, Mode, Span, Trials, compare, compare_bursts,
+}
 import ./luck { lucky_layout }
 
 // Prints the value, and returns whether it's in range.
@@ -62,7 +64,7 @@ fn beside_a_full_stretch(edit rng: random.Rng) -> Comparison {
 
 // These bursts are 4 shorter than the spans of `long_and_short`, and so are the stretches. As they
 // must be 4 apart, the layouts match one to one, and burst hits have that mean and deviation.
-fn long_and_short_bursts(hits: Size, edit rng: random.Rng) -> scatter.Finding {
+fn long_and_short_bursts(hits: Size, edit rng: random.Rng) -> Finding {
   short = List.filled_by(1000, i => Span(1, 20 * i, 20 * i + 11))
   starts = List.filled_by(hits, i => (1, 20 * i)) + List.filled_by(600 - hits, i => (0, 20 * i))
   spans = starts.flat_map(((track, at)) => [Span(track, at, at + 1), Span(track, at + 4, at + 6)])
@@ -72,11 +74,20 @@ fn long_and_short_bursts(hits: Size, edit rng: random.Rng) -> scatter.Finding {
 
 // The gap lets a stretch hold only one of the 200 bursts. None is in the 100 long stretches, where
 // luck would put 92.40 ± 2.56.
-fn one_burst_to_a_stretch(edit rng: random.Rng) -> scatter.Finding {
+fn one_burst_to_a_stretch(edit rng: random.Rng) -> Finding {
   long = List.filled_by(100, i => Span(0, 1000 * i, 1000 * i + 1000))
   short = List.filled_by(1000, i => Span(1, 10 * i, 10 * i + 10))
   spans = short[..200].map(own => Span { ..own, end: own.start + 1 })
   compare_bursts(Ground(long + short), spans, 1000, long, :across_stretches, edit rng).burst_hits
+}
+
+// One short burst fills a huge stretch, by the gap alone. The other 100 are in a tenth of the equal
+// stretches that are left.
+fn beside_a_stretch_that_the_gap_fills(edit rng: random.Rng) -> Finding {
+  (huge, small) = (Span(0, 0, 1 << 40), List.filled_by(1000, i => Span(1, 10 * i, 10 * i + 10)))
+  spans = List.filled_by(100, i => Span(1, 10 * i, 10 * i + 1)) + [Span(0, 0, 1)]
+  ground = Ground(small + [huge])
+  compare_bursts(ground, spans, 1 << 40, small[..100], :across_stretches, edit rng).burst_hits
 }
 
 const year = Span { track: 0, start: 0, end: 525_600 }
@@ -86,9 +97,9 @@ const incident_extent = 370
 fn compare_incidents(
   starts: [Int],
   mode: Mode,
-  trials: scatter.Trials,
+  trials: Trials,
   edit rng: random.Rng,
-) -> scatter.BurstComparison {
+) -> BurstComparison {
   windows = List.filled_by(52, w => Span(0, 10_080 * w + 600, 10_080 * w + 1800))
   outages = starts.flat_map(x => List.filled_by(8, k => Span(0, x + 50 * k, x + 50 * k + 20)))
   compare_bursts(Ground([year]), outages, 30, windows, mode, edit rng, trials)
@@ -129,6 +140,7 @@ fn main() -> u8 {
   ordinary_bursts = long_and_short_bursts(218, edit rng)
   all_bursts = long_and_short_bursts(600, edit rng)
   alone = one_burst_to_a_stretch(edit rng)
+  shut_out = beside_a_stretch_that_the_gap_fills(edit rng)
   (by_overlap, by_distance) = false_alarms_for_incidents(edit rng)
   on_windows = List.filled_by(8, w => 10_080 * w + 600)
   within = compare_incidents(on_windows, :within_stretch, 999, edit rng)
@@ -155,6 +167,7 @@ fn main() -> u8 {
     check("the deviation, given 600 burst hits", all_bursts.deviation, 8.5, 11.0),
     check("the mean with one burst to a stretch", alone.expected, 91.4, 93.4),
     check("the deviation with one burst to a stretch", alone.deviation, 2.2, 3.2),
+    check("the mean beside a stretch that the gap fills", shut_out.expected, 9.3, 10.7),
     check("the incidents' count of false alarms by overlap", F64(by_overlap), 0.0, 38.0),
     check("the incidents' count of false alarms by distance", F64(by_distance), 0.0, 38.0),
     check("p for overlap on the windows, within", within.spans.overlap.p_high(), 0.001, 0.001),
