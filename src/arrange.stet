@@ -33,7 +33,9 @@ pub fn slack_in(size: Length, lengths: [Length], spacing: Spacing) -> Int {
   claim result == size + spacing - padded(lengths, spacing).sum()
   claim result + lengths.size <= size
 
-  Int(pad(size, spacing) - lengths.sum(length => i128(pad(length, spacing))))
+  // This rules out overflow.
+  prove padded(lengths, spacing).sum() == lengths.sum() + spacing * lengths.size
+  size - lengths.sum() - Int(spacing * (lengths.size - 1))
 }
 
 // This is an inside-out Fisher-Yates shuffle that starts with the free units already in the row,
@@ -72,7 +74,7 @@ fn grow(slots: [Int], lengths: [Length], spacing: Spacing) -> List<Int> {
   prove order == range_list(0, slots.size)
   order.sort_by_int(i => slots[i])
 
-  var offsets = List.filled(slots.size, 0), push = i128(0)
+  var offsets = List.filled(slots.size, 0), push = u64(0)
   for done, span in order {
     invariant push == order[..done].sum(i => needs[i] - 1)
     invariant every i in order[..done] {
@@ -80,8 +82,8 @@ fn grow(slots: [Int], lengths: [Length], spacing: Spacing) -> List<Int> {
     }
 
     proof growth_in_order(slots, needs, order, done)
-    offsets[span] = Int(slots[span] + push)
-    push += pad(lengths[span], spacing) - 1
+    offsets[span] = slots[span] + Int(push)
+    push += u64(pad(lengths[span], spacing) - 1)
   }
 
   offsets
