@@ -85,7 +85,7 @@ fn main() {
 
 **Choose the gap before you look at any p-values, and make it at least as long as the longest pause inside one incident.** A shorter one splits incidents, which then count more than once. Trying gaps until a p-value is small makes luck pass for a pattern. `list_bursts` shows what a gap joins, without looking at the targets.
 
-Two spans that follow each other in one stretch are in one burst if at most `gap` units lie between them. A burst is a whole chain of those, or a lone span, and its extent runs from its first start to its last end. A `Gap` is any Int from 0 up, and `Gap.of(n)` checks a number. A gap of 0 keeps touching spans together, which the calls without a gap don't.
+Two spans that follow each other in one stretch are in one burst if at most `gap` units lie between them. A burst is a whole chain of those, or a lone span, and its extent runs from its first start to its last end. A `Gap` is any Int from 0 up. Passing a negative number is a panic, so check one from outside with `Gap.of(n)`. A gap of 0 keeps touching spans together, which the calls without a gap don't.
 
 A burst is never mirrored, and its whole extent lies in one stretch. Two bursts in a stretch always have more than the gap between them, but need no margin at its ends. In `shuffle_bursts_across`, bursts pick stretches by their extents as spans do in `shuffle_across`, with the same `retries`, so its layouts are no baseline either.
 
@@ -123,6 +123,6 @@ Only tested, mostly against slow models or with scripted random numbers:
 - A finding's `observed`, `expected` and `deviation`, the defaults of 999 trials and 100 retries, and the failures' messages.
 - That the time for a layout or a trial hardly grows with the number of stretches, and that a gap at most about doubles a comparison's.
 
-The proofs take the claims of Stet's own libraries as given, and don't show that a source is fair. The claims about random numbers are proved for any source that keeps a record of them, which only proofs can read, so the code can't treat other sources differently. A `random.Rng` keeps no record, which is why `stet prove` also calls those claims "empty" in the demo.
+The proofs take the claims of Stet's own libraries as given, and don't show that a source is fair. The claims about random numbers are proved for any source that keeps a record of them, which only proofs can read, so the code can't treat other sources differently. A `random.Rng` keeps no record, which is why `stet prove` also calls those claims "empty" in the demo. It also lists as "not proved" the steps in calls that the demo or a script doesn't use, which are proved with the package itself.
 
 Make a `Ground` once and keep it, since that's where the stretches are sorted. On one core, 999 trials of 10,000 spans took about a second within stretches. Across them it took 5 seconds on 24 stretches, and 15 on 100,000. With 100 spans on a million stretches, it took 0.4. With a gap, a comparison mostly took 1.1 to 1.4 times as long when every span was a burst by itself, and at worst 1.7. It's faster when bursts have many spans.
