@@ -1,7 +1,7 @@
 # Notes
 
 ## Open questions about the spec
-None.
+**Which trials count toward the worst track's p-value?** The ticket asks for a p-value "for that track's overlap", by the usual formula, to be read as the others are. Counting just the trials in which that same track reaches the overlap would break rule 9, since the track was picked for being the highest: with 20 alike servers, luck alone would flag one more often than not. So a trial counts if any track reaches the overlap. The two counts agree whenever no other track does, as in all of the ticket's cases. The price is that a track can be hidden by a busier one that often gets as much by luck. Is that what the owner wants?
 
 ## Rules that must always hold
 1. Every span comes back, at its own position in the list, with its exact length.
@@ -12,9 +12,11 @@ None.
 6. A comparison measures the observed spans and the new layouts in the same way, and counts every layout that it makes.
 7. The same input and the same random numbers give the same answer.
 8. Once a ground is made, no layout, trial or retry goes through all of its stretches.
-9. When only luck is at work, a comparison gives p ≤ 0.05 no more than one time in twenty in the long run, and likewise at any other level. Across stretches, luck means that every valid layout of the spans' lengths, over the whole ground, is equally likely. With a burst gap, it means that every layout which keeps the bursts is, and the rule holds for every finding, in both modes.
+9. When only luck is at work, a comparison gives p ≤ 0.05 no more than one time in twenty in the long run, and likewise at any other level. Across stretches, luck means that every valid layout of the spans' lengths, over the whole ground, is equally likely. With a burst gap, it means that every layout which keeps the bursts is, and the rule holds for every finding, in both modes. It holds for the worst track too, however many tracks there are.
 10. Any valid layout can be compared, with a bounded amount of work. With any burst gap, however large, it can also be listed and shuffled within stretches.
 11. Every layout and trial made with a burst gap has exactly the bursts that were given: the same spans in each, with the same lengths, order and spacing, clear of forbidden ground.
+12. No track has more observed overlap than the one that a comparison names as the worst, and the overlap given for it is exactly its own. A tie goes to the lowest track number, and there's no worst track just when no observed span overlaps a target.
+13. Naming the worst track uses no random numbers, and changes no other part of a comparison, nor its failures.
 
 ## Other rules
 - Across stretches, a span may change tracks. To keep spans on their track, give each track a ground of its own.
