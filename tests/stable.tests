@@ -3,7 +3,8 @@
 
 import random
 import scatter {
-  Comparison, Ground, Mode, NoRoom, OffGround, Overfull, RetriesExhausted, Span, TooLong, Totals,
+  Comparison, Gap, Ground, Mode, NoRoom, OffGround, Overfull, RetriesExhausted, Span, TooLong,
+  Totals,
 }
 
 const stretches = [Span { track: 0, start: 0, end: 30 }, Span { track: 0, start: 40, end: 52 }]
@@ -38,4 +39,26 @@ test "a seed gives the layouts and trials that it always has" {
   expect across(edit rng).map(span => span.start) == [13, 6, 24, 29]
   expect overlaps(:within_stretch, edit rng) == [9, 11, 15, 15, 9, 16, 14, 10, 14, 13, 9, 13]
   expect overlaps(:across_stretches, edit rng) == [10, 10, 12, 15, 10, 10, 13, 8, 14, 7, 13, 14]
+}
+
+// Returns each trial's overlap and distance on three tracks, and then the next random number.
+fn fleet_trace(mode: Mode, gap: Gap?) -> List<i128> {
+  var rng = random.new(1)
+  ground = Ground(List.filled_by(3, track => Span(track, 0, 60)))
+  outages = spans.list() + [Span(1, 2, 9), Span(2, 30, 34), Span(2, 35, 40)]
+  windows = [Span(0, 0, 20), Span(1, 5, 25), Span(2, 30, 50)]
+  found = if gap is some(units) {
+    scatter.compare_bursts(ground, outages, units, windows, mode, edit rng, 4).spans
+  } else {
+    scatter.compare(ground, outages, windows, mode, edit rng, 4)
+  }
+
+  found.trials.flat_map(trial => [trial.overlap, trial.distance]) + [i128(rng.below(1_000_000))]
+}
+
+test fleet_trace {
+  :within_stretch, none   => [1, 74, 10, 104, 11, 65, 14, 28, 751143]
+  :across_stretches, none => [13, 67, 12, 79, 10, 78, 12, 41, 560212]
+  :within_stretch, 1      => [14, 45, 18, 28, 9, 110, 5, 94, 463230]
+  :across_stretches, 1    => [9, 91, 7, 48, 22, 4, 26, 16, 552708]
 }
