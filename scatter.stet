@@ -22,6 +22,7 @@ import ./src/source as sources { Draw, draw_below, draws_of, draws_since, is_rec
 import ./src/spacing { Spacing }
 import ./src/span as spans { covers, crosses, lengths_of, none_overlap }
 import ./src/targets as measuring { BurstTotals, Targets, burst_hits_of, distance_of, overlap_of }
+import ./src/tracks
 import ./src/walk { Walk }
 
 pub type Span = spans.Span
@@ -35,6 +36,7 @@ pub type Totals = measuring.Totals
 pub type Comparison = findings.Comparison
 pub type BurstComparison = findings.BurstComparison
 pub type Finding = findings.Finding
+pub type WorstTrack = tracks.WorstTrack
 
 pub type InvalidSpan = spans.InvalidSpan
 pub type TooLong = failures.TooLong
@@ -216,6 +218,7 @@ pub fn compare(
   proof apart_spans_fit(spans, ground.stretches())
 
   index = Targets(targets)
+  (observed, observed_by_track) = index.totals(spans)
   spec var earlier = draws_of(source)
   var walk: Walk? = match mode {
     :within_stretch => none
@@ -242,7 +245,7 @@ pub fn compare(
     if edit walk is some(across) { homes = across.step(ground, edit source) }
 
     layout = lay_out(ground.stretches(), lengths, homes, edit source)
-    outcomes.push(index.totals(layout))
+    outcomes.push(index.totals(layout).0)
     spec run = Run {
       trials: run.trials + [Trial { layout, draws: draws_of(source)[earlier.size..] }],
     }
@@ -250,7 +253,7 @@ pub fn compare(
     spec earlier = draws_of(source)
   }
 
-  findings.summarize(index.totals(spans), outcomes)
+  findings.summarize(observed, outcomes, observed_by_track.worst())
 }
 
 // Returns the bursts by track and then by start, each as its spans' indexes in order of start. Two
@@ -384,6 +387,7 @@ pub fn compare_bursts(
 
   bursts = Bursts(ground, spans, gap)
   index = Targets(targets)
+  (observed, observed_by_track) = index.burst_totals(spans, bursts.members)
   spec var earlier = draws_of(source)
   var walk: Walk? = match mode {
     :within_stretch => none
@@ -416,7 +420,7 @@ pub fn compare_bursts(
     extents = lay_out(ground.stretches(), bursts.lengths, homes, edit source, bursts.spacing)
     layout = bursts.moved_to(extents)
     proof moving_keeps_bursts(bursts, ground, spans, gap, homes, extents, layout)
-    outcomes.push(index.burst_totals(layout, bursts.members))
+    outcomes.push(index.burst_totals(layout, bursts.members).0)
     spec trial = Trial { layout: extents, draws: draws_of(source)[earlier.size..] }
     spec run = BurstRun {
       bursts: bursts.members,
@@ -427,8 +431,7 @@ pub fn compare_bursts(
     spec earlier = draws_of(source)
   }
 
-  observed = index.burst_totals(spans, bursts.members)
-  findings.summarize_bursts(bursts.members.size, observed, outcomes)
+  findings.summarize_bursts(bursts.members.size, observed, outcomes, observed_by_track.worst())
 }
 
 // Joins the spans that overlap, and returns them by track and then by start. Those that only touch

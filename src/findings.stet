@@ -1,6 +1,7 @@
 // Sets what was observed beside what chance gave in the trials.
 
 import ./targets { BurstTotals, Totals }
+import ./tracks { WorstTrack }
 
 // How one statistic compares with chance.
 pub data Finding {
@@ -24,6 +25,8 @@ pub data Comparison {
   // The exact sums behind those, for a histogram or a statistic of the caller's own.
   observed: Totals,
   trials: List<Totals>,
+  // The track with the most observed overlap, or none if no span overlaps a target.
+  worst_track: WorstTrack?,
 }
 
 pub data BurstComparison {
@@ -59,7 +62,11 @@ fn Finding.p_value(self, beyond: Size) -> F64 {
   F64(beyond + @tied + 1) / F64(@below + @tied + @above + 1)
 }
 
-pub fn summarize(observed: Totals, take trials: List<Totals>) -> Comparison {
+pub fn summarize(
+  observed: Totals,
+  take trials: List<Totals>,
+  worst_track: WorstTrack? = none,
+) -> Comparison {
   require not trials.is_empty()
   claim result.observed == observed and result.trials == old trials
   claim result.counts_every_trial()
@@ -80,6 +87,7 @@ pub fn summarize(observed: Totals, take trials: List<Totals>) -> Comparison {
     distance,
     observed,
     trials,
+    worst_track,
   }
 }
 
@@ -87,6 +95,7 @@ pub fn summarize_bursts(
   burst_count: Size,
   observed: BurstTotals,
   trials: [BurstTotals],
+  worst_track: WorstTrack?,
 ) -> BurstComparison {
   require not trials.is_empty()
   claim result.burst_count == burst_count and result.counts_every_trial()
@@ -97,7 +106,7 @@ pub fn summarize_bursts(
 
   hits = trials.map(trial => trial.burst_hits)
   BurstComparison {
-    spans: summarize(observed.spans, trials.map(trial => trial.spans)),
+    spans: summarize(observed.spans, trials.map(trial => trial.spans), worst_track),
     burst_count,
     burst_hits: Finding.of(Ratio { sum: observed.burst_hits }, hits.map(sum => Ratio { sum })),
     observed_burst_hits: observed.burst_hits,

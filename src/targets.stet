@@ -4,6 +4,7 @@ part counting
 
 import ./cover { Cover, are_in_order }
 import ./span { Span, covers }
+import ./tracks { TrackOverlaps }
 
 // `overlap` counts the span's units that any target covers. `distance` counts the units between it
 // and the nearest target, so it's 0 if they overlap or touch, and none if its track has no target.
@@ -78,39 +79,48 @@ fn Targets.overlap_from(self, first: Size, span: Span) -> Int {
   Int(@units_before[end] - @units_before[first] - head - tail)
 }
 
-pub fn Targets.totals(self, layout: [Span]) -> Totals {
-  claim result.are_for(layout, @given)
+// Returns the sums for the whole layout, and the overlap on each track.
+pub fn Targets.totals(self, layout: [Span]) -> (Totals, TrackOverlaps) {
+  claim result.0.are_for(layout, @given)
 
-  var totals = Totals {}
+  var totals = Totals {}, by_track = TrackOverlaps()
   for done, span in layout {
     invariant totals.are_for(layout[..done], @given)
 
-    totals.add(@nearness(span))
+    nearness = @nearness(span)
+    totals.add(nearness)
+    by_track.add(span.track, nearness.overlap)
   }
 
-  totals
+  (totals, by_track)
 }
 
 // Each burst is a list of indexes into the layout. The targets are only searched once for a span.
-pub fn Targets.burst_totals(self, layout: [Span], bursts: [List<Size>]) -> BurstTotals {
+pub fn Targets.burst_totals(
+  self,
+  layout: [Span],
+  bursts: [List<Size>],
+) -> (BurstTotals, TrackOverlaps) {
   proved require every burst in bursts {
     every i in burst { i < layout.size }
   }
 
-  claim result.spans.are_for(layout, @given)
-  claim result.burst_hits == burst_hits_of(layout, bursts, @given)
+  claim result.0.spans.are_for(layout, @given)
+  claim result.0.burst_hits == burst_hits_of(layout, bursts, @given)
 
-  var totals = Totals {}, is_hit = List.filled(layout.size, false)
+  var totals = Totals {}, by_track = TrackOverlaps(), is_hit = List.filled(layout.size, false)
   for done, span in layout {
     invariant totals.are_for(layout[..done], @given)
     invariant every i in 0..done { is_hit[i] == (overlap_of(layout[i], @given) > 0) }
 
     nearness = @nearness(span)
     totals.add(nearness)
+    by_track.add(span.track, nearness.overlap)
     is_hit[done] = nearness.overlap > 0
   }
 
-  BurstTotals { spans: totals, burst_hits: bursts.count(burst => burst.any(i => is_hit[i])) }
+  burst_hits = bursts.count(burst => burst.any(i => is_hit[i]))
+  (BurstTotals { spans: totals, burst_hits }, by_track)
 }
 
 inline fn Totals.add(edit self, nearness: Nearness) {

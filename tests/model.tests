@@ -124,6 +124,24 @@ pub fn plain_totals(spans: [Span], targets: [Span]) -> Totals {
   }
 }
 
+pub fn plain_track_overlap(track: Int, spans: [Span], targets: [Span]) -> Int {
+  Int(plain_totals(spans.filter(span => span.track == track), targets).overlap)
+}
+
+// Goes up through the tracks, and keeps each that has more overlap than any before it.
+pub fn plain_worst_track(spans: [Span], targets: [Span]) -> Int? {
+  var worst: Int? = none, most = 0
+  for track in spans.map(span => span.track).sorted() {
+    overlap = plain_track_overlap(track, spans, targets)
+    if overlap > most {
+      worst = track
+      most = overlap
+    }
+  }
+
+  worst
+}
+
 pub fn plain_burst_hits(bursts: [List<Size>], spans: [Span], targets: [Span]) -> Size {
   bursts.count(burst => plain_totals(burst.map(i => spans[i]), targets).hits > 0)
 }

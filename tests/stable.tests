@@ -25,7 +25,7 @@ fn across(edit rng: random.Rng) -> List<Span> fails TooLong | NoRoom | RetriesEx
 }
 
 fn overlaps(mode: Mode, edit rng: random.Rng) -> List<i128> {
-  Comparison { overlap: _, hits: _, distance: _, observed: _, trials } =
+  Comparison { overlap: _, hits: _, distance: _, observed: _, trials, worst_track: _ } =
     scatter.compare(Ground(stretches), spans, spans, mode, edit rng, 12)
   trials.map(trial => {
     Totals { overlap, hits: _, distance: _, measured: _ } = trial
