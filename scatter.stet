@@ -219,6 +219,7 @@ pub fn compare(
 
   index = Targets(targets)
   (observed, observed_by_track) = index.totals(spans)
+  var suspect = observed_by_track.worst()
   spec var earlier = draws_of(source)
   var walk: Walk? = match mode {
     :within_stretch => none
@@ -245,7 +246,10 @@ pub fn compare(
     if edit walk is some(across) { homes = across.step(ground, edit source) }
 
     layout = lay_out(ground.stretches(), lengths, homes, edit source)
-    outcomes.push(index.totals(layout).0)
+    (totals, by_track) = index.totals(layout)
+    outcomes.push(totals)
+    if edit suspect is some(worst) { worst.count_trial(by_track) }
+
     spec run = Run {
       trials: run.trials + [Trial { layout, draws: draws_of(source)[earlier.size..] }],
     }
@@ -253,7 +257,7 @@ pub fn compare(
     spec earlier = draws_of(source)
   }
 
-  findings.summarize(observed, outcomes, observed_by_track.worst())
+  findings.summarize(observed, outcomes, suspect.map(worst => worst.summarize()))
 }
 
 // Returns the bursts by track and then by start, each as its spans' indexes in order of start. Two
@@ -388,6 +392,7 @@ pub fn compare_bursts(
   bursts = Bursts(ground, spans, gap)
   index = Targets(targets)
   (observed, observed_by_track) = index.burst_totals(spans, bursts.members)
+  var suspect = observed_by_track.worst()
   spec var earlier = draws_of(source)
   var walk: Walk? = match mode {
     :within_stretch => none
@@ -420,7 +425,10 @@ pub fn compare_bursts(
     extents = lay_out(ground.stretches(), bursts.lengths, homes, edit source, bursts.spacing)
     layout = bursts.moved_to(extents)
     proof moving_keeps_bursts(bursts, ground, spans, gap, homes, extents, layout)
-    outcomes.push(index.burst_totals(layout, bursts.members).0)
+    (totals, by_track) = index.burst_totals(layout, bursts.members)
+    outcomes.push(totals)
+    if edit suspect is some(worst) { worst.count_trial(by_track) }
+
     spec trial = Trial { layout: extents, draws: draws_of(source)[earlier.size..] }
     spec run = BurstRun {
       bursts: bursts.members,
@@ -431,7 +439,12 @@ pub fn compare_bursts(
     spec earlier = draws_of(source)
   }
 
-  findings.summarize_bursts(bursts.members.size, observed, outcomes, observed_by_track.worst())
+  findings.summarize_bursts(
+    bursts.members.size,
+    observed,
+    outcomes,
+    suspect.map(worst => worst.summarize()),
+  )
 }
 
 // Joins the spans that overlap, and returns them by track and then by start. Those that only touch
