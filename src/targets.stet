@@ -108,18 +108,26 @@ pub fn Targets.burst_totals(
   claim result.0.spans.are_for(layout, @given)
   claim result.0.burst_hits == burst_hits_of(layout, bursts, @given)
 
-  var totals = Totals {}, by_track = TrackOverlaps(), is_hit = List.filled(layout.size, false)
+  var totals = Totals {}, overlaps = List.filled(layout.size, 0)
   for done, span in layout {
     invariant totals.are_for(layout[..done], @given)
-    invariant every i in 0..done { is_hit[i] == (overlap_of(layout[i], @given) > 0) }
+    invariant every i in 0..done { overlaps[i] == overlap_of(layout[i], @given) }
 
     nearness = @nearness(span)
     totals.add(nearness)
-    by_track.add(span.track, nearness.overlap)
-    is_hit[done] = nearness.overlap > 0
+    overlaps[done] = nearness.overlap
   }
 
-  burst_hits = bursts.count(burst => burst.any(i => is_hit[i]))
+  // With long bursts, looking up the track for each span would make a trial half as slow again.
+  var burst_hits = 0, by_track = TrackOverlaps()
+  for burst in bursts {
+    overlap = burst.sum(i => overlaps[i])
+    if overlap > 0 {
+      burst_hits += 1
+      by_track.add(layout[burst[0]].track, overlap)
+    }
+  }
+
   (BurstTotals { spans: totals, burst_hits }, by_track)
 }
 
