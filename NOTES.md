@@ -1,7 +1,7 @@
 # Notes
 
 ## Open questions about the spec
-**Which trials count toward the worst track's p-value?** The ticket asks for a p-value "for that track's overlap", by the usual formula, to be read as the others are. Counting just the trials in which that same track reaches the overlap would break rule 9, since the track was picked for being the highest: with 20 alike servers, luck alone would flag one more often than not. So a trial counts if any track reaches the overlap. The two counts only differ by trials in which another track reaches it and this one doesn't, and the ticket's cases have none. The price is that a track can be hidden by a busier one that often gets as much by luck. Is that what the owner wants?
+**Which trials count toward the worst track's p-value?** The ticket asks for a p-value "for that track's overlap", by the usual formula, to be read as the others are. Counting just the trials in which that same track reaches the overlap would break rule 9, since the track was picked for being the highest: with 20 alike servers, luck alone flagged one in a third to a half of the runs. So a trial counts if any track reaches the overlap. The two counts only differ by trials in which another track reaches it and this one doesn't, and the ticket's cases have none. The price is that a track can be hidden by a busier one that often gets as much by luck. Is that what the owner wants?
 
 ## Rules that must always hold
 1. Every span comes back, at its own position in the list, with its exact length.

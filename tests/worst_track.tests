@@ -1,7 +1,9 @@
 import random
 import scatter { Comparison, Gap, Ground, Mode, Span, Trials, WorstTrack }
 import ../src/samples { Sample, SmallGap, spans_of }
-import ./model { plain_track_overlap, plain_worst_track, valid_among }
+import ./model {
+  all_burst_layouts, all_layouts, plain_track_overlap, plain_worst_track, valid_among,
+}
 
 data Fleet { stretches: List<Span>, spans: List<Span>, targets: List<Span> }
 
@@ -162,6 +164,10 @@ test "the worst track is the one that counting units gives" (
   expect worst?.overlap == track.map(own => plain_track_overlap(own, fleet.spans, fleet.targets))
 }
 
+fn has_track_as_high(layout: [Span], targets: [Span], overlap: Int) -> Bool {
+  layout.any(span => plain_track_overlap(span.track, layout, targets) >= overlap)
+}
+
 test "within stretches, the mean and the p-value are those of the shuffles" (
   samples: List<Sample>,
   fixed: List<Sample>,
@@ -180,11 +186,30 @@ test "within stretches, the mean and the p-value are those of the shuffles" (
     }
 
     total += plain_track_overlap(worst.track, layout, fleet.targets)
-    if plain_worst_track(layout, fleet.targets) is some(track) {
-      as_high += Int(plain_track_overlap(track, layout, fleet.targets) >= worst.overlap)
-    }
+    as_high += Int(has_track_as_high(layout, fleet.targets, worst.overlap))
   }
 
   expect worst.expected.is_near(F64(total) / 7.0, 1e-12)
   expect worst.p_high() == F64(1 + as_high) / 8.0
+}
+
+test "across stretches, the mean and the p-value are close to those over all layouts" {
+  stretches = [Span(0, 0, 8), Span(1, 0, 5), Span(2, 0, 3), Span(2, 4, 7)].list()
+  targets = [Span(0, 0, 2), Span(1, 1, 5), Span(2, 2, 6)].list()
+  gap: Gap? = each(none, 0)
+  layouts = if gap is some(units) {
+    spans = [Span(0, 0, 1), Span(0, 1, 2), Span(1, 0, 2)]
+    all_burst_layouts(stretches, spans, units, :across_stretches)
+  } else {
+    all_layouts(stretches, [1, 1, 2])
+  }
+
+  for pick in 0..12 {
+    fleet = Fleet { stretches, spans: layouts[pick * layouts.size / 12], targets }
+    worst = fleet.compare(:across_stretches, gap, 9999).worst_track else continue
+    total = layouts.sum(layout => plain_track_overlap(worst.track, layout, targets))
+    as_high = layouts.count(layout => has_track_as_high(layout, targets, worst.overlap))
+    expect worst.expected.is_near(F64(total) / F64(layouts.size), 0.06)
+    expect worst.p_high().is_near(F64(as_high) / F64(layouts.size), 0.025)
+  }
 }
