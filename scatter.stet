@@ -22,7 +22,7 @@ import ./src/source as sources { Draw, draw_below, draws_of, draws_since, is_rec
 import ./src/spacing { Spacing }
 import ./src/span as spans { covers, crosses, lengths_of, none_overlap }
 import ./src/targets as measuring { BurstTotals, Targets, burst_hits_of, distance_of, overlap_of }
-import ./src/tracks
+import ./src/tracks { is_suspect, is_worst_track }
 import ./src/walk { Walk }
 
 pub type Span = spans.Span
@@ -192,6 +192,7 @@ pub fn compare(
   claim if succeeds {
     any run: Run {
       run.gave(result.trials, ground, spans, targets, mode)
+        and is_worst_track(result.worst_track, spans, run.layouts(), targets)
         and if is_recorded(source) {
           run.used(draws_since(old source, source), ground, mode, spacing: 0)
         }
@@ -220,6 +221,7 @@ pub fn compare(
   index = Targets(targets)
   (observed, observed_by_track) = index.totals(spans)
   var suspect = observed_by_track.worst()
+  proof tracks.clear_tracks_have_clear_spans(spans, targets)
   spec var earlier = draws_of(source)
   var walk: Walk? = match mode {
     :within_stretch => none
@@ -233,6 +235,7 @@ pub fn compare(
     invariant mode is :across_stretches or are_at_home(spans, ground.stretches(), homes)
     invariant have_room(ground.stretches(), lengths, homes, spacing: 0)
     invariant outcomes.size == done and run.gave(outcomes, ground, spans, targets, mode)
+    invariant is_suspect(suspect, spans, run.layouts(), targets)
     invariant if walk is some(across) { across.is_for(ground, lengths, spacing: 0) }
     invariant (walk is none) == (mode is :within_stretch)
 
@@ -248,7 +251,9 @@ pub fn compare(
     layout = lay_out(ground.stretches(), lengths, homes, edit source)
     (totals, by_track) = index.totals(layout)
     outcomes.push(totals)
+    spec uncounted = suspect
     if edit suspect is some(worst) { worst.count_trial(by_track) }
+    proof tracks.one_more_trial(uncounted, suspect, by_track, spans, run.layouts(), layout, targets)
 
     spec run = Run {
       trials: run.trials + [Trial { layout, draws: draws_of(source)[earlier.size..] }],
@@ -378,6 +383,7 @@ pub fn compare_bursts(
         and result.observed_burst_hits == burst_hits_of(spans, run.bursts, targets)
         and run.moved(ground, spans, gap, mode)
         and run.gave(result.spans.trials, result.trial_burst_hits, targets)
+        and is_worst_track(result.spans.worst_track, spans, run.layouts, targets)
         and if is_recorded(source) {
           run.extents.used(draws_since(old source, source), ground, mode, gap + 1)
         }
@@ -393,6 +399,7 @@ pub fn compare_bursts(
   index = Targets(targets)
   (observed, observed_by_track) = index.burst_totals(spans, bursts.members)
   var suspect = observed_by_track.worst()
+  proof tracks.clear_tracks_have_clear_spans(spans, targets)
   spec var earlier = draws_of(source)
   var walk: Walk? = match mode {
     :within_stretch => none
@@ -410,6 +417,7 @@ pub fn compare_bursts(
     invariant outcomes.size == done and run.bursts == bursts.members
     invariant run.moved(ground, spans, gap, mode)
     invariant run.gave(outcomes.map(own => own.spans), outcomes.map(own => own.burst_hits), targets)
+    invariant is_suspect(suspect, spans, run.layouts, targets)
     invariant if walk is some(across) { across.is_for(ground, bursts.lengths, bursts.spacing) }
     invariant (walk is none) == (mode is :within_stretch)
 
@@ -427,7 +435,9 @@ pub fn compare_bursts(
     proof moving_keeps_bursts(bursts, ground, spans, gap, homes, extents, layout)
     (totals, by_track) = index.burst_totals(layout, bursts.members)
     outcomes.push(totals)
+    spec uncounted = suspect
     if edit suspect is some(worst) { worst.count_trial(by_track) }
+    proof tracks.one_more_trial(uncounted, suspect, by_track, spans, run.layouts, layout, targets)
 
     spec trial = Trial { layout: extents, draws: draws_of(source)[earlier.size..] }
     spec run = BurstRun {
@@ -483,6 +493,8 @@ pub spec fn keeps_stretches(layout: [Span], ground: Ground, spans: [Span]) -> Bo
 // What a comparison did and doesn't keep: each trial's layout, and the draws that it made.
 spec data Run { trials: List<Trial> }
 spec data Trial { layout: List<Span>, draws: List<Draw> }
+
+spec fn Run.layouts(self) -> List<List<Span>> { @trials.map(trial => trial.layout) }
 
 spec fn Run.gave(
   self,

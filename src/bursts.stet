@@ -9,6 +9,7 @@ import ./homes {
   check_apart, check_lengths, is_due_off_ground, is_due_overlapping, is_first_too_long, own_homes,
 }
 import ./loads { are_at_home, have_room, spaced_spans_have_room }
+import ./shares { has_each_once }
 import ./spacing { Spacing, are_spaced }
 import ./span { Length, Span, lengths_of, none_overlap }
 
@@ -40,6 +41,10 @@ pub fn Bursts.new(ground: Ground, spans: [Span], gap: Gap) -> Bursts
   claim if succeeds { result.are_of(ground, spans, gap) }
   claim if succeeds { are_bursts(result.members, ground, spans, gap) }
   claim if succeeds {
+    has_each_once(result.members.flat_map(burst => burst), spans.size)
+  }
+
+  claim if succeeds {
     have_room(stretches, result.lengths, result.homes, result.spacing)
   }
 
@@ -60,6 +65,7 @@ pub fn Bursts.new(ground: Ground, spans: [Span], gap: Gap) -> Bursts
   var owners = List.filled(spans.size, Size(0))
   for done, i in order {
     invariant are_at_home(extents, stretches, homes) and are_apart(extents, homes, gap)
+    invariant members.flat_map(burst => burst) == order[..done]
     invariant members.size == extents.size and owners.size == spans.size
     invariant every b, burst in members { is_extent(extents[b], burst, spans) }
     invariant every burst in members { is_unbroken(burst, spans, gap) }

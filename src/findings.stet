@@ -69,6 +69,7 @@ pub fn summarize(
 ) -> Comparison {
   require not trials.is_empty()
   claim result.observed == observed and result.trials == old trials
+  claim identical(result.worst_track, worst_track)
   claim result.counts_every_trial()
 
   distances = trials.filter_map(trial => mean_distance(trial))
@@ -103,6 +104,7 @@ pub fn summarize_bursts(
     and result.observed_burst_hits == observed.burst_hits
   claim result.spans.trials == trials.map(trial => trial.spans)
   claim result.trial_burst_hits == trials.map(trial => trial.burst_hits)
+  claim identical(result.spans.worst_track, worst_track)
 
   hits = trials.map(trial => trial.burst_hits)
   BurstComparison {

@@ -3,7 +3,11 @@
 part counting
 
 import ./cover { Cover, are_in_order }
-import ./span { Span, covers }
+import ./shares {
+  adds_up_by_bursts, burst_adds_to_its_track, bursts_so_far_fit, has_each_once, overlap_by_bursts,
+  track_overlap_fits,
+}
+import ./span { Span, covers, none_overlap }
 import ./tracks { TrackOverlaps }
 
 // `overlap` counts the span's units that any target covers. `distance` counts the units between it
@@ -81,14 +85,18 @@ fn Targets.overlap_from(self, first: Size, span: Span) -> Int {
 
 // Returns the sums for the whole layout, and the overlap on each track.
 pub fn Targets.totals(self, layout: [Span]) -> (Totals, TrackOverlaps) {
+  proved require none_overlap(layout)
   claim result.0.are_for(layout, @given)
+  claim result.1.are_for(layout, @given)
 
   var totals = Totals {}, by_track = TrackOverlaps()
   for done, span in layout {
     invariant totals.are_for(layout[..done], @given)
+    invariant by_track.are_for(layout[..done], @given)
 
     nearness = @nearness(span)
     totals.add(nearness)
+    proof track_overlap_fits(span.track, layout[..done + 1], @given)
     by_track.add(span.track, nearness.overlap)
   }
 
@@ -105,8 +113,15 @@ pub fn Targets.burst_totals(
     every i in burst { i < layout.size }
   }
 
+  proved require none_overlap(layout)
+    and has_each_once(bursts.flat_map(burst => burst), layout.size)
+  proved require every burst in bursts {
+    every i in burst { layout[i].track == layout[burst[0]].track }
+  }
+
   claim result.0.spans.are_for(layout, @given)
   claim result.0.burst_hits == burst_hits_of(layout, bursts, @given)
+  claim result.1.are_for(layout, @given)
 
   var totals = Totals {}, overlaps = List.filled(layout.size, 0)
   for done, span in layout {
@@ -120,7 +135,15 @@ pub fn Targets.burst_totals(
 
   // With long bursts, looking up the track for each span would make a trial half as slow again.
   var burst_hits = 0, by_track = TrackOverlaps()
-  for burst in bursts {
+  proof adds_up_by_bursts(bursts, layout, @given)
+  for done, burst in bursts {
+    invariant burst_hits == burst_hits_of(layout, bursts[..done], @given)
+    invariant every track: Int {
+      by_track.on(track) == overlap_by_bursts(track, bursts[..done], layout, @given)
+    }
+
+    proof burst_adds_to_its_track(burst, layout, @given, overlaps)
+    proof bursts_so_far_fit(bursts, done, layout, @given)
     overlap = burst.sum(i => overlaps[i])
     if overlap > 0 {
       burst_hits += 1
