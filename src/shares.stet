@@ -1,7 +1,7 @@
 // A track's share of a layout's overlap, and the proofs that it fits in an Int and can be added up
 // burst by burst.
 
-import ./loads { apart_spans_fit, length_within }
+import ./loads { apart_spans_fit }
 import ./span { Span, none_overlap }
 import ./targets { overlap_of }
 
@@ -11,7 +11,7 @@ pub spec fn overlap_on(track: Int, layout: [Span], targets: [Span]) -> Int {
 }
 
 // The same for the spans at these indexes.
-pub spec fn overlap_among(track: Int, indexes: [Size], layout: [Span], targets: [Span]) -> Int {
+spec fn overlap_among(track: Int, indexes: [Size], layout: [Span], targets: [Span]) -> Int {
   indexes.sum(i => if i < layout.size { share_of(track, layout[i], targets) } else { 0 })
 }
 
@@ -33,10 +33,10 @@ pub proof fn track_overlap_fits(track: Int, layout: [Span], targets: [Span]) {
 
   whole = Span { track, start: 1 - (1 << 62), end: (1 << 62) - 1 }
   apart_spans_fit(layout, [whole])
-  prove overlap_on(track, layout, targets) <= length_within(layout, whole)
 }
 
-pub proof fn adds_up_in_any_order(track: Int, order: [Size], layout: [Span], targets: [Span]) {
+// The last span is taken out of both sums, until none is left.
+proof fn adds_up_in_any_order(track: Int, order: [Size], layout: [Span], targets: [Span]) {
   require has_each_once(order, layout.size)
   decreases layout.size
   claim overlap_among(track, order, layout, targets) == overlap_on(track, layout, targets)
@@ -45,8 +45,6 @@ pub proof fn adds_up_in_any_order(track: Int, order: [Size], layout: [Span], tar
   if order.find_where(i => i == last) is some(at) {
     rest = order.without(at)
     adds_up_in_any_order(track, rest, layout[..last], targets)
-    prove overlap_among(track, rest, layout, targets)
-      == overlap_among(track, rest, layout[..last], targets)
   }
 }
 
@@ -59,6 +57,7 @@ pub spec fn overlap_by_bursts(
   bursts.sum(burst => overlap_among(track, burst, layout, targets))
 }
 
+// If each span is in just one burst, the bursts' shares add up to the track's.
 pub proof fn adds_up_by_bursts(bursts: [List<Size>], layout: [Span], targets: [Span]) {
   require has_each_once(bursts.flat_map(burst => burst), layout.size)
   claim every track: Int {

@@ -71,7 +71,6 @@ pub fn TrackOverlaps.worst(self) -> Suspect? {
 
   var worst = 0, most = 0
   for track, overlap in @units {
-    invariant most == 0 or (most > 0 and @on(worst) == most)
     invariant every other, units in @units {
       _rest.has(other) or units < most or (units == most and worst <= other)
     }
@@ -123,6 +122,7 @@ pub spec fn is_worst_track(
     and identical(worst.expected, F64(total / count) + F64(total % count) / F64(count))
 }
 
+// The same, while the trials are still being counted.
 pub spec fn is_suspect(
   named: Suspect?,
   spans: [Span],
@@ -138,6 +138,7 @@ pub spec fn is_suspect(
 
 pub spec fn Suspect.is_new(self) -> Bool { @total == 0 and @as_high == 0 and @trials == 0 }
 
+// This is `before` with one more trial counted.
 pub spec fn Suspect.follows(self, before: Suspect, trial: TrackOverlaps) -> Bool {
   @track == before.track
     and @overlap == before.overlap
@@ -164,11 +165,6 @@ pub proof fn one_more_trial(
   }
 
   claim is_suspect(after, spans, layouts + [layout], targets)
-
-  if before is some(was) {
-    prove is_as_high(was.overlap, layout, targets)
-      == any track: Int { trial.on(track) >= was.overlap }
-  }
 }
 
 // If no track has any overlap, then no span has.
