@@ -36,7 +36,7 @@ demo/main.stet is a longer example, which draws its layouts. Build it with `stet
 | `shuffle_within(ground, spans, edit rng)` | The spans, each moved within its own stretch. |
 | `shuffle_across(ground, spans, edit rng)` | The spans, each moved to any stretch, on any track. |
 | `measure(spans, targets)` | For each span, its `overlap` with the targets, and its `distance` from the nearest one on its track, if there is one. Spans that overlap or touch are 0 apart. |
-| `compare(ground, spans, targets, mode, edit rng)` | How the spans meet the targets, beside how they do in 999 random layouts, or as many as `trials` says. The mode is `:within_stretch` or `:across_stretches`. |
+| `compare(ground, spans, targets, mode, edit rng)` | How the spans meet the targets, beside how they do in 999 random layouts, or as many as `trials` says, and [the worst track](#the-worst-track). The mode is `:within_stretch` or `:across_stretches`. |
 | `merge(spans)` | The spans in order, with those that overlap joined. |
 | `list_bursts(ground, spans, gap)` | The [bursts](#bursts), by track and then by start. Each is its spans' positions in your list, in order of start. |
 | `shuffle_bursts_within(ground, spans, gap, edit rng)` | The spans, with each burst moved as one piece within its own stretch. |
@@ -57,6 +57,40 @@ Luck means that every valid layout of the spans' lengths is equally likely: with
 Across stretches, the trials lie on a walk from the observed layout, in which spans trade stretches at random (src/walk.stet). So they aren't independent of each other. Where spans have room to move, the findings are still close to those over all valid layouts. There are two limits:
 - **On ground so tight that spans can hardly trade stretches, p-values may be too large, but never too small.** The trials then mostly keep the observed stretches. So `expected` leans toward what a comparison within stretches would give, and so toward the observed value, and `deviation` may be too small. If spans of 5 and 5 fill one stretch, and spans of 4, 3 and 3 fill another, no trial swaps the two groups.
 - **A layout that's extremely unusual can leave a trace in the trials next to it,** if many trades are refused. That makes `deviation` too large, and moves `expected` a little toward the observed value. With an observed value 100 deviations out, and a huge stretch that one span filled, 999 trials gave 1.6 times the true deviation. More trials lessen it.
+
+## The worst track
+A comparison's `worst_track` is the one whose observed spans overlap the targets by the most units. A tie goes to the lowest track number, and it's none if no observed span overlaps a target. With a burst gap, it's in `found.spans.worst_track`.
+
+```stet
+import random
+import you/scatter { Ground, Span }
+
+fn main() {
+  // Each of three servers has the same two windows.
+  ground = Ground(List.filled_by(3, server => Span(server, 0, 1000)))
+  windows = [0, 1, 2].flat_map(server => [Span(server, 100, 130), Span(server, 600, 630)])
+  outages = [Span(0, 120, 140), Span(1, 400, 450), Span(2, 105, 125), Span(2, 600, 625)]
+  var rng = random.new(1)
+
+  found = scatter.compare(ground, outages, windows, :within_stretch, edit rng)
+  if found.worst_track is some(worst) {
+    // Server 2 overlaps by 45 units, where luck would give it about 3.
+    Console.print("server {worst.track}: {worst.overlap}, against {worst.expected.to_fixed(1)}")
+    if worst.p_high() <= 0.05 { Console.print("have it looked into") }
+  }
+}
+```
+
+| Part | Meaning |
+|-|-|
+| `track` | Its number. |
+| `overlap` | Its observed overlap, as an exact Int. |
+| `expected` | The mean of its own overlap over the trials. In a trial, that's the overlap of whichever spans then lie on it, or 0 if none do. |
+| `p_high()` | (1 + `as_high`) / (1 + `trials`), where `as_high` counts the trials in which **any track** had at least that overlap. |
+
+**The p-value already allows for the track having been picked as the worst,** so read it as you do the others, with no correction for the number of tracks. If only luck is at work, it's 0.05 or less at most one time in twenty, however large the fleet. Counting only that track's own trials wouldn't give that: among 20 alike servers, it flagged an innocent one in up to half of the runs.
+- Go by the p-value, and not by how far `overlap` is above `expected`. The worst of many tracks is usually well above its own mean, even by luck.
+- A large p-value doesn't clear a track. If a busier one often gets as many units by luck, it hides a quiet one whose overlap is unusual for its size. To test a track that you chose before you looked, pass only its targets, and read the finding on `overlap`.
 
 ## Bursts
 If one incident causes several outages, `compare` counts its meeting with a window as several coincidences. Give a burst gap to keep them together.
@@ -111,18 +145,20 @@ Proved, for every input:
 - **Success.** `list_bursts`, the shuffles within stretches, and both comparisons in either mode, succeed on any spans that lie in stretches and don't overlap, with any gap. `place` and `shuffle_across` never run out of retries if each span has more places where it could start than the other spans have units, as when one stretch could hold them all. Nor does `shuffle_bursts_across`, if that's so when each other burst counts as its extent, the gap and one unit more.
 - **Measures.** `measure` and the totals give the number of units that a target covers, and the least gap to a target on the same track.
 - **Comparisons.** There are as many trials as you ask for. Each has the totals of a valid layout, whose places within the stretches are freshly drawn as above, measured as the observed spans are. With a gap, the number of bursts and each layout's burst hits are right too. Each finding counts every trial that has its statistic as below, tied or above, and the p-values follow from those counts by the formula above.
+- **The worst track.** In both modes, with a gap or without, no track has more observed overlap than the one that's named, no lower one has as much, and the overlap given is exactly its own. There's none just when no observed span overlaps a target. Its `expected` is the mean of its overlap in the comparison's own trials, up to rounding, and its p-value counts just those of them in which some track has at least its observed overlap.
 - **No crashes.** `Ground`, `place`, the shuffles, `measure`, the comparisons, `list_bursts` and `merge` end, and only panic in the cases below, as long as the source returns and memory lasts.
 
 Checked on every call, with a panic: that a source's numbers are in range, and that comparing two mean distances doesn't overflow, which would take over 2^32 spans.
 
 Only tested, mostly against slow models or with scripted random numbers:
 - That p-values across stretches are true, with a gap or without, and that the findings are close to those over all layouts. They're tested against every layout of small grounds, against known answers, and by counting false alarms. A trade's chance is worked out in floats, so it's exact only up to their rounding.
+- That luck gives the worst track a small p-value no more often than it should, in either mode.
 - Which stretch a span or a burst picks in `place` and the shuffles across stretches, and with what chance. It's proved to have the room.
 - The number of attempts before `RetriesExhausted`, and that retries help on crowded ground, where a call may fail although a layout exists.
-- That a seed always gives the same layouts and findings.
+- That a seed always gives the same layouts and findings, and that a comparison uses the same random numbers as it always has.
 - A finding's `observed`, `expected` and `deviation`, the defaults of 999 trials and 100 retries, and the failures' messages.
 - That the time for a layout or a trial hardly grows with the number of stretches, and that a gap at most about doubles a comparison's.
 
 The proofs take the claims of Stet's own libraries as given, and don't show that a source is fair. The claims about random numbers are proved for any source that keeps a record of them, which only proofs can read, so the code can't treat other sources differently. A `random.Rng` keeps no record, which is why `stet prove` also calls those claims "empty" in the demo. It also lists as "not proved" the steps in calls that the demo or a script doesn't use, which are proved with the package itself.
 
-Make a `Ground` once and keep it, since that's where the stretches are sorted. On one core, 999 trials of 10,000 spans took about a second within stretches. Across them it took 5 seconds on 24 stretches, and 15 on 100,000. With 100 spans on a million stretches, it took 0.4. With a gap, a comparison mostly took 1.1 to 1.4 times as long when every span was a burst by itself, and at worst 1.7. It's faster when bursts have many spans.
+Make a `Ground` once and keep it, since that's where the stretches are sorted. On one core, 999 trials of 10,000 spans took about a second within stretches. Across them it took 5 seconds on 24 stretches, and 15 on 100,000. With 100 spans on a million stretches, it took 0.4. With a gap, a comparison mostly took 1.1 to 1.4 times as long when every span was a burst by itself, and at worst 1.7. It's faster when bursts have many spans. Following the worst track adds about a tenth to these times, and added under a fifth at worst.
