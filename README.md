@@ -140,18 +140,20 @@ Proved, for every input:
 - **The ground.** A span lies in a stretch exactly when all its units are allowed and not forbidden, and it passes no point where allowed stretches only touch. `merge` keeps just the units that it's given, in order, and joins just the spans that overlap.
 - **Layouts.** In one from `place` or any shuffle, every span has its exact length, covers only units that are allowed and not forbidden, and overlaps no other. The shuffles within stretches keep each one in its own.
 - **Bursts.** `list_bursts` gives just the bursts described above, in that order. Every layout and trial made with a gap has the same bursts: the same spans in each, in the same order and as far apart, in one stretch, and more than the gap from any other span there.
-- **Equal chances.** Once the spans have their stretches, each stretch asks the source for numbers of its own, over ranges that depend only on its length and its spans' lengths, or its bursts' extents and the gap. Every valid placement there comes from exactly one list of answers, and the call returns the placement for the answers that it got. So if the source is fair, all are equally likely (src/drawn.stet). A `random.Rng`'s numbers are passed on as they are.
+- **Equal chances.** If the source is fair, a shuffle or a trial within stretches gives every valid placement the same chance, and treats each stretch independently (src/drawn.stet). With a gap, those are the placements that keep the bursts. A `random.Rng`'s numbers are passed on as they are. `place` and the calls across stretches draw their placements in the same way, once the stretches are picked, but part of their fairness is only tested.
 - **Failures.** `TooLong`, `NoRoom`, `OffGround`, `Overfull` and `Overlapping` happen just when the table says, and `TooLong` and `OffGround` name the first such span. Where several apply, `TooLong` comes first, and then `OffGround`.
-- **Success.** `list_bursts`, the shuffles within stretches, and both comparisons in either mode, succeed on any spans that lie in stretches and don't overlap, with any gap. `place` and `shuffle_across` never run out of retries if each span has more places where it could start than the other spans have units, as when one stretch could hold them all. Nor does `shuffle_bursts_across`, if that's so when each other burst counts as its extent, the gap and one unit more.
-- **Measures.** `measure` and the totals give the number of units that a target covers, and the least gap to a target on the same track.
-- **Comparisons.** There are as many trials as you ask for. Each has the totals of a valid layout, whose places within the stretches are freshly drawn as above, measured as the observed spans are. With a gap, the number of bursts and each layout's burst hits are right too. Each finding counts every trial that has its statistic as below, tied or above, and the p-values follow from those counts by the formula above.
+- **Success.** `list_bursts`, the shuffles within stretches, and both comparisons in either mode, succeed on any spans that lie in stretches and don't overlap, with any gap. `place` and `shuffle_across` never run out of retries if each span has more places where it could start than the other spans have units, as when one stretch could hold them all. The same goes for `shuffle_bursts_across`, counting each other burst as its extent plus the gap plus one unit.
+- **Measures.** `measure` gives the number of a span's units that the targets cover, and its distance from the nearest target on its track. A comparison's totals add those up.
+- **Comparisons.** There are as many trials as you ask for. Each is a valid layout, with newly drawn places in its stretches, and is measured as the observed spans are. With a gap, the number of bursts and each layout's burst hits are right too. Each finding counts the trials below, tied with and above the observed value, and its p-values follow by the formula above. The finding on distance leaves out trials that have no distance.
 - **The worst track.** In both modes, with a gap or without, no track has more observed overlap than the one that's named, no lower one has as much, and the overlap given is exactly its own. There's none just when no observed span overlaps a target. Its `expected` is the mean of its overlap in the comparison's own trials, up to rounding, and its p-value counts just those of them in which some track has at least its observed overlap.
 - **No crashes.** `Ground`, `place`, the shuffles, `measure`, the comparisons, `list_bursts` and `merge` end, and only panic in the cases below, as long as the source returns and memory lasts.
 
-Checked on every call, with a panic: that a source's numbers are in range, and that comparing two mean distances doesn't overflow, which would take over 2^32 spans.
+Checked on every call, with a panic: that a source's numbers are in range, and that comparing two mean distances doesn't overflow, which would take over 2^32 spans. It's also a panic to pass a length or `trials` below 1, or a negative gap or `retries`.
 
 Only tested, mostly against slow models or with scripted random numbers:
-- That p-values across stretches are true, with a gap or without, and that the findings are close to those over all layouts. They're tested against every layout of small grounds, against known answers, and by counting false alarms. A trade's chance is worked out in floats, so it's exact only up to their rounding.
+- That luck gives small p-values across stretches no more often than it should, with a gap or without. A trade's chance is worked out in floats, so it's exact only up to their rounding.
+- That trials across stretches move spans between stretches at all, and that the findings are close to those over all layouts. **With a few long spans among many short ones, they can be far off in either direction, even with plenty of room.** That's an open bug, and REVIEWS.md has the cases.
+- That `place` and the calls across stretches keep the first placement that they draw in a stretch, which their equal chances there depend on.
 - That luck gives the worst track a small p-value no more often than it should, in either mode.
 - Which stretch a span or a burst picks in `place` and the shuffles across stretches, and with what chance. It's proved to have the room.
 - The number of attempts before `RetriesExhausted`, and that retries help on crowded ground, where a call may fail although a layout exists.
