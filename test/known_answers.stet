@@ -5,13 +5,7 @@ import scatter {
   BurstComparison, Comparison, Finding, Ground, Length, Mode, Span, Trials, compare, compare_bursts,
 }
 import ./luck { lucky_layout }
-
-// Prints the value, and returns whether it's in range.
-fn check(what: Str, value: F64, low: F64, high: F64) -> Bool {
-  is_right = low <= value <= high
-  Console.print("{if is_right { "ok" } else { "WRONG" }}: {what} is {value}, for {low} to {high}")
-  is_right
-}
+import ./ranges { check }
 
 // Of 600 spans, `hits` are in the 1,000 short stretches that are the targets, and the rest are in
 // one long stretch. Over all layouts, hits have a mean of 217.55 and a deviation of 9.79.
