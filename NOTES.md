@@ -1,7 +1,7 @@
 # Notes
 
 ## Open questions about the spec
-**Which trials count toward the worst track's p-value?** The ticket asks for a p-value "for that track's overlap", by the usual formula, to be read as the others are. Counting just the trials in which that same track reaches the overlap would break rule 9, since the track was picked for being the highest: with 20 alike servers, luck alone flagged one in a third to a half of the runs. So a trial counts if any track reaches the overlap. The two counts only differ by trials in which another track reaches it and this one doesn't, and the ticket's cases have none. The price is that a track can be hidden by a busier one that often gets as much by luck. Is that what the owner wants?
+**Was track 1 meant to be a target too, in case 2 of the ticket on five faults?** That case has one target, all of track 0, and gives the worst track a p-value of 0.246. That's the chance that the two long spans share either track. But track 1 has no target, so it never has any overlap, and the exact answer is the overlap's own 0.123. The package gives about that, and about 0.246 if both tracks are targets. test/long_spans.stet has both.
 
 ## Rules that must always hold
 1. Every span comes back, at its own position in the list, with its exact length.

@@ -54,7 +54,7 @@ Each p-value is one-sided, and is (1 + the trials that were at least as extreme)
 
 Luck means that every valid layout of the spans' lengths is equally likely: with each span in its own stretch for `:within_stretch`, and over the whole ground, on any track, for `:across_stretches`. If the observed layout came by such luck, a p-value is 0.05 or less at most one time in twenty, and likewise at any other level. That holds on any ground, and with any number of trials.
 
-Across stretches, the trials lie on a walk from the observed layout, in which spans trade stretches at random (src/walk.stet). So they aren't independent of each other. Where spans have room to move, the findings are still close to those over all valid layouts. There are two limits:
+Across stretches, the trials lie on a walk from the observed layout, in which spans trade stretches at random (src/walk.stet). So they aren't independent of each other. Where spans have room to move, the findings are still close to those over all valid layouts, however their lengths are mixed. There are two limits:
 - **On ground so tight that spans can hardly trade stretches, p-values may be too large, but never too small.** The trials then mostly keep the observed stretches. So `expected` leans toward what a comparison within stretches would give, and so toward the observed value, and `deviation` may be too small. If spans of 5 and 5 fill one stretch, and spans of 4, 3 and 3 fill another, no trial swaps the two groups.
 - **A layout that's extremely unusual can leave a trace in the trials next to it,** if many trades are refused. That makes `deviation` too large, and moves `expected` a little toward the observed value. With an observed value 100 deviations out, and a huge stretch that one span filled, 999 trials gave 1.6 times the true deviation. More trials lessen it.
 
@@ -152,7 +152,7 @@ Checked on every call, with a panic: that a source's numbers are in range, and t
 
 Only tested, mostly against slow models or with scripted random numbers:
 - That luck gives small p-values across stretches no more often than it should, with a gap or without. A trade's chance is worked out in floats, so it's exact only up to their rounding.
-- That trials across stretches move spans between stretches at all, and that the findings are close to those over all layouts. **With a few long spans among many short ones, they can be far off in either direction, even with plenty of room.** That's an open bug, and REVIEWS.md has the cases.
+- That trials across stretches move spans between stretches at all, and that the findings are close to those over all layouts, however the lengths are mixed.
 - That `place` and the calls across stretches keep the first placement that they draw in a stretch, which their equal chances there depend on.
 - That luck gives the worst track a small p-value no more often than it should, in either mode.
 - Which stretch a span or a burst picks in `place` and the shuffles across stretches, and with what chance. It's proved to have the room.

@@ -14,6 +14,13 @@ pub fn Crowding.plus(self, units: i128, count: Int) -> Crowding? {
   if units > @free { none } else { Crowding { free: u64(@free - units), count: @count + count } }
 }
 
+// The logarithm of the factor by which the placements grow, if the crowding becomes `after`.
+pub fn Crowding.log_growth(self, after: Crowding) -> F64 {
+  // This keeps the products in `log_of_few` well within a float's range, for any stretch.
+  base = 1 << 32
+  after.log_placements(base) - @log_placements(base) + F64(after.count - @count) * F64(base).ln()
+}
+
 // From here on, the terms that `stirling_rest` leaves out come to less than 1e-13.
 const stirling_from = 16
 
@@ -22,6 +29,8 @@ const stirling_from = 16
 // `ln_gamma` is no use here. A stretch may have 2^62 free units, and the difference between two
 // factorials of that size would be lost in rounding them.
 pub fn Crowding.log_placements(self, base: Padded) -> F64 {
+  if @count == 0 { return 0.0 }
+
   (free, count, unit) = (F64(@free), F64(@count), 1.0 / F64(u64(base)))
   if @count <= stirling_from { return log_of_few(free, @count, unit) }
   if free >= 100.0 * count { return log_of_close(free, count, unit) }

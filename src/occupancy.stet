@@ -1,56 +1,67 @@
 // Which spans each stretch holds, while they move from one to another. Only the stretches that hold
 // any are stored, so nothing here depends on the size of the ground.
 
+part seating
+
 import ./loads { load, load_is_bounded, share }
 import ./spacing { Padded, Spacing, pad, padded }
 import ./span { Length }
+import ./tenants { Tenants }
 
-// `seats` has each span's position among its stretch's members, so that it can leave without a
-// search. Nothing here stops a stretch from being overfull, as it may be halfway through a trade.
+// `tiers` has each span's tier, and `seats` has its position among that tier's members in its
+// stretch, so that it can leave without a search. Nothing here stops a stretch from being overfull,
+// as it may be halfway through a trade.
 pub type Occupancy {
   pub readonly lengths: List<Length>,
   pub readonly spacing: Spacing,
+  pub readonly tiers: List<Size>,
   pub readonly homes: List<Size>,
   seats: List<Size>,
   tenants: Map<Size, Tenants>,
 }
-  claim @homes.size == @lengths.size and @seats.size == @lengths.size
-  claim are_seated(@tenants, @homes, @seats)
+  claim @homes.size == @lengths.size and every tier in @tiers { tier <= @lengths.size }
+  claim are_seated(@tenants, @homes, @tiers, @seats, standing: none)
+  claim every _, own in @tenants { own.add_up(padded(@lengths, @spacing)) }
   claim every home: Size {
     load_at(@tenants, home)
       == load(range_list(0, @homes.size), padded(@lengths, @spacing), @homes, home)
   }
-
-// The indexes of a stretch's spans, in no particular order, and their total padded length.
-pub data Tenants { members: List<Size> = [], load: i128 = 0 }
+  claim every home: Size { count_at(@tenants, home) == @homes.count(own => own == home) }
 
 const nobody = Tenants {}
 
-pub fn Occupancy.new(lengths: [Length], homes: [Size], spacing: Spacing = 0) -> Occupancy {
+pub fn Occupancy.new(
+  lengths: [Length],
+  tiers: [Size],
+  homes: [Size],
+  spacing: Spacing = 0,
+) -> Occupancy {
   proved require homes.size == lengths.size
+  proved require tiers.size == lengths.size and every tier in tiers { tier <= lengths.size }
   claim result.lengths == lengths and result.homes == homes and result.spacing == spacing
 
   var seats = List<Size>(), tenants = Map<Size, Tenants>()
   for span, home in homes {
-    invariant seats.size == span and are_seated(tenants, homes[..span], seats)
+    invariant seats.size == span
+      and are_seated(tenants, homes[..span], tiers[..span], seats, standing: none)
+    invariant every _, own in tenants { own.add_up(padded(lengths, spacing)) }
     invariant every other: Size {
       load_at(tenants, other) == load(range_list(0, span), padded(lengths, spacing), homes, other)
     }
 
+    invariant every other: Size {
+      count_at(tenants, other) == homes[..span].count(own => own == other)
+    }
+
     proof load_is_bounded(span, padded(lengths, spacing), homes, home)
-    edit own = tenants.get_or_insert(home, Tenants {})
-    seats.push(own.members.size)
-    own.members.push(span)
-    own.load += pad(lengths[span], spacing)
+    seats.push(admit(edit tenants, home, span, tiers[span], lengths, spacing))
   }
 
-  Occupancy { lengths: copy lengths, spacing, homes: copy homes, seats, tenants }
+  Occupancy { lengths: copy lengths, spacing, tiers: copy tiers, homes: copy homes, seats, tenants }
 }
 
 pub fn Occupancy.tenants_of(self, home: Size) -> read Tenants {
-  claim result.load == @load_of(home) and result.members.all_distinct(span => span)
-  claim every span in result.members { span < @homes.size and @homes[span] == home }
-  claim every span, own in @homes { own != home or result.members.has(span) }
+  claim @has_tenants(home, result)
 
   @tenants.get(home) else nobody
 }
@@ -68,23 +79,55 @@ pub fn Occupancy.move(edit self, span: Size, to: Size) {
         + share(needs, @homes, home, span)
   }
 
-  (from, seat) = (@homes[span], @seats[span])
-  proof load_is_bounded(@homes.size, needs, @homes, from)
+  (from, tier, seat) = (@homes[span], @tiers[span], @seats[span])
+  proof load_is_bounded(@homes.size, needs, @homes, to)
   proof one_span_moves(needs, @homes, span, to)
+  spec last = @tenants[from].tiers[tier].members.size - 1
   edit left = @tenants[from]
-  left.members.swap_remove(seat)
-  left.load -= pad(@lengths[span], @spacing)
-  if left.members.get(seat) is some(shifted) { @seats[shifted] = seat }
-  if left.members.is_empty() {
+  if left.remove(tier, seat, @lengths, @spacing) is some(shifted) { @seats[shifted] = seat }
+  if left.count == 0 {
     proof alone_is_the_load(needs, @homes, span)
     @tenants.swap_remove(from)
   }
 
-  edit joined = @tenants.get_or_insert(to, Tenants {})
+  proof leaves_its_seat(old @tenants, @tenants, @homes, @tiers, old @seats, @seats, span, last)
+  prove every home: Size {
+    load_at(@tenants, home) == load_at(old @tenants, home) - share(needs, @homes, home, span)
+  }
+
+  spec between = @tenants
+  joined = admit(edit @tenants, to, span, tier, @lengths, @spacing)
+  proof takes_a_seat(between, @tenants, @homes, @tiers, @seats, span, to, joined)
   @homes[span] = to
-  @seats[span] = joined.members.size
-  joined.members.push(span)
-  joined.load += pad(@lengths[span], @spacing)
+  @seats[span] = joined
+}
+
+// Adds the span to a stretch's tenants, and returns its seat.
+fn admit(
+  edit tenants: Map<Size, Tenants>,
+  to: Size,
+  span: Size,
+  tier: Size,
+  lengths: [Length],
+  spacing: Spacing,
+) -> Size {
+  spec needs = padded(lengths, spacing)
+
+  proved require span < lengths.size and tier <= lengths.size
+  proved require every _, own in tenants { own.add_up(needs) }
+  proved require count_at(tenants, to) <= lengths.size
+    and load_at(tenants, to) <= lengths.size * u64.max_value()
+  claim every _, own in tenants { own.add_up(needs) }
+  claim is_admitted(old tenants, tenants, to, tier, result, span)
+  claim every home: Size {
+    load_at(tenants, home) == load_at(old tenants, home) + if home == to { needs[span] } else { 0 }
+  }
+
+  claim every home: Size {
+    count_at(tenants, home) == count_at(old tenants, home) + Int(home == to)
+  }
+
+  tenants.get_or_insert(to, Tenants {}).add(span, tier, lengths, spacing)
 }
 
 // The total padded length of the spans in a stretch.
@@ -92,21 +135,31 @@ pub spec fn Occupancy.load_of(self, home: Int) -> Int {
   load(range_list(0, @homes.size), padded(@lengths, @spacing), @homes, home)
 }
 
+// These are just the spans in a stretch, each once and in its own tier.
+pub spec fn Occupancy.has_tenants(self, home: Size, tenants: Tenants) -> Bool {
+  tenants.load == @load_of(home)
+    and tenants.count == @homes.count(own => own == home)
+    and tenants.add_up(padded(@lengths, @spacing))
+    and (every at, tier in tenants.tiers {
+      are_among(tier.members, @homes, home)
+        and every span in tier.members { @tiers.get(span) == at }
+    })
+    and every span, own in @homes {
+      own != home or (tenants.tiers.get(@tiers[span]) is some(tier) and tier.members.has(span))
+    }
+}
+
+// These are the indexes of different spans that all have this home.
+pub spec fn are_among(spans: [Size], homes: [Size], home: Size) -> Bool {
+  spans.all_distinct(span => span) and every span in spans { homes.get(span) == home }
+}
+
 spec fn load_at(tenants: Map<Size, Tenants>, home: Size) -> Int {
   if tenants.get(home) is some(own) { own.load } else { 0 }
 }
 
-// Each span is in its seat, and nothing else is in any.
-spec fn are_seated(tenants: Map<Size, Tenants>, homes: [Size], seats: [Size]) -> Bool {
-  homes.size == seats.size
-    and (every span, home in homes {
-      tenants.get(home) is some(own) and own.members.get(seats[span]) == span
-    })
-    and every home, own in tenants {
-      every seat, span in own.members {
-        span < homes.size and homes[span] == home and seats[span] == seat
-      }
-    }
+spec fn count_at(tenants: Map<Size, Tenants>, home: Size) -> Int {
+  if tenants.get(home) is some(own) { own.count } else { 0 }
 }
 
 // Moving a span changes its own share of each load, and no other span's.

@@ -1,18 +1,20 @@
 // One random move of a span to another stretch, which keeps all valid layouts equally likely.
 //
 // The span is offered a stretch, and some of the spans there are drawn to go back in its place:
-// about as many as it would land on. So spans can swap stretches that have no room for one more,
-// and a long span isn't shut out by many short ones. The trade is then accepted with a chance that
-// makes it just as frequent as its reverse, which is the rule of Metropolis and Hastings.
+// about as many as it would land on (draft.stet). So spans can swap stretches that have no room for
+// one more, and a long span isn't shut out by many short ones. The trade is then accepted with a
+// chance that makes it as frequent as its reverse, which is the rule of Metropolis and Hastings.
 
 import ./crowding { Crowding }
+import ./draft { Draft, draw_draft }
 import ./ground { Ground }
 import ./loads { have_room, load, part_of_the_load, share }
-import ./occupancy { Occupancy }
+import ./occupancy { Occupancy, are_among }
 import ./ranking { Ranking }
 import ./source { Source, draw_fraction, draw_wide, draws_of, draws_since, is_recorded }
-import ./spacing { Padded, Spacing, pad, padded }
+import ./spacing { pad, padded }
 import ./span { Length, Span }
+import ./tenants { length_of }
 
 // How one span makes its trades. None of this may depend on where the spans are, since a trade's
 // reverse has to be made in the same way.
@@ -65,61 +67,88 @@ pub fn Trader.try_trade(self, ground: Ground, edit occupancy: Occupancy, edit so
   spacing = occupancy.spacing
   (here_size, there_size) = (ground.stretches()[from].length(), ground.stretches()[to].length())
   (here, there) = (occupancy.tenants_of(from), occupancy.tenants_of(to))
-  displaced = @draw_displaced(there.members, there_size, spacing, edit source) else return
+  sizes = (pad(here_size, spacing), pad(there_size, spacing))
+  draft = draw_draft(
+    occupancy,
+    @span,
+    proof_only(to),
+    here,
+    there,
+    sizes,
+    @most_displaced,
+    edit source,
+  ) else return
 
-  // The offered stretch gains this many units and spans, and the span's own loses them.
-  units = pad(@length, spacing) - displaced.sum(span => i128(pad(occupancy.lengths[span], spacing)))
-  count = 1 - displaced.size
-  proof trade_is_from_the_loads(occupancy, @span, displaced, to)
-  here_now = Crowding { free: u64(pad(here_size, spacing) - here.load), count: here.members.size }
-  there_now = Crowding {
-    free: u64(pad(there_size, spacing) - there.load),
-    count: there.members.size,
-  }
+  // The offered stretch gains the draft's units and this many spans, and the span's own loses them.
+  count = 1 + draft.following.size - draft.displaced.size
+  proof are_part_of_the_load(occupancy, draft.following + [@span], from)
+  proof are_part_of_the_load(occupancy, draft.displaced, to)
+  here_now = Crowding { free: u64(sizes.0 - here.load), count: here.count }
+  there_now = Crowding { free: u64(sizes.1 - there.load), count: there.count }
+  here_after = here_now.plus(-draft.units, -count) else return
+  there_after = there_now.plus(draft.units, count) else return
 
-  here_after = here_now.plus(-units, -count) else return
-  there_after = there_now.plus(units, count) else return
-
-  log_odds = @log_pull(there_size, spacing, there_after, there_now)
-    - @log_pull(here_size, spacing, here_now, here_after)
-  odds = log_odds.exp() * @fair_share(there_size) / @fair_share(here_size)
-  if draw_fraction(edit source) <= odds { exchange(edit occupancy, @span, displaced, to) }
+  log_odds = draft.log_odds + here_now.log_growth(here_after) + there_now.log_growth(there_after)
+  odds = log_odds.exp() * @tickets(here_size) / @tickets(there_size)
+  if draw_fraction(edit source) <= odds { carry_out(edit occupancy, @span, to, draft) }
 }
 
-// Moves the span to the stretch `to`, and the displaced spans from there to where it was.
-fn exchange(edit occupancy: Occupancy, span: Size, displaced: [Size], to: Size) {
+fn carry_out(edit occupancy: Occupancy, span: Size, to: Size, draft: Draft) {
   spec before = old occupancy
-  spec lengths = padded(before.lengths, before.spacing)
 
   proved require span < before.homes.size and before.homes[span] != to
-  proved require are_among(displaced, before.homes, to)
+  proved require draft.is_for(before, span, to)
   claim occupancy.lengths == before.lengths and occupancy.spacing == before.spacing
   claim every i, home in occupancy.homes {
     home == before.homes[i] or home == before.homes[span] or home == to
   }
 
   claim every home: Size {
-    units = lengths[span] - length_of(displaced, lengths)
     occupancy.load_of(home) - before.load_of(home)
-      == if home == to { units } else if home == before.homes[span] { -units } else { 0 }
+      == if home == to {
+        draft.units
+      } else if home == before.homes[span] {
+        -draft.units
+      } else {
+        0
+      }
   }
 
   from = occupancy.homes[span]
-  for done, other in displaced {
+  move_all(edit occupancy, draft.displaced, to, from)
+  move_all(edit occupancy, draft.following, from, to)
+  occupancy.move(span, to)
+}
+
+fn move_all(edit occupancy: Occupancy, spans: [Size], from: Size, to: Size) {
+  spec before = old occupancy
+  spec lengths = padded(before.lengths, before.spacing)
+
+  proved require are_among(spans, before.homes, from) and from != to
+  claim occupancy.lengths == before.lengths and occupancy.spacing == before.spacing
+  claim every i, home in occupancy.homes {
+    home == if spans.has(i) { to } else { before.homes[i] }
+  }
+
+  claim every home: Size {
+    units = length_of(spans, lengths)
+    occupancy.load_of(home) - before.load_of(home)
+      == if home == to { units } else if home == from { -units } else { 0 }
+  }
+
+  for done, span in spans {
     invariant every i, home in occupancy.homes {
-      home == if displaced[..done].has(i) { from } else { before.homes[i] }
+      home == if spans[..done].has(i) { to } else { before.homes[i] }
     }
 
     invariant every home: Size {
-      units = length_of(displaced[..done], lengths)
+      units = length_of(spans[..done], lengths)
       occupancy.load_of(home) - before.load_of(home)
-        == if home == to { -units } else if home == from { units } else { 0 }
+        == if home == to { units } else if home == from { -units } else { 0 }
     }
 
-    occupancy.move(other, from)
+    occupancy.move(span, to)
   }
-
-  occupancy.move(span, to)
 }
 
 // Returns the index of the stretch with the winning ticket.
@@ -150,61 +179,7 @@ fn Trader.tickets_before(self, ranking: Ranking, rank: Size) -> i128 {
   ranking.units(0, rank) + i128(rank) * (@bonus - (@length - 1))
 }
 
-// The share of a stretch's tickets that are for its places.
-fn Trader.fair_share(self, size: Length) -> F64 {
-  starts = F64(size - @length + 1)
-  starts / (starts + F64(@bonus))
-}
-
-// A trade's odds are the layouts after it, times the chance of offering its reverse, over the
-// layouts before it, times the chance of offering it. The lottery's bonus aside, that comes to this
-// factor for the stretch that the span goes to, over the same for the one that it leaves. `holding`
-// is the stretch with the span, and `lacking` is with the displaced ones in its place.
-fn Trader.log_pull(
-  self,
-  size: Length,
-  spacing: Spacing,
-  holding: Crowding,
-  lacking: Crowding,
-) -> F64 {
-  proved require size >= @length
-
-  holding.log_placements(size - @length + 1) - lacking.log_placements(pad(size, spacing))
-}
-
-// Draws each of a stretch's members with a chance of `(length - 1) / size`, both padded, or returns
-// none if that's too many. It draws how many to pass over, so that it needn't go through them all.
-fn Trader.draw_displaced(
-  self,
-  members: [Size],
-  size: Length,
-  spacing: Spacing,
-  edit source: any Source,
-) -> List<Size>? {
-  proved require members.all_distinct(span => span)
-  claim if result is some(drawn) {
-    drawn.size <= members.size
-      and drawn.all_distinct(span => span)
-      and every span in drawn { members.has(span) }
-  }
-
-  claim draws_of(old source).is_prefix_of(draws_of(source))
-
-  log_missed = (F64(size - @length + 1) / F64(u64(pad(size, spacing)))).ln()
-  var displaced = List<Size>(), next = 0
-  while next < members.size and log_missed < 0.0 {
-    invariant displaced.size <= next <= members.size and displaced.all_distinct(span => span)
-    invariant every span in displaced { members[..next].has(span) }
-
-    passed =
-      (draw_fraction(edit source).ln() / log_missed).to_int(0, members.size - next - 1) else break
-    if displaced.size == @most_displaced { return none }
-    displaced.push(members[next + passed])
-    next += passed + 1
-  }
-
-  displaced
-}
+fn Trader.tickets(self, size: Length) -> F64 { F64(size - @length + 1) + F64(@bonus) }
 
 // The span fits in each of the stretches that it may be offered.
 pub spec fn Trader.fits(self, ranking: Ranking) -> Bool {
@@ -217,26 +192,15 @@ pub spec fn is_valid(occupancy: Occupancy, stretches: [Span]) -> Bool {
     and have_room(stretches, occupancy.lengths, occupancy.homes, occupancy.spacing)
 }
 
-// These are the indexes of different spans that all have this home.
-spec fn are_among(spans: [Size], homes: [Size], home: Size) -> Bool {
-  spans.all_distinct(span => span) and every span in spans { homes.get(span) == home }
-}
-
-spec fn length_of(spans: [Size], lengths: [Padded]) -> Int {
-  spans.sum(span => lengths.get(span) else 0)
-}
-
-// Neither stretch gives up more than it holds.
-proof fn trade_is_from_the_loads(occupancy: Occupancy, span: Size, displaced: [Size], to: Size) {
+// A stretch can't give up more than it holds.
+proof fn are_part_of_the_load(occupancy: Occupancy, spans: [Size], home: Size) {
   spec lengths = padded(occupancy.lengths, occupancy.spacing)
   spec homes = occupancy.homes
 
-  require span < homes.size, are_among(displaced, homes, to)
+  require are_among(spans, homes, home)
 
-  claim lengths[span] <= occupancy.load_of(homes[span])
-  claim 0 <= length_of(displaced, lengths) <= occupancy.load_of(to)
+  claim 0 <= length_of(spans, lengths) <= occupancy.load_of(home)
 
-  part_of_the_load([span], range_list(0, homes.size), lengths, homes, homes[span])
-  prove every i in displaced { i < homes.size and range_list(0, homes.size)[i] == i }
-  part_of_the_load(displaced, range_list(0, homes.size), lengths, homes, to)
+  prove every i in spans { i < homes.size and range_list(0, homes.size)[i] == i }
+  part_of_the_load(spans, range_list(0, homes.size), lengths, homes, home)
 }

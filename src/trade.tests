@@ -17,6 +17,7 @@ fn ground_of(sizes: [Int]) -> Ground {
 fn count_trades(
   ground: Ground,
   lengths: [Length],
+  tiers: [Size],
   spacing: Size,
   most_displaced: Size,
   edit rng: random.Rng,
@@ -28,12 +29,20 @@ fn count_trades(
   trader = Trader(ground.ranked(), 0, lengths[0], lengths.sum(), most_displaced)
   for _ in 0..5000 {
     homes = own_homes(ground, layouts[rng.below(layouts.size)])
-    var occupancy = Occupancy(lengths, homes, spacing)
+    var occupancy = Occupancy(lengths, tiers, homes, spacing)
     trader.try_trade(ground, edit occupancy, edit rng)
     counts.increment((homes, occupancy.homes))
   }
 
   counts
+}
+
+fn expect_balance(counts: Map<(List<Size>, List<Size>), Int>) {
+  for (before, after), count in counts {
+    // The limit is five standard deviations.
+    reverse_count = counts.get((after, before)) else 0
+    expect F64(count - reverse_count) <= 5.0 * F64(count + reverse_count).sqrt()
+  }
 }
 
 test "each trade is as frequent as its reverse" (
@@ -46,19 +55,37 @@ test "each trade is as frequent as its reverse" (
   var rng = random.new(seed)
   ground = ground_of(sizes.map(size => Int(size)))
   spacing = each(0, Size(some_spacing))
-  counts =
-    count_trades(ground, lengths.map(length => Length(length)), spacing, most_displaced, edit rng)
-  for (before, after), count in counts {
-    // The limit is five standard deviations.
-    reverse_count = counts.get((after, before)) else 0
-    expect F64(count - reverse_count) <= 5.0 * F64(count + reverse_count).sqrt()
-  }
+  tiers = each(lengths.map(_ => Size(0)), lengths.map(_ => Size(rng.below(lengths.size))))
+  counts = count_trades(
+    ground,
+    lengths.map(length => Length(length)),
+    tiers,
+    spacing,
+    most_displaced,
+    edit rng,
+  )
+  expect_balance(counts)
+}
+
+test "shorter spans follow one that displaces a longer, as often as they come back" {
+  var rng = random.new(1)
+  sizes = each([9, 9], [10, 9], [9, 11])
+  counts = count_trades(ground_of(sizes), [5, 8, 2, 1, 1], [0, 0, 1, 2, 2], 0, 3, edit rng)
+  expect counts.has(([0, 1, 0, 0, 0], [1, 0, 1, 1, 0]))
+  expect_balance(counts)
 }
 
 test "a span takes a full stretch from several others, unless that's too many" {
   var rng = random.new(1)
   most_displaced = each(2, 3)
-  counts = count_trades(ground_of([6, 6]), [6, 1, 2, 3], 0, most_displaced, edit rng)
+  counts = count_trades(
+    ground_of([6, 6]),
+    [6, 1, 2, 3],
+    each([0, 0, 0, 0], [0, 2, 1, 1]),
+    0,
+    most_displaced,
+    edit rng,
+  )
   expect counts.has(([0, 1, 1, 1], [1, 0, 0, 0])) == (most_displaced == 3)
 }
 
@@ -81,5 +108,5 @@ test "a stretch has a ticket for each start, and the bonus" (sizes: StretchLengt
 
 test "short spans swap stretches that only their spacing fills" {
   var rng = random.new(1)
-  expect count_trades(ground_of([6, 6]), [1, 1], 5, 1, edit rng).has(([0, 1], [1, 0]))
+  expect count_trades(ground_of([6, 6]), [1, 1], [0, 0], 5, 1, edit rng).has(([0, 1], [1, 0]))
 }

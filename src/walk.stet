@@ -14,6 +14,7 @@ import ./occupancy { Occupancy }
 import ./source { Source, draw_below, draw_wide, draws_of, draws_since, is_recorded }
 import ./spacing { Spacing, pad }
 import ./span { Length }
+import ./tiers { tiers_of }
 import ./trade { Trader, is_valid }
 
 // `first_leg` is the number of steps that are left before the walk goes back to `start`, or none
@@ -37,15 +38,8 @@ pub fn Walk.new(
   claim draws_of(old source).is_prefix_of(draws_of(source))
 
   order = draw_order(lengths, edit source)
-  taken = lengths.sum(length => i128(pad(length, spacing)))
-
-  // The nth longest span has at most an nth of the room, and so seldom lands on more than an nth of
-  // the spans. Holding it to that keeps a step from taking quadratic time.
-  traders = List.filled_by(order.size, nth => {
-    Trader(ground.ranked(), order[nth], lengths[order[nth]], taken, 2 + order.size / (nth + 1))
-  })
-
-  start = Occupancy(lengths, homes, spacing)
+  traders = traders_for(ground, lengths, order, spacing)
+  start = Occupancy(lengths, tiers_of(lengths, order, spacing), homes, spacing)
   first_leg = Int(draw_wide(edit source, i128(steps) + 1))
   Walk { traders, start, now: start, first_leg }
 }
@@ -69,6 +63,30 @@ pub fn Walk.step(edit self, ground: Ground, edit source: any Source) -> List<Siz
   for trader in @traders { trader.try_trade(ground, edit @now, edit source) }
   for trader in reverse @traders { trader.try_trade(ground, edit @now, edit source) }
   @now.homes
+}
+
+fn traders_for(ground: Ground, lengths: [Length], order: [Size], spacing: Spacing) -> List<Trader> {
+  proved require every length in lengths { not ground.is_too_short_for(length) }
+  proved require every span in order { span < lengths.size }
+  claim result.size == order.size and every trader in result {
+    trader.fits(ground.ranked()) and lengths.get(trader.span) == trader.length
+  }
+
+  taken = lengths.sum(length => i128(pad(length, spacing)))
+  var traders = List<Trader>(), shorter_units = i128(0)
+  for shorter, span in order.reversed() {
+    invariant traders.size == shorter and 0 <= shorter_units <= shorter * u64.max_value()
+
+    // A span lands on about as large a share of the shorter ones as it has of their room, which is
+    // at least their units and its own. Holding it to a few times that keeps a step from taking
+    // quadratic time.
+    units = pad(lengths[span], spacing)
+    most_displaced = Size(2 + 3 * shorter * units / (shorter_units + units))
+    traders.push(Trader(ground.ranked(), span, lengths[span], taken, most_displaced))
+    shorter_units += units
+  }
+
+  traders.reversed()
 }
 
 // Returns the spans' indexes, longest first. Ties are broken at random, since the caller's order

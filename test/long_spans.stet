@@ -45,7 +45,8 @@ fn two_on_one_track(edit rng: random.Rng) -> List<Bool> {
     + check_two_on_one_track("two bursts on one track", as_bursts.spans)
 }
 
-// Each of two tracks has a long span. The p-values are 0.123 and 0.246, and the deviation 148,204.
+// Each of two tracks has a long span. The p-value is 0.123, and the deviation 148,204. The worst
+// track's p-value is the same, unless the other track is a target too, which makes it 0.246.
 fn one_on_each_track(edit rng: random.Rng) -> List<Bool> {
   ground = Ground([target, Span(1, 0, 1_000_000)])
   spans = [(0, 3150), (1, 2850)].flat_map(((track, count)) => {
@@ -55,10 +56,13 @@ fn one_on_each_track(edit rng: random.Rng) -> List<Bool> {
 
   found = compare(ground, spans, [target], :across_stretches, edit rng)
   worst = found.worst_track else panic("the spans overlap the target")
+  both = compare(ground, spans, ground.stretches(), :across_stretches, edit rng)
+  worst_of_both = both.worst_track else panic("the spans overlap the targets")
   [
     check("the p-value, one on each track", found.overlap.p_high(), 0.07, 0.19),
     check("the deviation, one on each track", found.overlap.deviation, 120_000.0, 175_000.0),
-    check("the worst track's p-value, one on each track", worst.p_high(), 0.16, 0.34),
+    check("the worst track's p-value, one on each track", worst.p_high(), 0.07, 0.19),
+    check("the same, with both tracks as targets", worst_of_both.p_high(), 0.16, 0.34),
   ]
 }
 

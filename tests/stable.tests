@@ -38,7 +38,7 @@ test "a seed gives the layouts and trials that it always has" {
   expect within(edit rng).map(span => span.start) == [42, 10, 16, 8]
   expect across(edit rng).map(span => span.start) == [13, 6, 24, 29]
   expect overlaps(:within_stretch, edit rng) == [9, 11, 15, 15, 9, 16, 14, 10, 14, 13, 9, 13]
-  expect overlaps(:across_stretches, edit rng) == [10, 10, 12, 15, 10, 10, 13, 8, 14, 7, 13, 14]
+  expect overlaps(:across_stretches, edit rng) == [12, 14, 9, 11, 15, 7, 7, 4, 9, 12, 7, 8]
 }
 
 // Returns each trial's overlap and distance on three tracks, and then the next random number.
@@ -58,7 +58,7 @@ fn fleet_trace(mode: Mode, gap: Gap?) -> List<i128> {
 
 test fleet_trace {
   :within_stretch, none   => [1, 74, 10, 104, 11, 65, 14, 28, 751143]
-  :across_stretches, none => [13, 67, 12, 79, 10, 78, 12, 41, 560212]
+  :across_stretches, none => [6, 35, 12, 60, 5, 81, 15, 16, 811253]
   :within_stretch, 1      => [14, 45, 18, 28, 9, 110, 5, 94, 463230]
-  :across_stretches, 1    => [9, 91, 7, 48, 22, 4, 26, 16, 552708]
+  :across_stretches, 1    => [12, 104, 13, 53, 10, 63, 10, 61, 377313]
 }
