@@ -54,8 +54,8 @@ Each p-value is one-sided, and is (1 + the trials that were at least as extreme)
 
 Luck means that every valid layout of the spans' lengths is equally likely: with each span in its own stretch for `:within_stretch`, and over the whole ground, on any track, for `:across_stretches`. If the observed layout came by such luck, a p-value is 0.05 or less at most one time in twenty, and likewise at any other level. That holds on any ground, and with any number of trials.
 
-Across stretches, the trials lie on a walk from the observed layout, in which spans trade stretches at random (src/walk.stet). So they aren't independent of each other. Where spans have room to move, the findings are still close to those over all valid layouts, however their lengths are mixed. There are two limits:
-- **On ground so tight that spans can hardly trade stretches, p-values may be too large, but never too small.** The trials then mostly keep the observed stretches. So `expected` leans toward what a comparison within stretches would give, and so toward the observed value, and `deviation` may be too small. If spans of 5 and 5 fill one stretch, and spans of 4, 3 and 3 fill another, no trial swaps the two groups.
+Across stretches, the trials lie on a walk from the observed layout, in which spans trade stretches at random (src/walk.stet). Two stretches also exchange all their spans, if each has room, about as often as luck would. The trials aren't independent of each other. Where spans have room to move, the findings are still close to those over all valid layouts, however their lengths are mixed. There are two limits:
+- **On ground so tight that spans can hardly trade stretches, findings can be off in either direction, and only the rate of false alarms is promised.** The trials then miss some layouts, and nothing in the result says so. Say that track 0 allows 0..480 and has the spans 0..170 and 170..340, on the target 0..340. Spans of 320, 160 and 500 fill track 1. The overlap's `p_high()` is about 0.001, where 0.98 is right: in most layouts the 320 and the 160 fill track 0, and no trial moves just those two there. Full stretches that are most of the ground can also slow the trades among the rest.
 - **A layout that's extremely unusual can leave a trace in the trials next to it,** if many trades are refused. That makes `deviation` too large, and moves `expected` a little toward the observed value. With an observed value 100 deviations out, and a huge stretch that one span filled, 999 trials gave 1.6 times the true deviation. More trials lessen it.
 
 ## The worst track
@@ -151,8 +151,8 @@ Proved, for every input:
 Checked on every call, with a panic: that a source's numbers are in range, and that comparing two mean distances doesn't overflow, which would take over 2^32 spans. It's also a panic to pass a length or `trials` below 1, or a negative gap or `retries`.
 
 Only tested, mostly against slow models or with scripted random numbers:
-- That luck gives small p-values across stretches no more often than it should, with a gap or without. A trade's chance is worked out in floats, so it's exact only up to their rounding.
-- That trials across stretches move spans between stretches at all, and that the findings are close to those over all layouts, however the lengths are mixed.
+- That luck gives small p-values across stretches no more often than it should, with a gap or without. The chance of a trade or an exchange is worked out in floats, so it's exact only up to their rounding.
+- That trials across stretches move spans between stretches at all, and that the findings are close to those over all layouts, however the lengths are mixed. Also that two stretches exchange all their spans or bursts about as often as luck would.
 - That `place` and the calls across stretches keep the first placement that they draw in a stretch, which their equal chances there depend on.
 - That luck gives the worst track a small p-value no more often than it should, in either mode.
 - Which stretch a span or a burst picks in `place` and the shuffles across stretches, and with what chance. It's proved to have the room.

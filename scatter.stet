@@ -168,7 +168,7 @@ pub fn measure(spans: [Span], targets: [Span]) -> List<Nearness> {
 // now. Within stretches, the layouts are those that as many calls of `shuffle_within` would return.
 // Across them, luck means that every valid layout is equally likely, and the trials are reached by
 // random trades from the observed one. On ground so tight that spans can hardly trade stretches,
-// the p-values may be too large, but never too small.
+// findings can be off in either direction, and only the rate of false alarms is promised.
 //
 // The spans have to be a layout that a trial could give. If they overlapped each other or left the
 // ground, that alone would set them apart from every trial, and pass for a pattern.

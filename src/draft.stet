@@ -50,6 +50,12 @@ pub fn draw_draft(
 
   claim draws_of(old source).is_prefix_of(draws_of(source))
 
+  // A lone unit can take any free one, so nothing need make way for it.
+  length = pad(occupancy.lengths[span], occupancy.spacing)
+  if length == 1 {
+    return Draft { displaced: [], following: [], units: 1, log_odds: 0.0 }
+  }
+
   var displaced = List<Size>(), following = List<Size>(), units = i128(0)
   var rooms = (u64(sizes.0), u64(sizes.1))
   var sieve = Sieve { allowed: most_drawn, log_wait: draw_fraction(edit source).ln() }
@@ -78,7 +84,7 @@ pub fn draw_draft(
     far = Side { room: rooms.1, count: theirs.members.size }
     if tier == own {
       // The span goes ahead of the rest of its tier, as if it were in a longer one.
-      units = pad(occupancy.lengths[span], occupancy.spacing)
+      units = length
       prove ours.members.has(span)
       prove units <= ours.load
       prove ours.load <= near.room

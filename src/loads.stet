@@ -53,6 +53,38 @@ pub proof fn part_of_the_load(
   }
 }
 
+// If no two stretches' spans come together, it's enough that each one's fit where they go.
+pub proof fn groups_have_room(
+  stretches: [Span],
+  lengths: [Length],
+  before: [Size],
+  after: [Size],
+  spacing: Spacing,
+) {
+  spec all = range_list(0, before.size)
+  spec needs = padded(lengths, spacing)
+
+  require before.size == after.size
+  require every i in 0..after.size {
+    every j in 0..after.size { after[i] != after[j] or before[i] == before[j] }
+  }
+
+  require every i, home in after {
+    home < stretches.size
+      and load(all, needs, before, before[i]) <= stretches[home].length() + spacing
+  }
+
+  claim have_room(stretches, lengths, after, spacing)
+
+  prove every home, stretch in stretches {
+    load(all, needs, after, home) <= stretch.length() + spacing
+  } by {
+    if after.find(home) is some(first) {
+      sum_le(all, i => share(needs, after, home, i), i => share(needs, before, before[first], i))
+    }
+  }
+}
+
 // Each span has more places where it could start than the other spans have units, with their
 // spacing. Each of those takes away at most one place, so no choice of stretches can shut it out.
 pub spec fn is_roomy(stretches: [Span], lengths: [Length], spacing: Spacing) -> Bool {

@@ -21,7 +21,7 @@ pub type Occupancy {
 }
   claim @homes.size == @lengths.size and every tier in @tiers { tier <= @lengths.size }
   claim are_seated(@tenants, @homes, @tiers, @seats, standing: none)
-  claim every _, own in @tenants { own.add_up(padded(@lengths, @spacing)) }
+  claim every _, own in @tenants { own.count > 0 and own.add_up(padded(@lengths, @spacing)) }
   claim every home: Size {
     load_at(@tenants, home)
       == load(range_list(0, @homes.size), padded(@lengths, @spacing), @homes, home)
@@ -44,7 +44,7 @@ pub fn Occupancy.new(
   for span, home in homes {
     invariant seats.size == span
       and are_seated(tenants, homes[..span], tiers[..span], seats, standing: none)
-    invariant every _, own in tenants { own.add_up(padded(lengths, spacing)) }
+    invariant every _, own in tenants { own.count > 0 and own.add_up(padded(lengths, spacing)) }
     invariant every other: Size {
       load_at(tenants, other) == load(range_list(0, span), padded(lengths, spacing), homes, other)
     }
@@ -58,6 +58,14 @@ pub fn Occupancy.new(
   }
 
   Occupancy { lengths: copy lengths, spacing, tiers: copy tiers, homes: copy homes, seats, tenants }
+}
+
+// The indexes of the stretches that hold any spans, in no particular order.
+pub fn Occupancy.occupied(self) -> List<Size> {
+  claim result.all_distinct(home => home)
+  claim every home: Size { result.has(home) == @homes.has(home) }
+
+  @tenants.keys()
 }
 
 pub fn Occupancy.tenants_of(self, home: Size) -> read Tenants {
@@ -114,10 +122,10 @@ fn admit(
   spec needs = padded(lengths, spacing)
 
   proved require span < lengths.size and tier <= lengths.size
-  proved require every _, own in tenants { own.add_up(needs) }
+  proved require every _, own in tenants { own.count > 0 and own.add_up(needs) }
   proved require count_at(tenants, to) <= lengths.size
     and load_at(tenants, to) <= lengths.size * u64.max_value()
-  claim every _, own in tenants { own.add_up(needs) }
+  claim every _, own in tenants { own.count > 0 and own.add_up(needs) }
   claim is_admitted(old tenants, tenants, to, tier, result, span)
   claim every home: Size {
     load_at(tenants, home) == load_at(old tenants, home) + if home == to { needs[span] } else { 0 }

@@ -5,10 +5,12 @@ import ./span { Length, Span }
 
 // A stretch's rank is its place in this order. `homes` has the index of the stretch at each rank,
 // `lengths` has its length, and `units_before` has the running total of those, starting from 0.
+// `ranks` has each stretch's rank, by its index.
 pub type Ranking {
   pub readonly homes: List<Int>,
   pub readonly lengths: List<Length>,
   units_before: List<i128>,
+  pub readonly ranks: List<Size>,
 }
   claim @homes.size == @lengths.size and @units_before.size == @lengths.size + 1
   claim every j in 0..@lengths.size {
@@ -30,7 +32,14 @@ pub fn Ranking.new(stretches: [Span]) -> Ranking {
     units_before.push(units_before[rank] + length)
   }
 
-  Ranking { homes, lengths, units_before }
+  var ranks = List.filled(homes.size, Size(0))
+  for rank, home in homes {
+    invariant every earlier in 0..rank { ranks[homes[earlier]] == earlier }
+
+    ranks[home] = rank
+  }
+
+  Ranking { homes, lengths, units_before, ranks }
 }
 
 // The length of the longest stretch, or 0 if there are none.
@@ -59,5 +68,7 @@ pub spec fn Ranking.is_of(self, stretches: [Span]) -> Bool {
     and (every rank, home in @homes {
       0 <= home < stretches.size and @lengths[rank] == stretches[home].length()
     })
+    and @ranks.size == stretches.size
+    and (every home, rank in @ranks { @homes.get(rank) == home })
     and @lengths.sum() == stretches.sum(stretch => stretch.length())
 }

@@ -193,7 +193,7 @@ pub spec fn is_valid(occupancy: Occupancy, stretches: [Span]) -> Bool {
 }
 
 // A stretch can't give up more than it holds.
-proof fn are_part_of_the_load(occupancy: Occupancy, spans: [Size], home: Size) {
+pub proof fn are_part_of_the_load(occupancy: Occupancy, spans: [Size], home: Size) {
   spec lengths = padded(occupancy.lengths, occupancy.spacing)
   spec homes = occupancy.homes
 

@@ -1,4 +1,5 @@
-// The stretches for a comparison's trials, which it reaches by trades from the observed ones.
+// The stretches for a comparison's trials, which it reaches from the observed ones by spans' trades
+// and by whole stretches' exchanges.
 //
 // Trials that are near each other on such a walk are alike, and the first is like the observed
 // layout. So if the walk only led away from it, that layout would be at one end, and would be the
@@ -8,10 +9,12 @@
 // as likely to have one rank among them as another, however little the spans move.
 // (Besag and Clifford, "Generalized Monte Carlo significance tests", 1989.)
 
+import ./exchange { exchange_stretches }
 import ./ground { Ground }
 import ./loads { have_room }
 import ./occupancy { Occupancy }
-import ./source { Source, draw_below, draw_wide, draws_of, draws_since, is_recorded }
+import ./order { draw_order }
+import ./source { Source, draw_wide, draws_of, draws_since, is_recorded }
 import ./spacing { Spacing, pad }
 import ./span { Length }
 import ./tiers { tiers_of }
@@ -61,6 +64,7 @@ pub fn Walk.step(edit self, ground: Ground, edit source: any Source) -> List<Siz
 
   // The spans take their turns there and back, so that a step is the same in reverse.
   for trader in @traders { trader.try_trade(ground, edit @now, edit source) }
+  exchange_stretches(ground, edit @now, edit source)
   for trader in reverse @traders { trader.try_trade(ground, edit @now, edit source) }
   @now.homes
 }
@@ -87,18 +91,6 @@ fn traders_for(ground: Ground, lengths: [Length], order: [Size], spacing: Spacin
   }
 
   traders.reversed()
-}
-
-// Returns the spans' indexes, longest first. Ties are broken at random, since the caller's order
-// often follows where the spans are, and the trades mustn't depend on that.
-fn draw_order(lengths: [Length], edit source: any Source) -> List<Size> {
-  claim result.size == lengths.size and every i in result { i < lengths.size }
-  claim draws_of(old source).is_prefix_of(draws_of(source))
-
-  var order = List.filled_by(lengths.size, i => Size(i))
-  for i in 1..order.size { order.swap(i, draw_below(edit source, i + 1)) }
-  order.sort_by_int(i => -lengths[i])
-  order
 }
 
 // The walk has a trader for each of these spans, and valid stretches for them on this ground.

@@ -1,5 +1,5 @@
 import random
-import ../tests/model { Odometer, spaced_layouts }
+import ../tests/model { spaced_layouts }
 import ./homes { own_homes }
 import ./span { Span }
 
@@ -21,19 +21,28 @@ test "a step is as frequent as its reverse" {
   }
 }
 
-// With one stretch free, a step only moves a few of the spans.
+fn togetherness(homes: [Size], weights: [Int]) -> Int {
+  List.filled_by(weights.size, i => weights[i] * Int(homes[i] == homes[i + 1])).sum()
+}
+
+// The full stretches get most offers, so a step only moves a few of the short spans. What's added
+// up is which of those share a stretch, since an exchange of whole stretches doesn't change that.
 test "a start that came by luck is the lowest of 30 about one time in 30, though the walk is slow" {
   set_time_limit(120s)
   var rng = random.new(1), lowest = 0
-  ground = Ground(List.filled_by(41, track => Span(track, 0, 1)))
+  ground =
+    Ground(List.filled_by(32, track => Span(track, 0, if track < 2 { 1 << 20 } else { 1 << 40 })))
+  lengths = List.filled(40, Length(1)) + List.filled(30, Length(1 << 40))
   for _ in 0..1500 {
-    homes = rng.sample(List.filled_by(41, home => Size(home)), 40)
-    weights = List.filled_by(40, _ => rng.below(1 << 40))
-    var walk = Walk(ground, List.filled(40, Length(1)), homes, 29, edit rng), is_lowest = true
+    homes = List.filled_by(40, _ => Size(rng.below(2))) + List.filled_by(30, i => Size(i + 2))
+    weights = List.filled_by(39, _ => rng.below(1 << 40))
+    var walk = Walk(ground, lengths, homes, 29, edit rng), is_lowest = true
+
+    // Ties are broken at random.
+    observed = (togetherness(homes, weights), rng.below(1 << 40))
     for _ in 0..29 {
       stepped = walk.step(ground, edit rng)
-      change = List.filled_by(40, i => weights[i] * (stepped[i] - homes[i])).sum()
-      if change <= 0 { is_lowest = false }
+      if (togetherness(stepped, weights), rng.below(1 << 40)) <= observed { is_lowest = false }
     }
 
     lowest += Int(is_lowest)
@@ -41,16 +50,6 @@ test "a start that came by luck is the lowest of 30 about one time in 30, though
 
   // The limit is five standard deviations. A walk that only led away would give over 100.
   expect (lowest - 50).abs() < 35
-}
-
-test "the longest spans go first, and those that tie go in each order with the same chance" {
-  var source = Odometer.new(), counts = Map<List<Size>, Int>()
-  loop {
-    counts.increment(draw_order([2, 2, 5, 2], edit source))
-    if not source.advance() { break }
-  }
-
-  expect counts.size == 6 and counts.all((order, count) => order[0] == 2 and count == 4)
 }
 
 // Gives fair numbers, and counts them.

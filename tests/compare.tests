@@ -148,11 +148,11 @@ test "the only layout that there is can be compared" {
 }
 
 // Over all layouts, the first stretch has two spans or three, with 2.5 expected.
-test "spans that can't trade stretches expect what they have, and are never a surprise" {
+test "full stretches exchange spans that can't trade one at a time" {
   var rng = random.new(1)
   ground = Ground([Span(0, 0, 10), Span(1, 0, 10)])
   full = [Span(0, 0, 5), Span(0, 5, 10), Span(1, 0, 4), Span(1, 4, 7), Span(1, 7, 10)]
   hits = compare(ground, full, [Span(0, 0, 10)], :across_stretches, edit rng).hits
-  expect hits.expected == 2.0 and hits.deviation == 0.0
-  expect hits.p_high() == 1.0 and hits.p_low() == 1.0
+  expect hits.expected.is_near(2.5, 0.08) and hits.deviation.is_near(0.5, 0.01)
+  expect hits.p_high() == 1.0 and hits.p_low().is_near(0.5, 0.08)
 }

@@ -38,7 +38,7 @@ test "a seed gives the layouts and trials that it always has" {
   expect within(edit rng).map(span => span.start) == [42, 10, 16, 8]
   expect across(edit rng).map(span => span.start) == [13, 6, 24, 29]
   expect overlaps(:within_stretch, edit rng) == [9, 11, 15, 15, 9, 16, 14, 10, 14, 13, 9, 13]
-  expect overlaps(:across_stretches, edit rng) == [12, 14, 9, 11, 15, 7, 7, 4, 9, 12, 7, 8]
+  expect overlaps(:across_stretches, edit rng) == [6, 12, 12, 10, 11, 14, 10, 7, 10, 12, 8, 15]
 }
 
 // Returns each trial's overlap and distance on three tracks, and then the next random number.
@@ -58,7 +58,7 @@ fn fleet_trace(mode: Mode, gap: Gap?) -> List<i128> {
 
 test fleet_trace {
   :within_stretch, none   => [1, 74, 10, 104, 11, 65, 14, 28, 751143]
-  :across_stretches, none => [6, 35, 12, 60, 5, 81, 15, 16, 811253]
+  :across_stretches, none => [6, 107, 7, 46, 12, 68, 12, 54, 650052]
   :within_stretch, 1      => [14, 45, 18, 28, 9, 110, 5, 94, 463230]
-  :across_stretches, 1    => [12, 104, 13, 53, 10, 63, 10, 61, 377313]
+  :across_stretches, 1    => [12, 54, 15, 41, 1, 122, 12, 21, 286397]
 }

@@ -39,3 +39,12 @@ test "an overlap that's unusually low isn't called high" {
   expect found.observed == 14_000.0 and 14_550.0 <= found.expected <= 14_780.0
   expect found.p_high() >= 0.95 and found.p_low() <= 0.05
 }
+
+// This is README.md's example of the limit on tight ground. Track 0 is full in 143 layouts of 146.
+test "two pairs don't change places if that would leave a third span behind" {
+  var rng = random.new(1)
+  (ground, spans) =
+    (Ground([Span(0, 0, 480), Span(1, 0, 980)]), two_pairs.list() + [Span(1, 480, 980)])
+  found = compare(ground, spans, [Span(0, 0, 340)], :across_stretches, edit rng)
+  expect found.overlap.p_high() <= 0.003
+}
