@@ -62,3 +62,17 @@ test fleet_trace {
   :within_stretch, 1      => [14, 45, 18, 28, 9, 110, 5, 94, 463230]
   :across_stretches, 1    => [12, 54, 15, 41, 1, 122, 12, 21, 286397]
 }
+
+// Returns the starts in three layouts whose lengths all differ, and then the next random number.
+fn unequal_trace() -> List<Int> {
+  var rng = random.new(1)
+  ground = Ground(stretches)
+  unequal = [Span(0, 20, 21), Span(0, 41, 50), Span(0, 3, 7), Span(0, 8, 14)]
+  layouts = scatter.place(ground, [2, 7, 3], edit rng)
+    + scatter.shuffle_across(ground, unequal, edit rng)
+    + scatter.shuffle_bursts_across(ground, unequal, 1, edit rng)
+
+  layouts.map(span => Int(span.start)) + [rng.below(1_000_000)]
+}
+
+expect unequal_trace() == [9, 16, 3, 13, 21, 46, 15, 0, 40, 10, 15, 463230]
