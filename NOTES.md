@@ -17,11 +17,13 @@
 11. Every layout and trial made with a burst gap has exactly the bursts that were given: the same spans in each, with the same lengths, order and spacing, clear of forbidden ground.
 12. No track has more observed overlap than the one that a comparison names as the worst, and the overlap given for it is exactly its own. A tie goes to the lowest track number, and there's no worst track just when no observed span overlaps a target.
 13. Naming the worst track uses no random numbers, and changes no other part of a comparison, nor its failures.
+14. In `place` and the shuffles across stretches, spans of one length have the same chances, wherever they are in the list. So do bursts whose extents are equally long, wherever they lay.
 
 ## Other rules
 - Across stretches, a span may change tracks. To keep spans on their track, give each track a ground of its own.
 - `place` and the shuffles across stretches may run out of retries on nearly full ground, even if the given spans are themselves a layout. The room that bursts must leave between them counts toward filling it.
 - In a shuffle across stretches, the burst with the longest extent picks first. Each uses up its extent, and the gap and one unit more, of its stretch's room.
+- Giving equal lengths or extents the same chances takes one random number for each after the first, and so none if they all differ.
 - A comparison refuses observed spans that overlap or leave the ground. Without a burst gap, the shuffles accept overlapping spans, and pull them apart.
 - Where several spans are too long or off the ground, the failure names the first.
 - A trial in which no span has a target on its track is left out of the finding on distance, and only that one. The finding is none if the observed spans, or all of the trials, have no distance.

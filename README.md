@@ -45,7 +45,7 @@ demo/main.stet is a longer example, which draws its layouts. Build it with `stet
 
 A layout lists its spans in the order that you gave them. In place of a `random.Rng`, you can pass a type of your own that's a `scatter.Source`, whose `below(n)` returns a fair number from 0 to `n - 1`.
 
-In `place` and `shuffle_across`, the longest span goes first, and picks a stretch in proportion to the places where it could start in the room that's left. If a span finds no room, they all start again, up to 100 times, or as many as `retries` says. Within each stretch all placements are then equally likely, but **whole layouts aren't**. Stretches that can only hold a span or two get less than their share, and more so as the ground fills. So these layouts are no baseline for a test of your own. Use `compare` for that.
+In `place` and `shuffle_across`, the longest span goes first, and picks a stretch in proportion to the places where it could start in the room that's left. Spans of one length have the same chances, wherever they are in your list. If a span finds no room, they all start again, up to 100 times, or as many as `retries` says. Within each stretch all placements are then equally likely, but **whole layouts aren't**. Stretches that can only hold a span or two get less than their share, and more so as the ground fills. So these layouts are no baseline for a test of your own. Use `compare` for that.
 
 ## Reading a comparison
 It has a finding for each of `overlap` (units), `hits` (spans that overlap a target) and `distance` (the mean, over spans whose track has a target). A finding has the `observed` value, and the mean (`expected`) and `deviation` of the trials. A small `p_high()` says that the value is higher than chance would give, and a small `p_low()` that it's lower. So spans that follow the targets have a small `overlap.p_high()` or `distance.p_low()`.
@@ -155,7 +155,7 @@ Only tested, mostly against slow models or with scripted random numbers:
 - That trials across stretches move spans between stretches at all, and that the findings are close to those over all layouts, however the lengths are mixed. Also that two stretches exchange all their spans or bursts about as often as luck would.
 - That `place` and the calls across stretches keep the first placement that they draw in a stretch, which their equal chances there depend on.
 - That luck gives the worst track a small p-value no more often than it should, in either mode.
-- Which stretch a span or a burst picks in `place` and the shuffles across stretches, and with what chance. It's proved to have the room.
+- Which stretch a span or a burst picks in `place` and the shuffles across stretches, and with what chance, which is the same for those of one length. It's proved to have the room.
 - The number of attempts before `RetriesExhausted`, and that retries help on crowded ground, where a call may fail although a layout exists.
 - That a seed always gives the same layouts and findings, and that a comparison uses the same random numbers as it always has.
 - A finding's `observed`, `expected` and `deviation`, the defaults of 999 trials and 100 retries, and the failures' messages.

@@ -54,8 +54,9 @@ pub const default_retries = 100
 
 // Returns a random layout with a span for each length, in the same order. The longest span goes
 // first, and picks a stretch in proportion to the places where it could start in the room that's
-// left. If a span finds no room, they all start again, up to `retries` more times. The spans that
-// share a stretch then have an equal chance of every placement there.
+// left. Spans of one length have the same chances. If a span finds no room, they all start again,
+// up to `retries` more times. The spans that share a stretch then have an equal chance of every
+// placement there.
 pub fn place(
   ground: Ground,
   lengths: [Length],

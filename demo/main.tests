@@ -7,6 +7,6 @@ test "the demo finds that the outages follow the maintenance" {
   printed = stdout.out.utf8_lossy()
   expect code == 0
   expect printed.contains("within       ..................####.........................###.....")
-  expect printed.contains("across       ...............###...........####......#...............")
-  expect printed.contains("in a window: 13.0, against 3.9 ± 2.6 by chance (p = 0.003)")
+  expect printed.contains("across       .........###.....####..........###.#....####...........")
+  expect printed.contains("in a window: 13.0, against 4.0 ± 2.6 by chance (p = 0.002)")
 }

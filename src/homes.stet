@@ -2,9 +2,9 @@
 
 import ./failures { NoRoom, OffGround, Overfull, Overlapping, RetriesExhausted, TooLong }
 import ./ground { Ground }
-import ./loads { are_at_home, have_room, is_roomy, load, share, stuck_is_not_roomy }
+import ./loads { are_at_home, have_room, is_roomy, load, one_span_moves, share, stuck_is_not_roomy }
 import ./picker { Picker }
-import ./source { Source, draws_of, draws_since, is_recorded }
+import ./source { Source, draw_below, draws_of, draws_since, is_recorded }
 import ./spacing { Spacing, padded }
 import ./span { Length, Span, none_overlap }
 
@@ -115,10 +115,55 @@ pub fn draw_homes(
   for tried in 0..=retries {
     invariant tried == 0 or not is_roomy(stretches, lengths, spacing)
 
-    if attempt(ground, lengths, longest_first, spacing, edit source) is some(homes) { return homes }
+    var homes = attempt(ground, lengths, longest_first, spacing, edit source) else continue
+    shuffle_ties(edit homes, lengths, longest_first, proof_only(spacing), edit source)
+    return homes
   }
 
   fail RetriesExhausted { retries }
+}
+
+// Deals out the homes again among the spans of each length. Those that picked first had the better
+// choice, and that mustn't follow their order in the caller's list.
+fn shuffle_ties(
+  edit homes: List<Size>,
+  lengths: [Length],
+  longest_first: [Int],
+  spacing: ProofOnly<Spacing>,
+  edit source: any Source,
+) {
+  spec all = range_list(0, lengths.size)
+  spec needs = padded(lengths, spacing)
+
+  proved require homes.size == lengths.size and every i in longest_first { 0 <= i < lengths.size }
+  claim homes.size == lengths.size and every home in homes { (old homes).has(home) }
+  claim every home: Int {
+    load(all, needs, homes, home) == load(all, needs, old homes, home)
+  }
+
+  claim draws_of(old source).is_prefix_of(draws_of(source))
+
+  var first_tied = 0
+  for at in 1..longest_first.size {
+    invariant 0 <= first_tied < at and every home in homes { (old homes).has(home) }
+    invariant every home: Int {
+      load(all, needs, homes, home) == load(all, needs, old homes, home)
+    }
+
+    invariant every k in first_tied..min(at, longest_first.size) {
+      lengths[longest_first[k]] == lengths[longest_first[first_tied]]
+    }
+
+    span = longest_first[at]
+    if lengths[span] == lengths[longest_first[first_tied]] {
+      other = longest_first[first_tied + draw_below(edit source, at - first_tied + 1)]
+      proof one_span_moves(needs, homes, span, homes[other])
+      proof one_span_moves(needs, homes.with_item_at(span, homes[other]), other, homes[span])
+      homes.swap(span, other)
+    } else {
+      first_tied = at
+    }
+  }
 }
 
 fn attempt(

@@ -53,6 +53,24 @@ pub proof fn part_of_the_load(
   }
 }
 
+// Moving a span changes its own share of each load, and no other span's.
+pub proof fn one_span_moves(lengths: [Padded], homes: [Size], span: Size, to: Size) {
+  require homes.size == lengths.size, span < homes.size
+
+  spec all = range_list(0, homes.size)
+  spec after = homes.with_item_at(span, to)
+  claim every home: Int {
+    load(all, lengths, after, home) - share(lengths, after, home, span)
+      == load(all, lengths, homes, home) - share(lengths, homes, home, span)
+  } by {
+    sum_same(
+      all.without(span),
+      i => share(lengths, after, home, i),
+      i => share(lengths, homes, home, i),
+    )
+  }
+}
+
 // If no two stretches' spans come together, it's enough that each one's fit where they go.
 pub proof fn groups_have_room(
   stretches: [Span],

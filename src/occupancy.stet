@@ -3,7 +3,7 @@
 
 part seating
 
-import ./loads { load, load_is_bounded, share }
+import ./loads { load, load_is_bounded, one_span_moves, share }
 import ./spacing { Padded, Spacing, pad, padded }
 import ./span { Length }
 import ./tenants { Tenants }
@@ -168,24 +168,6 @@ spec fn load_at(tenants: Map<Size, Tenants>, home: Size) -> Int {
 
 spec fn count_at(tenants: Map<Size, Tenants>, home: Size) -> Int {
   if tenants.get(home) is some(own) { own.count } else { 0 }
-}
-
-// Moving a span changes its own share of each load, and no other span's.
-proof fn one_span_moves(lengths: [Padded], homes: [Size], span: Size, to: Size) {
-  require homes.size == lengths.size, span < homes.size
-
-  spec all = range_list(0, homes.size)
-  spec after = homes.with_item_at(span, to)
-  claim every home: Int {
-    load(all, lengths, after, home) - share(lengths, after, home, span)
-      == load(all, lengths, homes, home) - share(lengths, homes, home, span)
-  } by {
-    sum_same(
-      all.without(span),
-      i => share(lengths, after, home, i),
-      i => share(lengths, homes, home, i),
-    )
-  }
 }
 
 // A stretch has no load left when its last span goes.

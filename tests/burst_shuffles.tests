@@ -105,7 +105,9 @@ test "a burst needs no margin from a stretch's end, or from a burst in a stretch
   spans = [Span(0, 0, 1), Span(0, 3, 4), Span(0, 4, 8)].list()
   swapped = [Span(0, 4, 5), Span(0, 7, 8), Span(0, 0, 4)].list()
   expect every_outcome(:within_stretch, ground, spans, 2) == [spans]
-  expect every_outcome(:across_stretches, ground, spans, 2) == [spans, swapped]
+
+  // The extents are equal, so there are two ways to deal out each pick of stretches.
+  expect every_outcome(:across_stretches, ground, spans, 2) == [swapped, spans, spans, swapped]
 }
 
 test "with the largest gap, a burst that fills the longest stretch stays where it is" {
@@ -124,16 +126,37 @@ test "two bursts that need the whole of the longest stretch between them can onl
   expect Set.of(across) == Set.of([ends.reversed(), ends])
 }
 
+// Goes through every sequence of numbers, but always breaks ties between extents as its seed
+// says. Those draws come after one for each burst's pick.
+type FixedTies { odometer: Odometer, picks: Size, ties: Size, seed: Size, calls: Size = 0 }
+
+FixedTies is Source {
+  fn below(edit self, n: Int) -> Int {
+    @calls += 1
+    if @picks < @calls <= @picks + @ties { (@seed >> (4 * @calls)) % n } else { @odometer.below(n) }
+  }
+}
+
 test "across stretches, every layout can come up, and those that use them alike are equally likely" (
   lengths: Lengths,
   gap: SmallGap,
   seed: Int,
 ) {
-  var rng = random.new(seed), source = Odometer.new(), chances = Map<List<Span>, F64>()
+  var rng = random.new(seed), chances = Map<List<Span>, F64>()
   stretches = [Span(0, 0, 6), Span(0, 6, 8), Span(1, 0, 3)]
   layouts = all_layouts(stretches, lengths.map(length => Int(length)))
   (ground, spans) = (Ground(stretches), layouts[rng.below(layouts.size)])
+  extents = shapes_of(plain_bursts(stretches, spans, gap), spans).map(own => own[own.size - 1].1)
+  ties = extents.size - Set.of(extents).size
+  var source = FixedTies {
+    odometer: Odometer.new(),
+    picks: extents.size,
+    ties,
+    seed: rng.below(1 << 40),
+  }
+
   loop {
+    source.calls = 0
     found = some(
       shuffle(:across_stretches, ground, spans, gap, edit source)
     ) catch RetriesExhausted(_) {
@@ -141,10 +164,10 @@ test "across stretches, every layout can come up, and those that use them alike 
     }
 
     if found is some(layout) {
-      chances.get_or_insert(layout, 0.0) += 1.0 / F64(source.odds())
+      chances.get_or_insert(layout, 0.0) += 1.0 / F64(source.odometer.odds())
     }
 
-    if not source.advance() { break }
+    if not source.odometer.advance() { break }
   }
 
   expect Set.of(chances.keys())

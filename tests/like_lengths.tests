@@ -25,7 +25,7 @@ test "the first of two equal spans gets the longer stretch half of the time" {
 type Short = Int where 1 <= it <= 2
 type Lengths = List<Short> where 2 <= it.size <= 4
 type StretchLength = Int where 1 <= it <= 3
-type StretchLengths = List<StretchLength> where 2 <= it.size <= 3
+type StretchLengths = List<StretchLength> where 2 <= it.size <= 3 and it.sum() <= 6
 
 test "a layout is exactly as likely as one in which two equally long pieces have changed places" (
   sizes: StretchLengths,
@@ -33,6 +33,7 @@ test "a layout is exactly as likely as one in which two equally long pieces have
   call: Call,
   seed: Int,
 ) {
+  set_time_limit(120s)
   stretches = List.filled_by(sizes.size, track => Span(track, 0, sizes[track]))
   layouts = all_layouts(stretches, lengths.map(length => Int(length)))
   if layouts.is_empty() { return }

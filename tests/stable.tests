@@ -36,7 +36,11 @@ fn overlaps(mode: Mode, edit rng: random.Rng) -> List<i128> {
 test "a seed gives the layouts and trials that it always has" {
   var rng = random.new(1)
   expect within(edit rng).map(span => span.start) == [42, 10, 16, 8]
-  expect across(edit rng).map(span => span.start) == [13, 6, 24, 29]
+
+  // The trials start eight numbers on, however many the shuffle across stretches takes.
+  var aside = copy rng
+  expect across(edit aside).map(span => span.start) == [6, 19, 24, 29]
+  for _ in 0..8 { _ = rng.below(2) }
   expect overlaps(:within_stretch, edit rng) == [9, 11, 15, 15, 9, 16, 14, 10, 14, 13, 9, 13]
   expect overlaps(:across_stretches, edit rng) == [6, 12, 12, 10, 11, 14, 10, 7, 10, 12, 8, 15]
 }
