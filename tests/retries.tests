@@ -1,5 +1,6 @@
 // Every call that retries gets just as many attempts as it was promised.
 
+import random
 import scatter { Ground, RetriesExhausted, Source, Span }
 
 // These only fit if the two longest share a stretch.
@@ -62,4 +63,20 @@ test "there are no more attempts after one succeeds" {
   var source = Unlucky { misses: 3 }
   run(each(Call.all), 7, edit source)
   expect source.attempts == 4
+}
+
+// Returns what each call that takes retries gives for these spans, and then the next random number.
+fn layouts_with(retries: Int, ground: Ground, spans: [Span], seed: Int) -> (List<Span>, Int) {
+  var rng = random.new(seed)
+  layouts = scatter.place(ground, spans.map(span => span.length()), edit rng, retries)
+    + scatter.shuffle_across(ground, spans, edit rng, retries)
+    + scatter.shuffle_bursts_across(ground, spans, 0, edit rng, retries)
+
+  (layouts, rng.below(1_000_000))
+}
+
+test "very many retries give what 100 do" {
+  (ground, spans) = (Ground([Span(0, 0, 100)]), [Span(0, 0, 5)])
+  retries = each((1 << 56) + 1, Int.max_value())
+  expect layouts_with(retries, ground, spans, 1) == layouts_with(100, ground, spans, 1)
 }
