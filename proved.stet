@@ -1,9 +1,10 @@
 // The harm that must never happen, said unit by unit and in terms of what the caller passed in.
 // Callers can't import this file, which is only here for its proofs.
 
-import ./scatter { Gap, Ground, Length, Span, is_layout }
+import ./scatter { Gap, Ground, Length, Source, Span, is_layout }
 import ./src/bursts { are_bursts, keeps_bursts }
 import ./src/loads { is_roomy }
+import ./src/source { draw_below }
 import ./src/spacing { Spacing }
 import ./src/span { covers, crosses, lengths_of }
 
@@ -89,4 +90,21 @@ pub proof fn bursts_stay_whole(
   if last > 0 {
     bursts_stay_whole(ground, spans, gap, bursts, layout, index, last - 1)
   }
+}
+
+// Every call that takes retries accepts any Int from 0 up. A parameter's type is checked where the
+// call is made, so the calls' own claims can't say this.
+pub fn any_retries_are_accepted(
+  ground: Ground,
+  spans: [Span],
+  gap: Gap,
+  retries: Int,
+  edit source: any Source,
+) {
+  require retries >= 0
+  claim never panics except [draw_below]
+
+  _ = scatter.place(ground, spans.map(span => span.length()), edit source, retries)
+  _ = scatter.shuffle_across(ground, spans, edit source, retries)
+  _ = scatter.shuffle_bursts_across(ground, spans, gap, edit source, retries)
 }
