@@ -45,7 +45,7 @@ demo/main.stet is a longer example, which draws its layouts. Build it with `stet
 
 A layout lists its spans in the order that you gave them. In place of a `random.Rng`, you can pass a type of your own that's a `scatter.Source`, whose `below(n)` returns a fair number from 0 to `n - 1`.
 
-In `place` and `shuffle_across`, the longest span goes first, and picks a stretch in proportion to the places where it could start in the room that's left. Spans of one length have the same chances, wherever they are in your list. If a span finds no room, they all start again, up to 100 times, or as many as `retries` says. Within each stretch all placements are then equally likely, but **whole layouts aren't**. Stretches that can only hold a span or two get less than their share, and more so as the ground fills. So these layouts are no baseline for a test of your own. Use `compare` for that.
+In `place` and `shuffle_across`, the longest span goes first, and picks a stretch in proportion to the places where it could start in the room that's left. Spans of one length have the same chances, wherever they are in your list. If a span finds no room, they all start again, up to 100 times, or as many as `retries` says, which may be any Int from 0 up. Within each stretch all placements are then equally likely, but **whole layouts aren't**. Stretches that can only hold a span or two get less than their share, and more so as the ground fills. So these layouts are no baseline for a test of your own. Use `compare` for that.
 
 ## Reading a comparison
 It has a finding for each of `overlap` (units), `hits` (spans that overlap a target) and `distance` (the mean, over spans whose track has a target). A finding has the `observed` value, and the mean (`expected`) and `deviation` of the trials. A small `p_high()` says that the value is higher than chance would give, and a small `p_low()` that it's lower. So spans that follow the targets have a small `overlap.p_high()` or `distance.p_low()`.

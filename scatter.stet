@@ -49,6 +49,7 @@ pub type Overlapping = failures.Overlapping
 // Where `compare` may relocate a span: in its own stretch, or in any stretch on any track.
 pub type Mode = within_stretch | across_stretches
 pub type Trials = Int where it >= 1
+pub type Retries = failures.Retries
 
 pub const default_retries = 100
 
@@ -61,7 +62,7 @@ pub fn place(
   ground: Ground,
   lengths: [Length],
   edit source: any Source,
-  retries: Size = default_retries,
+  retries: Retries = default_retries,
 ) -> List<Span> fails TooLong | NoRoom | RetriesExhausted {
   claim never panics except [draw_below]
   claim terminates
@@ -92,7 +93,7 @@ pub fn shuffle_across(
   ground: Ground,
   spans: [Span],
   edit source: any Source,
-  retries: Size = default_retries,
+  retries: Retries = default_retries,
 ) -> List<Span> fails TooLong | NoRoom | RetriesExhausted {
   claim never panics except [draw_below]
   claim terminates
@@ -322,7 +323,7 @@ pub fn shuffle_bursts_across(
   spans: [Span],
   gap: Gap,
   edit source: any Source,
-  retries: Size = default_retries,
+  retries: Retries = default_retries,
 ) -> List<Span> fails TooLong | OffGround | Overlapping | RetriesExhausted {
   claim never panics except [draw_below]
   claim terminates

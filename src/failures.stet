@@ -14,8 +14,11 @@ pub data Overfull { stretch: Span }
 // The spans are longer in all than the stretches are, so no number of retries would help.
 pub data NoRoom { needed: i128, available: i128 }
 
+// How many more attempts may follow the first.
+pub type Retries = Int where it >= 0
+
 // Every attempt left some span without room. A layout may still exist.
-pub data RetriesExhausted { retries: Size }
+pub data RetriesExhausted { retries: Retries }
 
 // The indexes of two observed spans that overlap each other, as no relocated spans ever do.
 pub data Overlapping { first: Size, second: Size }

@@ -1,6 +1,6 @@
 // Decides which stretch each span will lie in, or why it can't have one.
 
-import ./failures { NoRoom, OffGround, Overfull, Overlapping, RetriesExhausted, TooLong }
+import ./failures { NoRoom, OffGround, Overfull, Overlapping, Retries, RetriesExhausted, TooLong }
 import ./ground { Ground }
 import ./loads { are_at_home, have_room, is_roomy, load, one_span_moves, share, stuck_is_not_roomy }
 import ./picker { Picker }
@@ -93,7 +93,7 @@ pub fn draw_homes(
   ground: Ground,
   lengths: [Length],
   edit source: any Source,
-  retries: Size,
+  retries: Retries,
   spacing: Spacing = 0,
 ) -> List<Size> fails RetriesExhausted {
   spec stretches = ground.stretches()

@@ -2,6 +2,8 @@
 
 import random
 import scatter { Ground, RetriesExhausted, Source, Span }
+import sim
+import tasks
 
 // These only fit if the two longest share a stretch.
 const two_tens = [Span { track: 0, start: 0, end: 10 }, Span { track: 1, start: 0, end: 10 }]
@@ -79,4 +81,10 @@ test "very many retries give what 100 do" {
   (ground, spans) = (Ground([Span(0, 0, 100)]), [Span(0, 0, 5)])
   retries = each((1 << 56) + 1, Int.max_value())
   expect layouts_with(retries, ground, spans, 1) == layouts_with(100, ground, spans, 1)
+}
+
+test "negative retries are refused" {
+  sim.allow_panics(1)
+  (ground, spans, retries) = (Ground([Span(0, 0, 100)]), [Span(0, 0, 5)], each(-1, Int.min_value()))
+  expect tasks.isolated(() => layouts_with(retries, ground, spans, 1)) fails tasks.StopReport { .. }
 }
