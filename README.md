@@ -119,6 +119,32 @@ fn main() {
 
 **Choose the gap before you look at any p-values, and make it at least as long as the longest pause inside one incident.** A shorter one splits incidents, which then count more than once. Trying gaps until a p-value is small makes luck pass for a pattern. `list_bursts` shows what a gap joins, without looking at the targets.
 
+**Whatever the gap, an incident counts once for each track or stretch that it reaches, which makes p-values too small.** A burst ends with its stretch, even where the next one touches it. So give unbroken time as one stretch, and not as hours or days that touch. If servers share their windows and go down together, put all their outages on one track, and `merge` them.
+
+```stet
+import random
+import you/scatter { Ground, Span }
+
+fn main() {
+  // One incident takes down ten servers, which all have the same window.
+  servers = List.filled_by(10, server => Span(server, 0, 1000))
+  windows = List.filled_by(10, server => Span(server, 100, 300))
+  outages = List.filled_by(10, server => Span(server, 100, 120))
+  var rng = random.new(1)
+
+  // On ten tracks it's 10 bursts, and p is 0.0001.
+  fleet = Ground(servers)
+  apart = scatter.compare_bursts(fleet, outages, 60, windows, :within_stretch, edit rng, 9999)
+  Console.print("bursts: {apart.burst_count}, p = {apart.spans.overlap.p_high()}")
+
+  // On one track it's 1 burst, and p is about 0.18.
+  one = Ground(servers[..1])
+  merged = scatter.merge(outages.map(outage => Span(0, outage.start, outage.end)))
+  once = scatter.compare_bursts(one, merged, 60, windows[..1], :within_stretch, edit rng, 9999)
+  Console.print("bursts: {once.burst_count}, p = {once.spans.overlap.p_high()}")
+}
+```
+
 Two spans that follow each other in one stretch are in one burst if at most `gap` units lie between them. A burst is a whole chain of those, or a lone span, and its extent runs from its first start to its last end. A `Gap` is any Int from 0 up. Passing a negative number is a panic, so check one from outside with `Gap.of(n)`. A gap of 0 keeps touching spans together, which the calls without a gap don't.
 
 A burst is never mirrored, and its whole extent lies in one stretch. Two bursts in a stretch always have more than the gap between them, but need no margin at its ends. In `shuffle_bursts_across`, bursts pick stretches by their extents as spans do in `shuffle_across`, with the same `retries`, so its layouts are no baseline either.

@@ -77,3 +77,18 @@ test "two bursts that share a stretch are as rare as they are among all layouts"
   expect 0.04 <= found.spans.overlap.p_high() <= 0.072
   expect 2.68 <= found.spans.overlap.expected <= 2.82
 }
+
+// This is README.md's example. On one track, the exact p-value is 181/981.
+test "an incident counts once for each server, until its outages are merged on one track" {
+  var rng = random.new(1)
+  servers = List.filled_by(10, server => Span(server, 0, 1000))
+  windows = List.filled_by(10, server => Span(server, 100, 300))
+  outages = List.filled_by(10, server => Span(server, 100, 120))
+  apart = compare_bursts(Ground(servers), outages, 60, windows, :within_stretch, edit rng, 9999)
+  expect apart.burst_count == 10 and apart.spans.overlap.p_high() == 0.0001
+
+  merged = scatter.merge(outages.map(outage => Span(0, outage.start, outage.end)))
+  once =
+    compare_bursts(Ground(servers[..1]), merged, 60, windows[..1], :within_stretch, edit rng, 9999)
+  expect once.burst_count == 1 and 0.165 <= once.spans.overlap.p_high() <= 0.205
+}
