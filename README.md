@@ -56,7 +56,7 @@ Luck means that every valid layout of the spans' lengths is equally likely: with
 
 Across stretches, the trials lie on a walk from the observed layout, in which spans trade stretches at random (src/walk.stet). Two stretches also exchange all their spans, if each has room, about as often as luck would. The trials aren't independent of each other. Where spans have room to move, the findings are still close to those over all valid layouts, however their lengths are mixed. There are two limits:
 - **On ground so tight that spans can hardly trade stretches, findings can be off in either direction, and only the rate of false alarms is promised.** The trials then miss some layouts, and nothing in the result says so. Say that track 0 allows 0..480 and has the spans 0..170 and 170..340, on the target 0..340. Spans of 320, 160 and 500 fill track 1. The overlap's `p_high()` is about 0.001, where 0.98 is right: in most layouts the 320 and the 160 fill track 0, and no trial moves just those two there. Full stretches that are most of the ground can also slow the trades among the rest.
-- **A layout that's extremely unusual can leave a trace in the trials next to it,** if many trades are refused. That makes `deviation` too large, and moves `expected` a little toward the observed value. With an observed value 100 deviations out, and a huge stretch that one span filled, 999 trials gave 1.6 times the true deviation. More trials lessen it.
+- **A layout that's extremely unusual can leave a trace in the trials next to it,** if many trades are refused. That makes `deviation` too large, and moves `expected` a little toward the observed value. More trials lessen it.
 
 ## The worst track
 A comparison's `worst_track` is the one whose observed spans overlap the targets by the most units. A tie goes to the lowest track number, and it's none if no observed span overlaps a target. With a burst gap, it's in `found.spans.worst_track`.
@@ -183,10 +183,10 @@ Only tested, mostly against slow models or with scripted random numbers:
 - That luck gives the worst track a small p-value no more often than it should, in either mode.
 - Which stretch a span or a burst picks in `place` and the shuffles across stretches, and with what chance, which is the same for those of one length. It's proved to have the room.
 - The number of attempts before `RetriesExhausted`, and that retries help on crowded ground, where a call may fail although a layout exists.
-- That a seed always gives the same layouts and findings, and that a comparison uses the same random numbers as it always has.
+- That a seed always gives the same layouts and findings, and that a comparison within stretches uses the same random numbers as it always has.
 - A finding's `observed`, `expected` and `deviation`, the defaults of 999 trials and 100 retries, and the failures' messages.
 - That the time for a layout or a trial hardly grows with the number of stretches, and that a gap at most about doubles a comparison's.
 
 The proofs take the claims of Stet's own libraries as given, and don't show that a source is fair. The claims about random numbers are proved for any source that keeps a record of them, which only proofs can read, so the code can't treat other sources differently. A `random.Rng` keeps no record, which is why `stet prove` also calls those claims "empty" in the demo. It also lists as "not proved" the steps in calls that the demo or a script doesn't use, which are proved with the package itself.
 
-Make a `Ground` once and keep it, since that's where the stretches are sorted. On one core, 999 trials of 10,000 spans took about a second within stretches. Across them it took 5 seconds on 24 stretches, and 15 on 100,000. With 100 spans on a million stretches, it took 0.4. With a gap, a comparison mostly took 1.1 to 1.4 times as long when every span was a burst by itself, and at worst 1.7. It's faster when bursts have many spans. Following the worst track adds about a tenth to these times, and added under a fifth at worst.
+Make a `Ground` once and keep it, since that's where the stretches are sorted. On one core, 999 trials of 10,000 spans took about a second within stretches. Across them it took 7 seconds on 24 stretches, and 18 on 100,000. With 100 spans on a million stretches, it took 0.4. With a gap, a comparison mostly took 1.1 to 1.4 times as long when every span was a burst by itself, and at worst 1.7. It's faster when bursts have many spans. Following the worst track adds about a tenth to these times, and added under a fifth at worst.

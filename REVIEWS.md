@@ -1,4 +1,5 @@
 # Reviews
+Each review describes the package, and quotes README.md, as they were at its commit. The bugs in the first two have since been fixed, and README.md gives the limit that remains on tight ground.
 
 ## 2027-01-08, at 53473a8
 One bug. A stretch or span a..b leaves out b. Comparisons used `random.new(1)` and 999 trials unless it says otherwise, and seeds 2 and 3 told the same story.
