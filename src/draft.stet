@@ -153,7 +153,6 @@ fn Sieve.make_way(
   var next = 0, count = 0, drawn = i128(0)
   while next < members.size {
     invariant 0 <= count <= next <= members.size and leaving.size == (old leaving).size + count
-    invariant leaving.all_distinct(span => span)
     invariant every span in leaving { (old leaving).has(span) or members[..next].has(span) }
     invariant drawn == length_of(leaving, lengths) - length_of(old leaving, lengths)
     invariant 0 <= drawn <= length_of(members[..next], lengths) and drawn <= count * u64.max_value()

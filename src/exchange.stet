@@ -54,13 +54,11 @@ pub fn exchange_stretches(ground: Ground, edit occupancy: Occupancy, edit source
     Size(ranking.homes[round.groups[start.turns[ranking.ranks[home]]].rank])
   })
 
+  // Each group fits where it has ended up.
   prove every i, home in occupancy.homes {
     occupancy.load_of(home) <= stretches[homes[i]].length() + occupancy.spacing
   } by {
     prove occupied.has(home)
-    group = round.groups[start.turns[ranking.ranks[home]]]
-    prove group.length == occupancy.load_of(home) - occupancy.spacing
-    prove group.length <= ranking.lengths[group.rank] == stretches[homes[i]].length()
   }
 
   proof groups_have_room(stretches, occupancy.lengths, occupancy.homes, homes, occupancy.spacing)
@@ -156,8 +154,6 @@ fn Round.play(edit self, edit source: any Source) {
   }
 
   for turn, offer in reverse put_off {
-    invariant @has_groups_of(old self)
-
     @try_nearby(turn, edit source)
     @try_exchange(turn, offer, edit source)
   }

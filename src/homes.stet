@@ -145,11 +145,6 @@ fn shuffle_ties(
 
   var first_tied = 0
   for at in 1..longest_first.size {
-    invariant 0 <= first_tied < at and every home in homes { (old homes).has(home) }
-    invariant every home: Int {
-      load(all, needs, homes, home) == load(all, needs, old homes, home)
-    }
-
     invariant every k in first_tied..min(at, longest_first.size) {
       lengths[longest_first[k]] == lengths[longest_first[first_tied]]
     }

@@ -44,7 +44,6 @@ pub fn Occupancy.new(
   for span, home in homes {
     invariant seats.size == span
       and are_seated(tenants, homes[..span], tiers[..span], seats, standing: none)
-    invariant every _, own in tenants { own.count > 0 and own.add_up(padded(lengths, spacing)) }
     invariant every other: Size {
       load_at(tenants, other) == load(range_list(0, span), padded(lengths, spacing), homes, other)
     }

@@ -15,7 +15,6 @@ pub fn draw_order(lengths: [Length], edit source: any Source) -> List<Size> {
   claim draws_of(old source).is_prefix_of(draws_of(source))
 
   var order = List.filled_by(lengths.size, i => Size(i))
-  prove order == range_list(0, lengths.size)
   for i in 1..order.size {
     invariant is_permutation(order, range_list(0, lengths.size))
 

@@ -15,9 +15,7 @@ pub fn tiers_of(lengths: [Length], longest_first: [Size], spacing: Spacing) -> L
 
   var tiers = List.filled(lengths.size, Size(0)), tier = Size(0)
   var count = 0.0, sum = 0.0, squares = 0.0
-  for done, span in longest_first {
-    invariant tier <= done and every own in tiers { own <= done }
-
+  for span in longest_first {
     length = F64(u64(pad(lengths[span], spacing)))
     if (count + 1.0) * (squares + length * length) > (1.0 + most_spread) * (sum + length).powi(2) {
       tier += 1

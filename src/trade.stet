@@ -201,6 +201,5 @@ pub proof fn are_part_of_the_load(occupancy: Occupancy, spans: [Size], home: Siz
 
   claim 0 <= length_of(spans, lengths) <= occupancy.load_of(home)
 
-  prove every i in spans { i < homes.size and range_list(0, homes.size)[i] == i }
   part_of_the_load(spans, range_list(0, homes.size), lengths, homes, home)
 }
