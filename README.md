@@ -43,14 +43,20 @@ demo/main.stet is a longer example, which draws its layouts. Build it with `stet
 | `shuffle_bursts_across(ground, spans, gap, edit rng)` | The spans, with each burst moved as one piece to any stretch, on any track. |
 | `compare_bursts(ground, spans, gap, targets, mode, edit rng)` | A comparison whose trials move each burst as one piece, with the number of bursts and a fourth finding. |
 
-A layout lists its spans in the order that you gave them. In place of a `random.Rng`, you can pass a type of your own that's a `scatter.Source`, whose `below(n)` returns a fair number from 0 to `n - 1`.
+A layout lists its spans in the order that you gave them. In place of a `random.Rng`, you can pass a type of your own that's a `scatter.Source`, whose `below(n)` returns a fair number from 0 to `n - 1`. **It must be fair for any `n`, however small the ground.** A source with only 32 random bits gives wrong p-values, with no warning.
+
+Across stretches, a span may change tracks. To keep spans on their track, give each track a ground of its own.
 
 In `place` and `shuffle_across`, the longest span goes first, and picks a stretch in proportion to the places where it could start in the room that's left. Spans of one length have the same chances, wherever they are in your list. If a span finds no room, they all start again, up to 100 times, or as many as `retries` says, which may be any Int from 0 up. Within each stretch all placements are then equally likely, but **whole layouts aren't**. Stretches that can only hold a span or two get less than their share, and more so as the ground fills. So these layouts are no baseline for a test of your own. Use `compare` for that.
+
+**With awkward lengths, retries can run out on ground that's only 60% full,** even if the spans that you gave are themselves a layout. Say that ten stretches of 480 each hold two spans of 240, and 90 stretches of 450 each hold one of 250. `shuffle_across` then fails, even with 100,000 retries. Each attempt can take as long as a layout does, so giving up can be slow too.
 
 ## Reading a comparison
 It has a finding for each of `overlap` (units), `hits` (spans that overlap a target) and `distance` (the mean, over spans whose track has a target). A finding has the `observed` value, and the mean (`expected`) and `deviation` of the trials. A small `p_high()` says that the value is higher than chance would give, and a small `p_low()` that it's lower. So spans that follow the targets have a small `overlap.p_high()` or `distance.p_low()`.
 
 Each p-value is one-sided, and is (1 + the trials that were at least as extreme) / (1 + the trials). Choose the one that you'll use before you look. The trials treat spans as unrelated to each other, so spans that come in bursts can look more significant than they are. Use `compare_bursts` for those.
+
+The finding on distance leaves out any trial in which no span has a target on its track, and is none if the observed spans, or all of the trials, have no distance. **So across stretches, it keeps few trials when few tracks have a target, and its p-value can't be small.** With one span on 100 alike tracks, of which one has a target, it keeps about 10 of the 999. The other findings keep them all.
 
 Luck means that every valid layout of the spans' lengths is equally likely: with each span in its own stretch for `:within_stretch`, and over the whole ground, on any track, for `:across_stretches`. If the observed layout came by such luck, a p-value is 0.05 or less at most one time in twenty, and likewise at any other level. That holds on any ground, and with any number of trials.
 
