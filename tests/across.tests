@@ -1,5 +1,7 @@
 import random
-import scatter { Ground, NoRoom, RetriesExhausted, Source, Span, TooLong, place, shuffle_across }
+import scatter {
+  Ground, NoRoom, OffGround, RetriesExhausted, Source, Span, TooLong, place, shuffle_across,
+}
 import ../src/samples { Sample, spans_of, units_of }
 import ./model { Odometer, all_layouts }
 
@@ -65,6 +67,16 @@ test "a layout keeps the lengths, and uses each permitted unit at most once" (
   expect units.size == units_of(spans).size
   expect Set.of(units_of(spans_of(allowed))).has_all(units)
   expect not units.has_any(Set.of(units_of(spans_of(forbidden.first_items(2)))))
+}
+
+test "only a shuffle across stretches with no gap takes spans that are off the ground" (seed: Int) {
+  var rng = random.new(seed)
+  ground = Ground([Span(0, 0, 10)], forbidden: [Span(0, 3, 5)])
+  spans = [Span(0, 2, 5), Span(9, 100, 105)]
+  expect shuffle_across(ground, spans, edit rng, retries: 0) == [Span(0, 0, 3), Span(0, 5, 10)]
+  expect scatter.shuffle_within(ground, spans, edit rng) fails OffGround { index: 0 }
+  expect scatter.shuffle_bursts_within(ground, spans, 0, edit rng) fails OffGround { index: 0 }
+  expect scatter.shuffle_bursts_across(ground, spans, 0, edit rng, 0) fails OffGround { index: 0 }
 }
 
 const two_tens = [Span { track: 0, start: 0, end: 10 }, Span { track: 1, start: 0, end: 10 }]

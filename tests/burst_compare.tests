@@ -43,6 +43,29 @@ test "a burst is measured by its spans, and never by the space between them" {
   }
 }
 
+test "bursts that have no other layout tie in every trial" {
+  var rng = random.new(1)
+  ground = Ground([Span(0, 0, 6), Span(0, 10, 13), Span(1, 0, 8)])
+  spans = [Span(0, 0, 2), Span(0, 4, 6), Span(0, 10, 13), Span(1, 0, 1), Span(1, 2, 8)]
+  (targets, mode) = ([Span(0, 1, 12), Span(1, 3, 8)], each(Mode.all))
+  expect all_burst_layouts(ground.stretches(), spans, 2, mode) == [spans.list()]
+
+  found = compare_bursts(ground, spans, 2, targets, mode, edit rng)
+  distance = found.spans.distance else panic("the tracks have targets")
+  expect found.burst_count == 3
+  for (finding, value) in [
+    (found.spans.overlap, 10.0),
+    (found.spans.hits, 4.0),
+    (found.burst_hits, 3.0),
+    (distance, 0.4),
+  ] {
+    expect finding.observed == value and finding.tied == 999
+  }
+
+  worst = found.spans.worst_track else panic("the spans overlap the targets")
+  expect worst.track == 0 and worst.overlap == 5 and worst.expected == 5.0 and worst.p_high() == 1.0
+}
+
 test "a burst that fills the longest stretch is compared with the largest gap" {
   var rng = random.new(1)
   far = (1 << 62) - 1

@@ -1,5 +1,5 @@
 import random
-import scatter { Ground, Mode, OffGround, Overlapping, Span, TooLong, compare, merge }
+import scatter { Finding, Ground, Mode, OffGround, Overlapping, Span, TooLong, compare, merge }
 import ../src/samples { Sample, spans_of, units_of }
 import ./model { all_layouts, plain_totals }
 
@@ -155,4 +155,31 @@ test "full stretches exchange spans that can't trade one at a time" {
   hits = compare(ground, full, [Span(0, 0, 10)], :across_stretches, edit rng).hits
   expect hits.expected.is_near(2.5, 0.08) and hits.deviation.is_near(0.5, 0.01)
   expect hits.p_high() == 1.0 and hits.p_low().is_near(0.5, 0.08)
+}
+
+test "with no stretches and no spans, every trial ties at 0" {
+  var rng = random.new(1)
+  (ground, targets, mode) = (Ground([]), [Span(0, 0, 5)], each(Mode.all))
+  plain = compare(ground, [], targets, mode, edit rng)
+  as_bursts = scatter.compare_bursts(ground, [], 0, targets, mode, edit rng)
+  nothing = Finding { observed: 0.0, expected: 0.0, deviation: 0.0, below: 0, tied: 999, above: 0 }
+  expect nothing.p_high() == 1.0 and nothing.p_low() == 1.0
+  expect as_bursts.burst_count == 0 and as_bursts.burst_hits == nothing
+  for found in [plain, as_bursts.spans] {
+    expect found.overlap == nothing and found.hits == nothing
+    expect found.distance is none and found.worst_track is none
+  }
+}
+
+test "only the finding on distance leaves out a trial whose span has no target on its track" {
+  var rng = random.new(1)
+  (ground, mode) = (Ground([Span(0, 0, 5), Span(1, 0, 5)]), each(Mode.all))
+  found = compare(ground, [Span(0, 0, 5)], [Span(0, 8, 9)], mode, edit rng)
+  distance = found.distance else panic("the track has a target")
+  expect distance.observed == 3.0 and distance.expected == 3.0 and distance.deviation == 0.0
+  expect distance.below == 0 and distance.above == 0 and found.overlap.tied == 999
+  match mode {
+    :within_stretch => expect distance.tied == 999
+    :across_stretches => expect 420 <= distance.tied <= 580
+  }
 }

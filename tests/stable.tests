@@ -80,3 +80,42 @@ fn unequal_trace() -> List<Int> {
 }
 
 expect unequal_trace() == [9, 16, 3, 13, 21, 46, 15, 0, 40, 10, 15, 463230]
+
+// Compares three long spans and twenty short ones across stretches, so that trades draft from
+// several tiers. Returns the observed overlap, the trials below and above it, and their total.
+fn mixed_trace(gap: Gap?) -> (i128, Size, Size, i128) {
+  var rng = random.new(1)
+  ground = Ground([Span(0, 0, 1000), Span(1, 0, 700), Span(2, 0, 500)])
+  mixed = [Span(0, 0, 400), Span(0, 410, 710), Span(1, 0, 300)].list()
+    + List.filled_by(20, i => Span(2, 10 * i, 10 * i + 2))
+
+  targets = ground.stretches()[..1]
+  found = if gap is some(units) {
+    scatter.compare_bursts(ground, mixed, units, targets, :across_stretches, edit rng, 100).spans
+  } else {
+    scatter.compare(ground, mixed, targets, :across_stretches, edit rng, 100)
+  }
+
+  total = found.trials.sum(trial => trial.overlap)
+  (found.observed.overlap, found.overlap.below, found.overlap.above, total)
+}
+
+test mixed_trace {
+  none => (700, 71, 29, 49_950)
+  3    => (700, 76, 24, 49_402)
+}
+
+test "a seed breaks the ties between equal lengths in the same way" {
+  ground = Ground([Span(0, 0, 30), Span(1, 0, 20), Span(2, 0, 10)])
+  equal = [Span(0, 0, 8), Span(1, 0, 8), Span(2, 0, 8), Span(0, 20, 23)]
+  moved = [Span(0, 0, 8), Span(0, 11, 19), Span(1, 7, 15), Span(0, 26, 29)]
+  var rng = random.new(1)
+  expect scatter.shuffle_across(ground, equal, edit rng) == moved
+
+  rng = random.new(1)
+  expect scatter.place(ground, [8, 8, 8, 3], edit rng) == moved
+
+  rng = random.new(1)
+  expect scatter.shuffle_bursts_across(ground, equal, 2, edit rng)
+    == [Span(0, 0, 8), Span(0, 14, 22), Span(1, 4, 12), Span(1, 16, 19)]
+}
