@@ -5,15 +5,16 @@ pub module
 import ./src/bursts as grouping {
   Bursts, are_bursts, are_extents, keeps_bursts, moving_keeps_bursts,
 }
+import ./src/checks {
+  check_apart, check_lengths, check_room, check_total, is_due_off_ground, is_due_overlapping,
+  is_first_off_ground, is_first_too_long, own_homes,
+}
 import ./src/cover { Cover, are_in_order }
 import ./src/drawn { is_drawn, is_picked_and_drawn }
 import ./src/failures
 import ./src/findings
 import ./src/ground as grounds
-import ./src/homes {
-  check_apart, check_lengths, check_room, check_total, draw_homes, is_due_off_ground,
-  is_due_overlapping, is_first_off_ground, is_first_too_long, own_homes,
-}
+import ./src/homes { draw_homes }
 import ./src/layout { lay_out }
 import ./src/loads {
   apart_spans_fit, are_at_home, have_room, is_roomy, length_within, loads_are_lengths_within,

@@ -2,12 +2,12 @@
 
 part chains
 
+import ./checks {
+  check_apart, check_lengths, is_due_off_ground, is_due_overlapping, is_first_too_long, own_homes,
+}
 import ./cover { are_in_order }
 import ./failures { OffGround, Overlapping, TooLong }
 import ./ground { Ground }
-import ./homes {
-  check_apart, check_lengths, is_due_off_ground, is_due_overlapping, is_first_too_long, own_homes,
-}
 import ./loads { are_at_home, have_room, spaced_spans_have_room }
 import ./shares { has_each_once }
 import ./spacing { Spacing, are_spaced }

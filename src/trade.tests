@@ -1,6 +1,6 @@
 import random
 import ../tests/model { Scripted, spaced_layouts }
-import ./homes { own_homes }
+import ./checks { own_homes }
 import ./span { Span }
 
 type Small = Int where 1 <= it <= 5

@@ -1,6 +1,6 @@
 import random
 import ../tests/model { spaced_layouts }
-import ./homes { own_homes }
+import ./checks { own_homes }
 import ./span { Span }
 
 test "a step is as frequent as its reverse" {
