@@ -10,13 +10,12 @@
 import ./crowding { Crowding }
 import ./ground { Ground }
 import ./loads { groups_have_room }
-import ./occupancy { Occupancy }
+import ./occupancy { Occupancy, are_part_of_the_load, is_valid }
 import ./order { draw_order }
 import ./ranking { Ranking }
 import ./row { Row }
 import ./source { Source, draw_below, draw_fraction, draws_of }
 import ./span { Length }
-import ./trade { are_part_of_the_load, is_valid }
 
 // The `count` spans in the stretch of this `rank`, which need a stretch of at least this `length`.
 data Group { length: Length, count: Size, rank: Size }

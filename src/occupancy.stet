@@ -3,10 +3,10 @@
 
 part seating
 
-import ./loads { load, load_is_bounded, one_span_moves, share }
+import ./loads { have_room, load, load_is_bounded, one_span_moves, part_of_the_load, share }
 import ./spacing { Padded, Spacing, pad, padded }
-import ./span { Length }
-import ./tenants { Tenants }
+import ./span { Length, Span }
+import ./tenants { Tenants, length_of }
 
 // `tiers` has each span's tier, and `seats` has its position among that tier's members in its
 // stretch, so that it can leave without a search. Nothing here stops a stretch from being overfull,
@@ -137,6 +137,12 @@ fn admit(
   tenants.get_or_insert(to, Tenants {}).add(span, tier, lengths, spacing)
 }
 
+// Every span has a stretch, and no stretch is overfull.
+pub spec fn is_valid(occupancy: Occupancy, stretches: [Span]) -> Bool {
+  (every home in occupancy.homes { home < stretches.size })
+    and have_room(stretches, occupancy.lengths, occupancy.homes, occupancy.spacing)
+}
+
 // The total padded length of the spans in a stretch.
 pub spec fn Occupancy.load_of(self, home: Int) -> Int {
   load(range_list(0, @homes.size), padded(@lengths, @spacing), @homes, home)
@@ -167,6 +173,18 @@ spec fn load_at(tenants: Map<Size, Tenants>, home: Size) -> Int {
 
 spec fn count_at(tenants: Map<Size, Tenants>, home: Size) -> Int {
   if tenants.get(home) is some(own) { own.count } else { 0 }
+}
+
+// A stretch can't give up more than it holds.
+pub proof fn are_part_of_the_load(occupancy: Occupancy, spans: [Size], home: Size) {
+  spec lengths = padded(occupancy.lengths, occupancy.spacing)
+  spec homes = occupancy.homes
+
+  require are_among(spans, homes, home)
+
+  claim 0 <= length_of(spans, lengths) <= occupancy.load_of(home)
+
+  part_of_the_load(spans, range_list(0, homes.size), lengths, homes, home)
 }
 
 // A stretch has no load left when its last span goes.

@@ -8,12 +8,11 @@
 import ./crowding { Crowding }
 import ./draft { Draft, draw_draft }
 import ./ground { Ground }
-import ./loads { have_room, load, part_of_the_load, share }
-import ./occupancy { Occupancy, are_among }
+import ./occupancy { Occupancy, are_among, are_part_of_the_load, is_valid }
 import ./ranking { Ranking }
 import ./source { Source, draw_fraction, draw_wide, draws_of, draws_since, is_recorded }
 import ./spacing { pad, padded }
-import ./span { Length, Span }
+import ./span { Length }
 import ./tenants { length_of }
 
 // How one span makes its trades. None of this may depend on where the spans are, since a trade's
@@ -184,22 +183,4 @@ fn Trader.tickets(self, size: Length) -> F64 { F64(size - @length + 1) + F64(@bo
 // The span fits in each of the stretches that it may be offered.
 pub spec fn Trader.fits(self, ranking: Ranking) -> Bool {
   @fitting <= ranking.lengths.size and ranking.lengths[@fitting - 1] >= @length
-}
-
-// Every span has a stretch, and no stretch is overfull.
-pub spec fn is_valid(occupancy: Occupancy, stretches: [Span]) -> Bool {
-  (every home in occupancy.homes { home < stretches.size })
-    and have_room(stretches, occupancy.lengths, occupancy.homes, occupancy.spacing)
-}
-
-// A stretch can't give up more than it holds.
-pub proof fn are_part_of_the_load(occupancy: Occupancy, spans: [Size], home: Size) {
-  spec lengths = padded(occupancy.lengths, occupancy.spacing)
-  spec homes = occupancy.homes
-
-  require are_among(spans, homes, home)
-
-  claim 0 <= length_of(spans, lengths) <= occupancy.load_of(home)
-
-  part_of_the_load(spans, range_list(0, homes.size), lengths, homes, home)
 }

@@ -12,13 +12,13 @@
 import ./exchange { exchange_stretches }
 import ./ground { Ground }
 import ./loads { have_room }
-import ./occupancy { Occupancy }
+import ./occupancy { Occupancy, is_valid }
 import ./order { draw_order }
 import ./source { Source, draw_wide, draws_of, draws_since, is_recorded }
 import ./spacing { Spacing, pad }
 import ./span { Length }
 import ./tiers { tiers_of }
-import ./trade { Trader, is_valid }
+import ./trade { Trader }
 
 // `first_leg` is the number of steps that are left before the walk goes back to `start`, or none
 // once it has.
