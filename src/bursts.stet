@@ -9,9 +9,9 @@ import ./cover { are_in_order }
 import ./failures { OffGround, Overlapping, TooLong }
 import ./ground { Ground }
 import ./loads { are_at_home, have_room, spaced_spans_have_room }
-import ./shares { has_each_once }
 import ./spacing { Spacing, are_spaced }
 import ./span { Length, Span, lengths_of, none_overlap }
+import ./track_sums { has_each_once }
 
 // The most units that may lie between one span of a burst and the next.
 pub type Gap = Int where it >= 0

@@ -60,7 +60,7 @@ pub fn draw_draft(
   var rooms = (u64(sizes.0), u64(sizes.1))
   var sieve = Sieve { allowed: most_drawn, log_wait: draw_fraction(edit source).ln() }
   free = F64(rooms.0 - u64(here.load)) + F64(rooms.1 - u64(there.load))
-  own = occupancy.tiers[span]
+  own = occupancy.span_tiers[span]
   for tier in 0..max(here.tiers.size, there.tiers.size) {
     invariant rooms.0 == sizes.0 - here.tiers.first_items(tier).sum(done => done.load)
     invariant rooms.1 == sizes.1 - there.tiers.first_items(tier).sum(done => done.load)
@@ -197,6 +197,6 @@ pub spec fn Draft.is_for(self, occupancy: Occupancy, span: Size, to: Size) -> Bo
 // These are different spans that have this home, in the tiers from `first` up to `end`.
 spec fn are_drawn(spans: [Size], occupancy: Occupancy, home: Size, first: Int, end: Int) -> Bool {
   are_among(spans, occupancy.homes, home) and every span in spans {
-    span < occupancy.tiers.size and first <= occupancy.tiers[span] < end
+    span < occupancy.span_tiers.size and first <= occupancy.span_tiers[span] < end
   }
 }

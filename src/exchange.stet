@@ -61,7 +61,7 @@ pub fn exchange_stretches(ground: Ground, edit occupancy: Occupancy, edit source
   }
 
   proof groups_have_room(stretches, occupancy.lengths, occupancy.homes, homes, occupancy.spacing)
-  occupancy = Occupancy(occupancy.lengths, occupancy.tiers, homes, occupancy.spacing)
+  occupancy = Occupancy(occupancy.lengths, occupancy.span_tiers, homes, occupancy.spacing)
 }
 
 fn draw_round(

@@ -8,19 +8,19 @@ import ./spacing { Padded, Spacing, pad, padded }
 import ./span { Length, Span }
 import ./tenants { Tenants, length_of }
 
-// `tiers` has each span's tier, and `seats` has its position among that tier's members in its
+// `span_tiers` has each span's tier, and `seats` has its position among that tier's members in its
 // stretch, so that it can leave without a search. Nothing here stops a stretch from being overfull,
 // as it may be halfway through a trade.
 pub type Occupancy {
   pub readonly lengths: List<Length>,
   pub readonly spacing: Spacing,
-  pub readonly tiers: List<Size>,
+  pub readonly span_tiers: List<Size>,
   pub readonly homes: List<Size>,
   seats: List<Size>,
   tenants: Map<Size, Tenants>,
 }
-  claim @homes.size == @lengths.size and every tier in @tiers { tier <= @lengths.size }
-  claim are_seated(@tenants, @homes, @tiers, @seats, standing: none)
+  claim @homes.size == @lengths.size and every tier in @span_tiers { tier <= @lengths.size }
+  claim are_seated(@tenants, @homes, @span_tiers, @seats, standing: none)
   claim every _, own in @tenants { own.count > 0 and own.add_up(padded(@lengths, @spacing)) }
   claim every home: Size {
     load_at(@tenants, home)
@@ -32,18 +32,19 @@ const nobody = Tenants {}
 
 pub fn Occupancy.new(
   lengths: [Length],
-  tiers: [Size],
+  span_tiers: [Size],
   homes: [Size],
   spacing: Spacing = 0,
 ) -> Occupancy {
   proved require homes.size == lengths.size
-  proved require tiers.size == lengths.size and every tier in tiers { tier <= lengths.size }
+  proved require span_tiers.size == lengths.size
+    and every tier in span_tiers { tier <= lengths.size }
   claim result.lengths == lengths and result.homes == homes and result.spacing == spacing
 
   var seats = List<Size>(), tenants = Map<Size, Tenants>()
   for span, home in homes {
     invariant seats.size == span
-      and are_seated(tenants, homes[..span], tiers[..span], seats, standing: none)
+      and are_seated(tenants, homes[..span], span_tiers[..span], seats, standing: none)
     invariant every other: Size {
       load_at(tenants, other) == load(range_list(0, span), padded(lengths, spacing), homes, other)
     }
@@ -53,10 +54,17 @@ pub fn Occupancy.new(
     }
 
     proof load_is_bounded(span, padded(lengths, spacing), homes, home)
-    seats.push(admit(edit tenants, home, span, tiers[span], lengths, spacing))
+    seats.push(admit(edit tenants, home, span, span_tiers[span], lengths, spacing))
   }
 
-  Occupancy { lengths: copy lengths, spacing, tiers: copy tiers, homes: copy homes, seats, tenants }
+  Occupancy {
+    lengths: copy lengths,
+    spacing,
+    span_tiers: copy span_tiers,
+    homes: copy homes,
+    seats,
+    tenants,
+  }
 }
 
 // The indexes of the stretches that hold any spans, in no particular order.
@@ -86,7 +94,7 @@ pub fn Occupancy.move(edit self, span: Size, to: Size) {
         + share(needs, @homes, home, span)
   }
 
-  (from, tier, seat) = (@homes[span], @tiers[span], @seats[span])
+  (from, tier, seat) = (@homes[span], @span_tiers[span], @seats[span])
   proof load_is_bounded(@homes.size, needs, @homes, to)
   proof one_span_moves(needs, @homes, span, to)
   spec last = @tenants[from].tiers[tier].members.size - 1
@@ -97,14 +105,14 @@ pub fn Occupancy.move(edit self, span: Size, to: Size) {
     @tenants.swap_remove(from)
   }
 
-  proof leaves_its_seat(old @tenants, @tenants, @homes, @tiers, old @seats, @seats, span, last)
+  proof leaves_its_seat(old @tenants, @tenants, @homes, @span_tiers, old @seats, @seats, span, last)
   prove every home: Size {
     load_at(@tenants, home) == load_at(old @tenants, home) - share(needs, @homes, home, span)
   }
 
   spec between = @tenants
   joined = admit(edit @tenants, to, span, tier, @lengths, @spacing)
-  proof takes_a_seat(between, @tenants, @homes, @tiers, @seats, span, to, joined)
+  proof takes_a_seat(between, @tenants, @homes, @span_tiers, @seats, span, to, joined)
   @homes[span] = to
   @seats[span] = joined
 }
@@ -155,10 +163,10 @@ pub spec fn Occupancy.has_tenants(self, home: Size, tenants: Tenants) -> Bool {
     and tenants.add_up(padded(@lengths, @spacing))
     and (every at, tier in tenants.tiers {
       are_among(tier.members, @homes, home)
-        and every span in tier.members { @tiers.get(span) == at }
+        and every span in tier.members { @span_tiers.get(span) == at }
     })
     and every span, own in @homes {
-      own != home or (tenants.tiers.get(@tiers[span]) is some(tier) and tier.members.has(span))
+      own != home or (tenants.tiers.get(@span_tiers[span]) is some(tier) and tier.members.has(span))
     }
 }
 

@@ -10,14 +10,14 @@ spec fn seated_at(tenants: Map<Size, Tenants>, home: Size, tier: Size, seat: Siz
 spec fn are_seated(
   tenants: Map<Size, Tenants>,
   homes: [Size],
-  tiers: [Size],
+  span_tiers: [Size],
   seats: [Size],
   standing: Size?,
 ) -> Bool {
   homes.size == seats.size
-    and tiers.size == seats.size
+    and span_tiers.size == seats.size
     and (every span, home in homes {
-      standing == span or seated_at(tenants, home, tiers[span], seats[span]) == span
+      standing == span or seated_at(tenants, home, span_tiers[span], seats[span]) == span
     })
     and every home: Size {
       every tier: Size {
@@ -26,7 +26,7 @@ spec fn are_seated(
             span < homes.size
               and standing != span
               and homes[span] == home
-              and tiers[span] == tier
+              and span_tiers[span] == tier
               and seats[span] == seat
           }
         }
@@ -39,19 +39,19 @@ proof fn leaves_its_seat(
   before: Map<Size, Tenants>,
   after: Map<Size, Tenants>,
   homes: [Size],
-  tiers: [Size],
+  span_tiers: [Size],
   seats: [Size],
   new_seats: [Size],
   span: Size,
   last: Size,
 ) {
-  require are_seated(before, homes, tiers, seats, standing: none), span < homes.size
-  require seated_at(before, homes[span], tiers[span], last) is some(shifted)
+  require are_seated(before, homes, span_tiers, seats, standing: none), span < homes.size
+  require seated_at(before, homes[span], span_tiers[span], last) is some(shifted)
     and new_seats == seats.with_item_at(shifted, seats[span])
   require every home: Size {
     every tier: Size {
       every seat: Size {
-        is_own = home == homes[span] and tier == tiers[span]
+        is_own = home == homes[span] and tier == span_tiers[span]
         seated_at(after, home, tier, seat)
           == if is_own and seat == last {
             none
@@ -62,7 +62,7 @@ proof fn leaves_its_seat(
     }
   }
 
-  claim are_seated(after, homes, tiers, new_seats, standing: span)
+  claim are_seated(after, homes, span_tiers, new_seats, standing: span)
 }
 
 // The span has taken a free seat, and no other seat has changed.
@@ -89,18 +89,18 @@ proof fn takes_a_seat(
   before: Map<Size, Tenants>,
   after: Map<Size, Tenants>,
   homes: [Size],
-  tiers: [Size],
+  span_tiers: [Size],
   seats: [Size],
   span: Size,
   to: Size,
   joined: Size,
 ) {
-  require are_seated(before, homes, tiers, seats, standing: span), span < homes.size
-  require is_admitted(before, after, to, tiers[span], joined, span)
+  require are_seated(before, homes, span_tiers, seats, standing: span), span < homes.size
+  require is_admitted(before, after, to, span_tiers[span], joined, span)
   claim are_seated(
     after,
     homes.with_item_at(span, to),
-    tiers,
+    span_tiers,
     seats.with_item_at(span, joined),
     standing: none,
   )

@@ -3,11 +3,11 @@
 part counting
 
 import ./cover { Cover, are_in_order }
-import ./shares {
+import ./span { Span, covers, none_overlap }
+import ./track_sums {
   adds_up_by_bursts, burst_adds_to_its_track, bursts_so_far_fit, has_each_once, overlap_by_bursts,
   track_overlap_fits,
 }
-import ./span { Span, covers, none_overlap }
 import ./tracks { TrackOverlaps }
 
 // `overlap` counts the span's units that any target covers. `distance` counts the units between it

@@ -5,9 +5,9 @@
 // ranked among each trial's worst track, whichever that is. Every layout is then measured in the
 // same way, and if the observed one came by luck, it's as likely to have one rank as another.
 
-import ./shares { overlap_on }
 import ./span { Span }
 import ./targets { overlap_of }
+import ./track_sums { overlap_on }
 
 // The track whose observed spans overlap the targets by the most units.
 pub data WorstTrack {

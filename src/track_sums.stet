@@ -1,5 +1,5 @@
-// A track's share of a layout's overlap, and the proofs that it fits in an Int and can be added up
-// burst by burst.
+// The sum of the overlaps on one track, and the proofs that it fits in an Int and can be added up
+// burst by burst. This is only used by claims.
 
 import ./loads { apart_spans_fit }
 import ./span { Span, none_overlap }
@@ -7,15 +7,15 @@ import ./targets { overlap_of }
 
 // The overlap of the spans that lie on this track.
 pub spec fn overlap_on(track: Int, layout: [Span], targets: [Span]) -> Int {
-  layout.sum(span => share_of(track, span, targets))
+  layout.sum(span => overlap_if_on(track, span, targets))
 }
 
 // The same for the spans at these indexes.
 spec fn overlap_among(track: Int, indexes: [Size], layout: [Span], targets: [Span]) -> Int {
-  indexes.sum(i => if i < layout.size { share_of(track, layout[i], targets) } else { 0 })
+  indexes.sum(i => if i < layout.size { overlap_if_on(track, layout[i], targets) } else { 0 })
 }
 
-spec fn share_of(track: Int, span: Span, targets: [Span]) -> Int {
+spec fn overlap_if_on(track: Int, span: Span, targets: [Span]) -> Int {
   if span.track == track { overlap_of(span, targets) } else { 0 }
 }
 
@@ -57,7 +57,7 @@ pub spec fn overlap_by_bursts(
   bursts.sum(burst => overlap_among(track, burst, layout, targets))
 }
 
-// If each span is in just one burst, the bursts' shares add up to the track's.
+// If each span is in just one burst, the bursts' overlaps add up to the track's.
 pub proof fn adds_up_by_bursts(bursts: [List<Size>], layout: [Span], targets: [Span]) {
   require has_each_once(bursts.flat_map(burst => burst), layout.size)
   claim every track: Int {
@@ -65,7 +65,7 @@ pub proof fn adds_up_by_bursts(bursts: [List<Size>], layout: [Span], targets: [S
   } by {
     adds_up_in_any_order(track, bursts.flat_map(burst => burst), layout, targets)
     sum_by_pieces(bursts.flat_map(burst => burst), bursts, i => if i < layout.size {
-      share_of(track, layout[i], targets)
+      overlap_if_on(track, layout[i], targets)
     } else {
       0
     })
