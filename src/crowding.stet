@@ -1,8 +1,6 @@
 // How many placements a stretch's spans have, which is what makes one choice of stretches likelier
 // than another. With `free` units left over, n spans have (free + 1)(free + 2)…(free + n).
 
-import ./spacing { Padded }
-
 // What that number depends on. An empty stretch's padding counts as free, so that needs 64 bits.
 pub data Crowding { free: u64, count: Size }
 
@@ -14,11 +12,14 @@ pub fn Crowding.plus(self, units: i128, count: Int) -> Crowding? {
   if units > @free { none } else { Crowding { free: u64(@free - units), count: @count + count } }
 }
 
+// Dividing each factor by this keeps the products in `log_of_few` well within a float's range, for
+// any stretch.
+const base = 1 << 32
+const unit = 1.0 / F64(base)
+
 // The logarithm of the factor by which the placements grow, if the crowding becomes `after`.
 pub fn Crowding.log_growth(self, after: Crowding) -> F64 {
-  // This keeps the products in `log_of_few` well within a float's range, for any stretch.
-  base = 1 << 32
-  after.log_placements(base) - @log_placements(base) + F64(after.count - @count) * F64(base).ln()
+  after.log_placements() - @log_placements() + F64(after.count - @count) * F64(base).ln()
 }
 
 // From here on, the terms that `stirling_rest` leaves out come to less than 1e-13.
@@ -28,34 +29,34 @@ const stirling_from = 16
 //
 // `ln_gamma` is no use here. A stretch may have 2^62 free units, and the difference between two
 // factorials of that size would be lost in rounding them.
-pub fn Crowding.log_placements(self, base: Padded) -> F64 {
+fn Crowding.log_placements(self) -> F64 {
   if @count == 0 { return 0.0 }
 
-  (free, count, unit) = (F64(@free), F64(@count), 1.0 / F64(u64(base)))
-  if @count <= stirling_from { return log_of_few(free, @count, unit) }
-  if free >= 100.0 * count { return log_of_close(free, count, unit) }
-  if @free >= stirling_from { return log_of_many(free, count, unit) }
+  (free, count) = (F64(@free), F64(@count))
+  if @count <= stirling_from { return log_of_few(free, @count) }
+  if free >= 100.0 * count { return log_of_close(free, count) }
+  if @free >= stirling_from { return log_of_many(free, count) }
 
   few = F64(stirling_from)
-  log_of_few(free, stirling_from, unit) + log_of_many(free + few, count - few, unit)
+  log_of_few(free, stirling_from) + log_of_many(free + few, count - few)
 }
 
 // These return the logarithm of the product of the `count` numbers after `low`, each times `unit`.
-fn log_of_few(low: F64, count: Size, unit: F64) -> F64 {
+fn log_of_few(low: F64, count: Size) -> F64 {
   var product = 1.0
   for i in 1..=count { product *= (low + F64(i)) * unit }
   product.ln()
 }
 
 // If they're within 1% of each other, a short series about the middle one is as good, and faster.
-fn log_of_close(low: F64, count: F64, unit: F64) -> F64 {
+fn log_of_close(low: F64, count: F64) -> F64 {
   middle = low + (count + 1.0) / 2.0
   (square, scale) = (count * count, 1.0 / (middle * middle))
   spread = (square - 1.0) * scale * (1.0 / 24.0 + (3.0 * square - 7.0) * scale * (1.0 / 960.0))
   count * ((middle * unit).ln() - spread)
 }
 
-fn log_of_many(low: F64, count: F64, unit: F64) -> F64 {
+fn log_of_many(low: F64, count: F64) -> F64 {
   high = low + count
   (low + 0.5) * (count / low).log1p()
     + count * ((high * unit).ln() - 1.0)

@@ -65,7 +65,7 @@ fn Finding.p_value(self, beyond: Size) -> F64 {
 pub fn summarize(
   observed: Totals,
   take trials: List<Totals>,
-  worst_track: WorstTrack? = none,
+  worst_track: WorstTrack?,
 ) -> Comparison {
   require not trials.is_empty()
   claim result.observed == observed and result.trials == old trials

@@ -1,6 +1,6 @@
 test "a finding counts the trials on each side, and ties on both" {
   trials = [2, 4, 4, 4, 5, 5, 7, 9].map(n => Totals { overlap: n, hits: n / 4 })
-  found = summarize(Totals { overlap: 7, hits: 0 }, trials)
+  found = summarize(Totals { overlap: 7, hits: 0 }, trials, none)
   expect found.overlap
     == Finding { observed: 7.0, expected: 5.0, deviation: 2.0, below: 6, tied: 1, above: 1 }
   expect found.overlap.p_high() == 3.0 / 9.0 and found.overlap.p_low() == 8.0 / 9.0
@@ -8,24 +8,24 @@ test "a finding counts the trials on each side, and ties on both" {
 }
 
 test "a p-value is never 0" {
-  expect summarize(Totals { overlap: 9 }, [Totals {}]).overlap.p_high() == 0.5
+  expect summarize(Totals { overlap: 9 }, [Totals {}], none).overlap.p_high() == 0.5
 }
 
 test "distances are compared as means, leaving out a trial that has none" {
   trials = [Totals { distance: 10, measured: 4 }, Totals {}, Totals { distance: 3, measured: 1 }]
-  distance = summarize(Totals { distance: 5, measured: 2 }, trials).distance
+  distance = summarize(Totals { distance: 5, measured: 2 }, trials, none).distance
   expect distance
     == Finding { observed: 2.5, expected: 2.75, deviation: 0.25, below: 0, tied: 1, above: 1 }
 }
 
 test "there is no finding on distance without one on both sides" {
   near = Totals { distance: 3, measured: 1 }
-  expect summarize(Totals {}, [near]).distance is none
-  expect summarize(near, [Totals {}]).distance is none
+  expect summarize(Totals {}, [near], none).distance is none
+  expect summarize(near, [Totals {}], none).distance is none
 }
 
 test "sums that round to the same float don't tie" {
-  found = summarize(Totals { overlap: 1 << 60 }, [Totals { overlap: (1 << 60) + 1 }])
+  found = summarize(Totals { overlap: 1 << 60 }, [Totals { overlap: (1 << 60) + 1 }], none)
   expect found.overlap.above == 1
 }
 
@@ -55,7 +55,7 @@ test "each finding has the mean and the deviation of all its own trials" (
     trials.grow_by(copies, totals_of(hits, distance, measured))
   }
 
-  found = summarize(observed, trials)
+  found = summarize(observed, trials, none)
   expect_summary(found.overlap, F64(observed.overlap), trials.map(trial => F64(trial.overlap)))
   expect_summary(found.hits, F64(observed.hits), trials.map(trial => F64(trial.hits)))
   if found.distance is some(distance) {
@@ -86,7 +86,7 @@ test "a finding is as accurate for large values as for small ones" (
     distance: trial.distance + amount * trial.measured,
   })
 
-  (before, after) = (summarize(small[0], small), summarize(large[0], large))
+  (before, after) = (summarize(small[0], small, none), summarize(large[0], large, none))
   for (was, now) in [
     (before.overlap, after.overlap),
     (before.distance else before.overlap, after.distance else after.overlap),
