@@ -46,6 +46,10 @@ pub fn draw_homes(
 
 // Deals out the homes again among the spans of each length. Those that picked first had the better
 // choice, and that mustn't follow their order in the caller's list.
+//
+// Picking in the random order that `draw_order` gives would be as fair, but is half as slow again
+// on 2 million spans. It also takes random numbers when all lengths differ, which this doesn't, so
+// using it here would change the layouts that a seed gives.
 fn shuffle_ties(
   edit homes: List<Size>,
   lengths: [Length],
