@@ -6,117 +6,113 @@
 // gained units so far gives up as large a share of its spans as those units take of their room.
 
 import ./occupancy { Occupancy, are_among }
+import ./offer { Offer, Party }
 import ./source { Source, draw_below, draw_fraction, draws_of }
-import ./spacing { Padded, pad, padded }
-import ./tenants { Tenants, length_of }
+import ./spacing { pad, padded }
+import ./tenants { Tier, length_of }
 
 // The `displaced` spans come back from the offered stretch. Those that are `following` go there
 // too, in place of longer ones that came back. In all, it gains these `units`. `log_odds` compares
 // the chance of drafting the reverse trade with that of drafting this one.
 pub data Draft { displaced: List<Size>, following: List<Size>, units: i128, log_odds: F64 }
 
-// One of the two stretches, as a tier finds it. The longer tiers have left it this much `room`, in
-// which it has `count` spans of this one.
-data Side { room: u64, count: Size }
+// One of the two stretches, as a tier finds it. The longer spans have left it this much `room`. In
+// that it has `count` of the tier's `members`, whose padded length is `load`.
+data Side { room: u64, members: [Size] = [], count: Size = 0, load: u64 = 0 }
 
-// No more than `allowed` further spans may be drawn. The next is drawn once the logarithm of the
-// chance of missing all those before it falls to `log_wait`, so it takes no time to pass over them.
-data Sieve { allowed: Size, log_wait: F64, log_odds: F64 = 0.0 }
+// A draft may draw up to `most_drawn` spans, displaced and following ones together, and has `drawn`
+// this many. The next is drawn once the logarithm of the chance of missing all those before it
+// falls to `log_wait`, so it takes no time to pass over them.
+data Sieve { most_drawn: Size, drawn: Size = 0, log_wait: F64, log_odds: F64 = 0.0 }
 
-// Drafts the span's move from `here` to `there`, given those stretches' padded sizes. Returns none
-// if it draws more than `most_drawn` other spans, or if a stretch is sure to be overfull.
+// Returns none if it draws more than `most_drawn` spans, or if a stretch is sure to be overfull.
 pub fn draw_draft(
   occupancy: Occupancy,
-  span: Size,
-  to: ProofOnly<Size>,
-  here: Tenants,
-  there: Tenants,
-  sizes: (Padded, Padded),
+  offer: Offer,
   most_drawn: Size,
   edit source: any Source,
 ) -> Draft? {
   spec lengths = padded(occupancy.lengths, occupancy.spacing)
-  spec homes = occupancy.homes
 
-  proved require span < homes.size and occupancy.has_tenants(homes[span], here)
-  proved require occupancy.has_tenants(to, there) and here.load <= sizes.0 and there.load <= sizes.1
+  proved require offer.is_for(occupancy)
   claim never panics except [draw_below]
   claim terminates
   claim if result is some(draft) {
-    draft.is_for(occupancy, span, to)
-      and draft.displaced.size <= there.count
-      and draft.following.size < here.count
+    draft.is_for(occupancy, offer.span, offer.to.home)
+      and draft.displaced.size <= offer.to.tenants.count
+      and draft.following.size < offer.from.tenants.count
   }
 
   claim draws_of(old source).is_prefix_of(draws_of(source))
 
   // A lone unit can take any free one, so nothing need make way for it.
-  length = pad(occupancy.lengths[span], occupancy.spacing)
+  length = pad(occupancy.lengths[offer.span], occupancy.spacing)
   if length == 1 {
     return Draft { displaced: [], following: [], units: 1, log_odds: 0.0 }
   }
 
   var displaced = List<Size>(), following = List<Size>(), units = i128(0)
-  var rooms = (u64(sizes.0), u64(sizes.1))
-  var sieve = Sieve { allowed: most_drawn, log_wait: draw_fraction(edit source).ln() }
-  free = F64(rooms.0 - u64(here.load)) + F64(rooms.1 - u64(there.load))
-  own = occupancy.span_tiers[span]
-  for tier in 0..max(here.tiers.size, there.tiers.size) {
-    invariant rooms.0 == sizes.0 - here.tiers.first_items(tier).sum(done => done.load)
-    invariant rooms.1 == sizes.1 - there.tiers.first_items(tier).sum(done => done.load)
-    invariant are_drawn(displaced, occupancy, to, own, tier)
-    invariant are_drawn(following, occupancy, homes[span], own + 1, tier)
-    invariant displaced.size <= there.tiers.first_items(tier).sum(done => done.members.size)
-    invariant following.size + Int(tier > own)
-      <= here.tiers.first_items(tier).sum(done => done.members.size)
-    invariant rooms.1 - sizes.1 <= units <= sizes.0 - rooms.0
+  var from = Side { room: u64(offer.from.padded_length) }
+  var to = Side { room: u64(offer.to.padded_length) }
+  var sieve = Sieve { most_drawn, log_wait: draw_fraction(edit source).ln() }
+  own = occupancy.span_tiers[offer.span]
+  for tier in 0..max(offer.from.tenants.tiers.size, offer.to.tenants.tiers.size) {
+    invariant from.room - from.load == offer.from.padded_length - load_before(offer.from, tier)
+    invariant to.room - to.load == offer.to.padded_length - load_before(offer.to, tier)
+    invariant are_drawn(displaced, occupancy, offer.to.home, own, tier)
+    invariant are_drawn(following, occupancy, offer.from.home, own + 1, tier)
+    invariant displaced.size <= count_before(offer.to, tier)
+    invariant following.size + Int(tier > own) <= count_before(offer.from, tier)
+    invariant -load_before(offer.to, tier) <= units <= load_before(offer.from, tier)
     invariant if tier <= own {
       units == 0 and displaced.is_empty() and following.is_empty()
     } else {
-      units == lengths[span] + length_of(following, lengths) - length_of(displaced, lengths)
+      units == lengths[offer.span] + length_of(following, lengths) - length_of(displaced, lengths)
     }
 
     // Shorter spans needn't make way for what fits in a mean gap. The reverse trade stops here too.
-    if tier > own and F64(u64(units.abs())) * F64(here.count + there.count) <= free { break }
+    if tier > own and fits_in_mean_gap(u64(units.abs()), offer) { break }
 
-    (ours, theirs) = (here.tier(tier), there.tier(tier))
-    var near = Side { room: rooms.0, count: ours.members.size }
-    far = Side { room: rooms.1, count: theirs.members.size }
+    from = from.next(offer.from.tenants.tier(tier))
+    to = to.next(offer.to.tenants.tier(tier))
     if tier == own {
-      // The span goes ahead of the rest of its tier, as if it were in a longer one.
+      prove from.members.has(offer.span)
+      prove length <= from.load
+      from.put_ahead(u64(length))
       units = length
-      prove ours.members.has(span)
-      prove units <= ours.load
-      prove ours.load <= near.room
-      near = Side { room: near.room - u64(units), count: near.count - 1 }
     }
 
     if units > 0 {
-      units -= try sieve.make_way(
-        units,
-        theirs.members,
-        far,
-        near,
-        occupancy,
-        edit displaced,
-        edit source,
-      )
+      units -= try sieve.make_way(units, to, from, occupancy, edit displaced, edit source)
     } else if units < 0 {
-      units += try sieve.make_way(
-        -units,
-        ours.members,
-        near,
-        far,
-        occupancy,
-        edit following,
-        edit source,
-      )
+      units += try sieve.make_way(-units, from, to, occupancy, edit following, edit source)
     }
-
-    rooms = (rooms.0 - u64(ours.load), rooms.1 - u64(theirs.load))
   }
 
   Draft { displaced, following, units, log_odds: sieve.log_odds }
+}
+
+// Whether the two stretches have at least this many free units for each of their spans.
+fn fits_in_mean_gap(units: u64, offer: Offer) -> Bool {
+  (from, to) = (offer.from.crowding(), offer.to.crowding())
+  F64(units) * F64(from.count + to.count) <= F64(from.free) + F64(to.free)
+}
+
+// The same stretch, as the next tier finds it.
+fn Side.next(self, tier: Tier) -> Side {
+  Side {
+    room: @room - @load,
+    members: tier.members,
+    count: tier.members.size,
+    load: u64(tier.load),
+  }
+}
+
+// The trading span goes ahead of the rest of its tier, as if it were in a longer one.
+fn Side.put_ahead(edit self, length: u64) {
+  @room -= length
+  @load -= length
+  @count -= 1
 }
 
 // Draws each of the giver's members with a chance of `(units - 0.5) / room`, which is never 0 or 1.
@@ -124,7 +120,6 @@ pub fn draw_draft(
 fn Sieve.make_way(
   edit self,
   units: i128,
-  members: [Size],
   giver: Side,
   taker: Side,
   occupancy: Occupancy,
@@ -133,36 +128,38 @@ fn Sieve.make_way(
 ) -> i128? {
   spec lengths = padded(occupancy.lengths, occupancy.spacing)
 
-  proved require units >= 1 and members.all_distinct(span => span)
-  proved require every span in members { span < lengths.size and not leaving.has(span) }
+  proved require units >= 1 and giver.members.all_distinct(span => span)
+  proved require every span in giver.members { span < lengths.size and not leaving.has(span) }
   proved require leaving.all_distinct(span => span)
-  claim leaving.all_distinct(span => span) and leaving.size <= (old leaving).size + members.size
-  claim every span in leaving { (old leaving).has(span) or members.has(span) }
+  claim leaving.all_distinct(span => span)
+    and leaving.size <= (old leaving).size + giver.members.size
+  claim every span in leaving { (old leaving).has(span) or giver.members.has(span) }
   claim never panics except [draw_below]
   claim terminates
-  claim if result is some(drawn) {
-    drawn == length_of(leaving, lengths) - length_of(old leaving, lengths)
-      and 0 <= drawn <= length_of(members, lengths)
+  claim if result is some(freed) {
+    freed == length_of(leaving, lengths) - length_of(old leaving, lengths)
+      and 0 <= freed <= length_of(giver.members, lengths)
   }
 
   claim draws_of(old source).is_prefix_of(draws_of(source))
 
   if units > giver.room { return none }
+  members = giver.members
   (hit, missed) = (F64(u64(units)) - 0.5, F64(giver.room - u64(units)) + 0.5)
   log_missed = if members.is_empty() { 0.0 } else { log_share(missed, hit) }
-  var next = 0, count = 0, drawn = i128(0)
+  var next = 0, count = 0, freed = i128(0)
   while next < members.size {
     invariant 0 <= count <= next <= members.size and leaving.size == (old leaving).size + count
     invariant every span in leaving { (old leaving).has(span) or members[..next].has(span) }
-    invariant drawn == length_of(leaving, lengths) - length_of(old leaving, lengths)
-    invariant 0 <= drawn <= length_of(members[..next], lengths) and drawn <= count * u64.max_value()
+    invariant freed == length_of(leaving, lengths) - length_of(old leaving, lengths)
+    invariant 0 <= freed <= length_of(members[..next], lengths) and freed <= count * u64.max_value()
 
     passed = (@log_wait / log_missed).to_int(0, members.size - next - 1) else break
-    if @allowed == 0 { return none }
-    @allowed -= 1
+    if @drawn >= @most_drawn { return none }
+    @drawn += 1
     @log_wait = draw_fraction(edit source).ln()
     leaving.push(members[next + passed])
-    drawn += pad(occupancy.lengths[members[next + passed]], occupancy.spacing)
+    freed += pad(occupancy.lengths[members[next + passed]], occupancy.spacing)
     count += 1
     next += passed + 1
   }
@@ -177,7 +174,7 @@ fn Sieve.make_way(
   }
 
   if taker.count > 0 { @log_odds += F64(taker.count) * log_share(missed_back, hit) }
-  drawn
+  freed
 }
 
 // The logarithm of `part / (part + rest)`. Near 0, a short series is as good, and faster.
@@ -192,6 +189,15 @@ pub spec fn Draft.is_for(self, occupancy: Occupancy, span: Size, to: Size) -> Bo
     and are_among(@displaced, homes, to)
     and are_among(@following + [span], homes, homes[span])
     and @units == length_of(@following + [span], lengths) - length_of(@displaced, lengths)
+}
+
+// The padded length of the stretch's spans in the tiers before this one, and their number.
+spec fn load_before(party: Party, tier: Size) -> Int {
+  party.tenants.tiers.first_items(tier).sum(done => done.load)
+}
+
+spec fn count_before(party: Party, tier: Size) -> Int {
+  party.tenants.tiers.first_items(tier).sum(done => done.members.size)
 }
 
 // These are different spans that have this home, in the tiers from `first` up to `end`.

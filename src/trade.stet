@@ -5,13 +5,13 @@
 // one more, and a long span isn't shut out by many short ones. The trade is then accepted with a
 // chance that makes it as frequent as its reverse, which is the rule of Metropolis and Hastings.
 
-import ./crowding { Crowding }
 import ./draft { Draft, draw_draft }
 import ./ground { Ground }
 import ./occupancy { Occupancy, are_among, are_part_of_the_load, is_valid }
+import ./offer { Offer, Party }
 import ./ranking { Ranking }
 import ./source { Source, draw_fraction, draw_wide, draws_of, draws_since, is_recorded }
-import ./spacing { pad, padded }
+import ./spacing { padded }
 import ./span { Length }
 import ./tenants { length_of }
 
@@ -24,20 +24,20 @@ import ./tenants { length_of }
 pub type Trader {
   pub readonly span: Size,
   pub readonly length: Length,
-  most_displaced: Size,
+  most_drawn: Size,
   fitting: Size,
   bonus: Int,
 }
   claim @fitting >= 1 and @bonus >= 0
 
 // `span` is the span's index, and `taken` is the padded length of all the spans. A trade that would
-// displace more than `most_displaced` isn't made.
+// move more than `most_drawn` other spans, in either direction, isn't made.
 pub fn Trader.new(
   ranking: Ranking,
   span: Size,
   length: Length,
   taken: i128,
-  most_displaced: Size,
+  most_drawn: Size,
 ) -> Trader {
   proved require length <= ranking.longest() and taken >= 0
   claim result.span == span and result.length == length and result.fits(ranking)
@@ -46,7 +46,7 @@ pub fn Trader.new(
   starts = ranking.units(0, fitting) - i128(fitting) * (length - 1)
 
   // The bonuses make up for the places that are taken, and come to at most half of the tickets.
-  Trader { span, length, most_displaced, fitting, bonus: Int(min(taken, starts) / fitting) }
+  Trader { span, length, most_drawn, fitting, bonus: Int(min(taken, starts) / fitting) }
 }
 
 pub fn Trader.try_trade(self, ground: Ground, edit occupancy: Occupancy, edit source: any Source) {
@@ -59,37 +59,25 @@ pub fn Trader.try_trade(self, ground: Ground, edit occupancy: Occupancy, edit so
   claim draws_of(old source).is_prefix_of(draws_of(source))
   claim if is_recorded(source) { draws_since(old source, source).size >= 1 }
 
-  from = occupancy.homes[@span]
-  to = @draw_offer(ground.ranked(), edit source)
-  if to == from { return }
+  home = occupancy.homes[@span]
+  offered = @draw_offer(ground.ranked(), edit source)
+  if offered == home { return }
 
-  spacing = occupancy.spacing
-  (here_size, there_size) = (ground.stretches()[from].length(), ground.stretches()[to].length())
-  (here, there) = (occupancy.tenants_of(from), occupancy.tenants_of(to))
-  sizes = (pad(here_size, spacing), pad(there_size, spacing))
-  draft = draw_draft(
-    occupancy,
-    @span,
-    proof_only(to),
-    here,
-    there,
-    sizes,
-    @most_displaced,
-    edit source,
-  ) else return
+  (from, to) = (Party(ground, occupancy, home), Party(ground, occupancy, offered))
+  offer = Offer { span: @span, from, to }
+  draft = draw_draft(occupancy, offer, @most_drawn, edit source) else return
 
   // The offered stretch gains the draft's units and this many spans, and the span's own loses them.
   count = 1 + draft.following.size - draft.displaced.size
-  proof are_part_of_the_load(occupancy, draft.following + [@span], from)
-  proof are_part_of_the_load(occupancy, draft.displaced, to)
-  here_now = Crowding { free: u64(sizes.0 - here.load), count: here.count }
-  there_now = Crowding { free: u64(sizes.1 - there.load), count: there.count }
-  here_after = here_now.plus(-draft.units, -count) else return
-  there_after = there_now.plus(draft.units, count) else return
+  proof are_part_of_the_load(occupancy, draft.following + [@span], from.home)
+  proof are_part_of_the_load(occupancy, draft.displaced, to.home)
+  from_after = from.crowding().plus(-draft.units, -count) else return
+  to_after = to.crowding().plus(draft.units, count) else return
 
-  log_odds = draft.log_odds + here_now.log_growth(here_after) + there_now.log_growth(there_after)
-  odds = log_odds.exp() * @tickets(here_size) / @tickets(there_size)
-  if draw_fraction(edit source) <= odds { carry_out(edit occupancy, @span, to, draft) }
+  log_odds =
+    draft.log_odds + from.crowding().log_growth(from_after) + to.crowding().log_growth(to_after)
+  odds = log_odds.exp() * @tickets(from.length) / @tickets(to.length)
+  if draw_fraction(edit source) <= odds { carry_out(edit occupancy, @span, offered, draft) }
 }
 
 fn carry_out(edit occupancy: Occupancy, span: Size, to: Size, draft: Draft) {

@@ -19,14 +19,14 @@ fn count_trades(
   lengths: [Length],
   tiers: [Size],
   spacing: Size,
-  most_displaced: Size,
+  most_drawn: Size,
   edit rng: random.Rng,
 ) -> Map<(List<Size>, List<Size>), Int> {
   var counts = Map<(List<Size>, List<Size>), Int>()
   layouts = spaced_layouts(ground.stretches(), lengths.map(length => Int(length)), spacing)
   if layouts.is_empty() { return counts }
 
-  trader = Trader(ground.ranked(), 0, lengths[0], lengths.sum(), most_displaced)
+  trader = Trader(ground.ranked(), 0, lengths[0], lengths.sum(), most_drawn)
   for _ in 0..5000 {
     homes = own_homes(ground, layouts[rng.below(layouts.size)])
     var occupancy = Occupancy(lengths, tiers, homes, spacing)
@@ -49,7 +49,7 @@ test "each trade is as frequent as its reverse" (
   sizes: StretchLengths,
   lengths: Lengths,
   some_spacing: Small,
-  most_displaced: Limit,
+  most_drawn: Limit,
   seed: Int,
 ) {
   var rng = random.new(seed)
@@ -61,7 +61,7 @@ test "each trade is as frequent as its reverse" (
     lengths.map(length => Length(length)),
     tiers,
     spacing,
-    most_displaced,
+    most_drawn,
     edit rng,
   )
   expect_balance(counts)
@@ -77,16 +77,16 @@ test "shorter spans follow one that displaces a longer, as often as they come ba
 
 test "a span takes a full stretch from several others, unless that's too many" {
   var rng = random.new(1)
-  most_displaced = each(2, 3)
+  most_drawn = each(2, 3)
   counts = count_trades(
     ground_of([6, 6]),
     [6, 1, 2, 3],
     each([0, 0, 0, 0], [0, 2, 1, 1]),
     0,
-    most_displaced,
+    most_drawn,
     edit rng,
   )
-  expect counts.has(([0, 1, 1, 1], [1, 0, 0, 0])) == (most_displaced == 3)
+  expect counts.has(([0, 1, 1, 1], [1, 0, 0, 0])) == (most_drawn == 3)
 }
 
 test "a stretch has a ticket for each start, and the bonus" (sizes: StretchLengths, length: Small) {

@@ -82,11 +82,11 @@ fn traders_for(ground: Ground, lengths: [Length], order: [Size], spacing: Spacin
     invariant traders.size == shorter and 0 <= shorter_units <= shorter * u64.max_value()
 
     // A span lands on about as large a share of the shorter ones as it has of their room, which is
-    // at least their units and its own. Holding it to a few times that keeps a step from taking
-    // quadratic time.
+    // at least their units and its own. Holding its drafts to a few times that many spans keeps a
+    // step from taking quadratic time.
     units = pad(lengths[span], spacing)
-    most_displaced = Size(2 + 3 * shorter * units / (shorter_units + units))
-    traders.push(Trader(ground.ranked(), span, lengths[span], taken, most_displaced))
+    most_drawn = Size(2 + 3 * shorter * units / (shorter_units + units))
+    traders.push(Trader(ground.ranked(), span, lengths[span], taken, most_drawn))
     shorter_units += units
   }
 
