@@ -3,7 +3,7 @@
 pub module
 
 import ./src/bursts as grouping {
-  Bursts, are_bursts, are_extents, keeps_bursts, moving_keeps_bursts,
+  Bursts, Outline, are_bursts, are_extents, keeps_bursts, moving_keeps_bursts,
 }
 import ./src/checks {
   check_apart, check_lengths, check_room, check_total, is_due_off_ground, is_due_overlapping,
@@ -15,7 +15,7 @@ import ./src/failures
 import ./src/findings
 import ./src/ground as grounds
 import ./src/homes { draw_homes }
-import ./src/layout { lay_out }
+import ./src/layout as layouts { lay_out }
 import ./src/loads {
   apart_spans_fit, are_at_home, have_room, is_roomy, length_within, loads_are_lengths_within,
 }
@@ -202,17 +202,10 @@ pub fn compare(
     }
   }
 
-  claim (fails TooLong) == any span in spans { ground.is_too_short_for(span.length()) }
-  claim if fails TooLong(named) { is_first_too_long(named, ground, lengths_of(spans)) }
-  claim (fails OffGround) == (not (fails TooLong) and not ground.holds(spans))
-  claim if fails OffGround(named) { is_first_off_ground(named, ground, spans) }
-  claim (fails Overlapping) == (ground.holds(spans) and not none_overlap(spans))
-  claim if fails Overlapping(pair) {
-    pair.first < pair.second < spans.size and spans[pair.first].overlaps(spans[pair.second])
-  }
-
-  // Any layout can be compared.
   claim succeeds == (ground.holds(spans) and none_overlap(spans))
+  claim if fails TooLong(named) { is_first_too_long(named, ground, lengths_of(spans)) }
+  claim if fails OffGround(named) { is_due_off_ground(named, ground, spans) }
+  claim if fails Overlapping(pair) { is_due_overlapping(pair, ground, spans) }
 
   lengths = spans.map(span => span.length())
   check_lengths(ground, lengths)
@@ -480,17 +473,12 @@ pub fn merge(spans: [Span]) -> List<Span> {
 
 // Each span has the length at its index, lies inside a stretch, and overlaps no other.
 pub spec fn is_layout(layout: [Span], ground: Ground, lengths: [Length]) -> Bool {
-  layout.size == lengths.size
-    and (every i, span in layout { span.length() == lengths[i] })
-    and ground.holds(layout)
-    and none_overlap(layout)
+  layouts.is_layout(layout, ground, lengths)
 }
 
 // Each span of the layout is in the same stretch as the one at its index in `spans`.
 pub spec fn keeps_stretches(layout: [Span], ground: Ground, spans: [Span]) -> Bool {
-  layout.size == spans.size and every stretch in ground.stretches() {
-    every i, span in spans { stretch.contains(layout[i]) == stretch.contains(span) }
-  }
+  layouts.keeps_stretches(layout, ground, spans)
 }
 
 // What a comparison did and doesn't keep: each trial's layout, and the draws that it made.
@@ -522,13 +510,6 @@ spec fn Run.used(self, draws: [Draw], ground: Ground, mode: Mode, spacing: Spaci
         is_picked_and_drawn(trial.layout, ground.stretches(), trial.draws, spacing)
     }
   }
-}
-
-// The bursts of the given spans, and the extents that they have in a layout.
-spec data Outline { bursts: List<List<Size>>, extents: List<Span> }
-
-spec fn Outline.is_of(self, layout: [Span], ground: Ground, spans: [Span], gap: Int) -> Bool {
-  are_bursts(@bursts, ground, spans, gap) and are_extents(@extents, @bursts, layout)
 }
 
 // What a comparison of bursts did. It drew their `extents`, which gave the spans these `layouts`.

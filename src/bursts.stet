@@ -155,6 +155,13 @@ spec fn is_chain(burst: [Size], ground: Ground, spans: [Span], gap: Int) -> Bool
   }
 }
 
+// The bursts of the given spans, and the extents that they have in a layout.
+pub spec data Outline { bursts: List<List<Size>>, extents: List<Span> }
+
+pub spec fn Outline.is_of(self, layout: [Span], ground: Ground, spans: [Span], gap: Int) -> Bool {
+  are_bursts(@bursts, ground, spans, gap) and are_extents(@extents, @bursts, layout)
+}
+
 // Each extent runs from its burst's first start to its last end, with all of its spans inside.
 pub spec fn are_extents(extents: [Span], bursts: [List<Size>], spans: [Span]) -> Bool {
   extents.size == bursts.size and every b, burst in bursts { is_extent(extents[b], burst, spans) }

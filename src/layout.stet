@@ -8,6 +8,7 @@ import ./drawn {
   draws_before, had_its_turn, has_home, homes_of, is_drawn, is_drawn_in, members_of, numbers_of,
   offsets_in, spans_at, turn_of,
 }
+import ./ground { Ground }
 import ./loads { are_at_home, have_room, load }
 import ./source { Draw, Source, draw_below, draws_of, draws_since, is_recorded }
 import ./spacing { Padded, Spacing, are_spaced, are_spaced_in, padded }
@@ -174,6 +175,21 @@ fn place_in(
 
   prove lengths_of(placed) == lengths and offsets_in(placed, stretch) == offsets
   placed
+}
+
+// Each span has the length at its index, lies inside a stretch, and overlaps no other.
+pub spec fn is_layout(layout: [Span], ground: Ground, lengths: [Length]) -> Bool {
+  layout.size == lengths.size
+    and (every i, span in layout { span.length() == lengths[i] })
+    and ground.holds(layout)
+    and none_overlap(layout)
+}
+
+// Each span of the layout is in the same stretch as the one at its index in `spans`.
+pub spec fn keeps_stretches(layout: [Span], ground: Ground, spans: [Span]) -> Bool {
+  layout.size == spans.size and every stretch in ground.stretches() {
+    every i, span in spans { stretch.contains(layout[i]) == stretch.contains(span) }
+  }
 }
 
 proof fn members_are_the_load(lengths: [Padded], homes: [Size], home: Int, members: [Int]) {
