@@ -2,11 +2,9 @@
 
 pub module
 
-import ./src/bursts as grouping {
-  Bursts, Outline, are_bursts, are_extents, keeps_bursts, moving_keeps_bursts,
-}
+import ./src/bursts as grouping { Bursts, Outline, are_bursts, keeps_bursts, moving_keeps_bursts }
 import ./src/checks {
-  check_apart, check_lengths, check_room, check_total, is_due_off_ground, is_due_overlapping,
+  check_lengths, check_room, check_total, is_due_off_ground, is_due_overlapping,
   is_first_off_ground, is_first_too_long, own_homes,
 }
 import ./src/cover { Cover, are_in_order }
@@ -19,12 +17,12 @@ import ./src/layout as layouts { lay_out }
 import ./src/loads {
   apart_spans_fit, are_at_home, have_room, is_roomy, length_within, loads_are_lengths_within,
 }
-import ./src/source as sources { Draw, draw_below, draws_of, draws_since, is_recorded }
-import ./src/spacing { Spacing }
+import ./src/pieces { Pieces }
+import ./src/source as sources { draw_below, draws_since, is_recorded }
 import ./src/span as spans { covers, crosses, lengths_of, none_overlap }
-import ./src/targets as measuring { BurstTotals, Targets, burst_hits_of, distance_of, overlap_of }
-import ./src/tracks { is_suspect, is_worst_track }
-import ./src/walk { Walk }
+import ./src/targets as measuring { Targets, burst_hits_of, distance_of, overlap_of }
+import ./src/tracks { is_worst_track }
+import ./src/trials as comparing { Run, run_trials }
 
 pub type Span = spans.Span
 pub type Position = spans.Position
@@ -32,6 +30,9 @@ pub type Length = spans.Length
 pub type Gap = grouping.Gap
 pub type Ground = grounds.Ground
 pub trait Source = sources.Source
+pub type Mode = comparing.Mode
+pub type Trials = comparing.Trials
+pub type Retries = failures.Retries
 pub type Nearness = measuring.Nearness
 pub type Totals = measuring.Totals
 pub type Comparison = findings.Comparison
@@ -46,11 +47,6 @@ pub type Overfull = failures.Overfull
 pub type NoRoom = failures.NoRoom
 pub type RetriesExhausted = failures.RetriesExhausted
 pub type Overlapping = failures.Overlapping
-
-// Where `compare` may relocate a span: in its own stretch, or in any stretch on any track.
-pub type Mode = within_stretch | across_stretches
-pub type Trials = Int where it >= 1
-pub type Retries = failures.Retries
 
 pub const default_retries = 100
 
@@ -194,7 +190,8 @@ pub fn compare(
   // The trials are the totals of fresh layouts, which between them use each random number once.
   claim if succeeds {
     any run: Run {
-      run.gave(result.trials, ground, spans, targets, mode)
+      run.moved_spans()
+        and run.gave(result.trials, ground, spans, targets, mode)
         and is_worst_track(result.worst_track, spans, run.layouts(), targets)
         and if is_recorded(source) {
           run.used(draws_since(old source, source), ground, mode, spacing: 0)
@@ -207,58 +204,8 @@ pub fn compare(
   claim if fails OffGround(named) { is_due_off_ground(named, ground, spans) }
   claim if fails Overlapping(pair) { is_due_overlapping(pair, ground, spans) }
 
-  lengths = spans.map(span => span.length())
-  check_lengths(ground, lengths)
-  var homes = own_homes(ground, spans)
-  _ = check_apart(spans)
-  proof loads_are_lengths_within(spans, ground.stretches(), lengths, homes)
-  proof apart_spans_fit(spans, ground.stretches())
-
-  index = Targets(targets)
-  (observed, observed_by_track) = index.totals(spans)
-  var suspect = observed_by_track.worst()
-  proof tracks.clear_tracks_have_clear_spans(spans, targets)
-  spec var earlier = draws_of(source)
-  var walk: Walk? = match mode {
-    :within_stretch => none
-    :across_stretches => Walk(ground, lengths, homes, trials, edit source)
-  }
-
-  var outcomes = List<Totals>()
-  spec var run = Run { trials: [] }
-  for done in 0..trials {
-    invariant homes.size == spans.size and every home in homes { home < ground.stretches().size }
-    invariant mode is :across_stretches or are_at_home(spans, ground.stretches(), homes)
-    invariant have_room(ground.stretches(), lengths, homes, spacing: 0)
-    invariant outcomes.size == done and run.gave(outcomes, ground, spans, targets, mode)
-    invariant is_suspect(suspect, spans, run.layouts(), targets)
-    invariant if walk is some(across) { across.is_for(ground, lengths, spacing: 0) }
-    invariant (walk is none) == (mode is :within_stretch)
-
-    // The trials so far made the `earlier` draws. Those that start a walk count for the first.
-    invariant draws_of(old source).is_prefix_of(earlier) and earlier.is_prefix_of(draws_of(source))
-    invariant (done == 0 and mode is :across_stretches) or earlier == draws_of(source)
-    invariant if is_recorded(source) {
-      run.used(earlier[draws_of(old source).size..], ground, mode, spacing: 0)
-    }
-
-    if edit walk is some(across) { homes = across.step(ground, edit source) }
-
-    layout = lay_out(ground.stretches(), lengths, homes, edit source)
-    (totals, by_track) = index.totals(layout)
-    outcomes.push(totals)
-    spec uncounted = suspect
-    if edit suspect is some(worst) { worst.count_trial(by_track) }
-    proof tracks.one_more_trial(uncounted, suspect, by_track, spans, run.layouts(), layout, targets)
-
-    spec run = Run {
-      trials: run.trials + [Trial { layout, draws: draws_of(source)[earlier.size..] }],
-    }
-
-    spec earlier = draws_of(source)
-  }
-
-  findings.summarize(observed, outcomes, suspect.map(worst => worst.summarize()))
+  pieces = Pieces.of_spans(ground, spans)
+  run_trials(ground, spans, pieces, targets, mode, edit source, trials).spans
 }
 
 // Returns the bursts by track and then by start, each as its spans' indexes in order of start. Two
@@ -373,15 +320,15 @@ pub fn compare_bursts(
 
   // The trials are the totals of fresh layouts, which between them use each random number once.
   claim if succeeds {
-    any run: BurstRun {
-      are_bursts(run.bursts, ground, spans, gap)
+    any run: Run {
+      run.moved_bursts(ground, spans, gap)
         and result.burst_count == run.bursts.size
         and result.observed_burst_hits == burst_hits_of(spans, run.bursts, targets)
-        and run.moved(ground, spans, gap, mode)
-        and run.gave(result.spans.trials, result.trial_burst_hits, targets)
-        and is_worst_track(result.spans.worst_track, spans, run.layouts, targets)
+        and run.gave_burst_hits(result.trial_burst_hits, targets)
+        and run.gave(result.spans.trials, ground, spans, targets, mode)
+        and is_worst_track(result.spans.worst_track, spans, run.layouts(), targets)
         and if is_recorded(source) {
-          run.extents.used(draws_since(old source, source), ground, mode, gap + 1)
+          run.used(draws_since(old source, source), ground, mode, gap + 1)
         }
     }
   }
@@ -391,65 +338,13 @@ pub fn compare_bursts(
   claim if fails OffGround(named) { is_due_off_ground(named, ground, spans) }
   claim if fails Overlapping(pair) { is_due_overlapping(pair, ground, spans) }
 
-  bursts = Bursts(ground, spans, gap)
-  index = Targets(targets)
-  (observed, observed_by_track) = index.burst_totals(spans, bursts.members)
-  var suspect = observed_by_track.worst()
-  proof tracks.clear_tracks_have_clear_spans(spans, targets)
-  spec var earlier = draws_of(source)
-  var walk: Walk? = match mode {
-    :within_stretch => none
-    :across_stretches =>
-      Walk(ground, bursts.lengths, bursts.homes, trials, edit source, bursts.spacing)
-  }
-
-  var homes = bursts.homes, outcomes = List<BurstTotals>()
-  spec var run = BurstRun { bursts: bursts.members, extents: Run { trials: [] }, layouts: [] }
-  for done in 0..trials {
-    invariant homes.size == bursts.lengths.size
-      and every home in homes { home < ground.stretches().size }
-    invariant mode is :across_stretches or homes == bursts.homes
-    invariant have_room(ground.stretches(), bursts.lengths, homes, bursts.spacing)
-    invariant outcomes.size == done and run.bursts == bursts.members
-    invariant run.moved(ground, spans, gap, mode)
-    invariant run.gave(outcomes.map(own => own.spans), outcomes.map(own => own.burst_hits), targets)
-    invariant is_suspect(suspect, spans, run.layouts, targets)
-    invariant if walk is some(across) { across.is_for(ground, bursts.lengths, bursts.spacing) }
-    invariant (walk is none) == (mode is :within_stretch)
-
-    // The draws are shared among the trials as they are in `compare`.
-    invariant draws_of(old source).is_prefix_of(earlier) and earlier.is_prefix_of(draws_of(source))
-    invariant (done == 0 and mode is :across_stretches) or earlier == draws_of(source)
-    invariant if is_recorded(source) {
-      run.extents.used(earlier[draws_of(old source).size..], ground, mode, gap + 1)
-    }
-
-    if edit walk is some(across) { homes = across.step(ground, edit source) }
-
-    extents = lay_out(ground.stretches(), bursts.lengths, homes, edit source, bursts.spacing)
-    layout = bursts.moved_to(extents)
-    proof moving_keeps_bursts(bursts, ground, spans, gap, homes, extents, layout)
-    (totals, by_track) = index.burst_totals(layout, bursts.members)
-    outcomes.push(totals)
-    spec uncounted = suspect
-    if edit suspect is some(worst) { worst.count_trial(by_track) }
-    proof tracks.one_more_trial(uncounted, suspect, by_track, spans, run.layouts, layout, targets)
-
-    spec trial = Trial { layout: extents, draws: draws_of(source)[earlier.size..] }
-    spec run = BurstRun {
-      bursts: bursts.members,
-      extents: Run { trials: run.extents.trials + [trial] },
-      layouts: run.layouts + [layout],
-    }
-
-    spec earlier = draws_of(source)
-  }
-
+  pieces = Pieces.of_bursts(ground, spans, gap)
+  found = run_trials(ground, spans, pieces, targets, mode, edit source, trials)
   findings.summarize_bursts(
-    bursts.members.size,
-    observed,
-    outcomes,
-    suspect.map(worst => worst.summarize()),
+    found.spans,
+    pieces.count(),
+    found.observed_burst_hits,
+    found.trial_burst_hits,
   )
 }
 
@@ -479,56 +374,4 @@ pub spec fn is_layout(layout: [Span], ground: Ground, lengths: [Length]) -> Bool
 // Each span of the layout is in the same stretch as the one at its index in `spans`.
 pub spec fn keeps_stretches(layout: [Span], ground: Ground, spans: [Span]) -> Bool {
   layouts.keeps_stretches(layout, ground, spans)
-}
-
-// What a comparison did and doesn't keep: each trial's layout, and the draws that it made.
-spec data Run { trials: List<Trial> }
-spec data Trial { layout: List<Span>, draws: List<Draw> }
-
-spec fn Run.layouts(self) -> List<List<Span>> { @trials.map(trial => trial.layout) }
-
-spec fn Run.gave(
-  self,
-  totals: [Totals],
-  ground: Ground,
-  spans: [Span],
-  targets: [Span],
-  mode: Mode,
-) -> Bool {
-  totals.size == @trials.size and every i, trial in @trials {
-    is_layout(trial.layout, ground, lengths_of(spans))
-      and (mode is :across_stretches or keeps_stretches(trial.layout, ground, spans))
-      and totals[i].are_for(trial.layout, targets)
-  }
-}
-
-spec fn Run.used(self, draws: [Draw], ground: Ground, mode: Mode, spacing: Spacing) -> Bool {
-  draws == @trials.flat_map(trial => trial.draws) and every trial in @trials {
-    match mode {
-      :within_stretch => is_drawn(trial.layout, ground.stretches(), trial.draws, spacing)
-      :across_stretches =>
-        is_picked_and_drawn(trial.layout, ground.stretches(), trial.draws, spacing)
-    }
-  }
-}
-
-// What a comparison of bursts did. It drew their `extents`, which gave the spans these `layouts`.
-spec data BurstRun { bursts: List<List<Size>>, extents: Run, layouts: List<List<Span>> }
-
-spec fn BurstRun.moved(self, ground: Ground, spans: [Span], gap: Int, mode: Mode) -> Bool {
-  @layouts.size == @extents.trials.size and every i, layout in @layouts {
-    is_layout(layout, ground, lengths_of(spans))
-      and keeps_bursts(layout, ground, spans, gap)
-      and (mode is :across_stretches or keeps_stretches(layout, ground, spans))
-      and are_extents(@extents.trials[i].layout, @bursts, layout)
-  }
-}
-
-spec fn BurstRun.gave(self, totals: [Totals], burst_hits: [Size], targets: [Span]) -> Bool {
-  totals.size == @layouts.size
-    and burst_hits.size == @layouts.size
-    and every i, layout in @layouts {
-      totals[i].are_for(layout, targets)
-        and burst_hits[i] == burst_hits_of(layout, @bursts, targets)
-    }
 }

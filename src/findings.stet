@@ -1,6 +1,6 @@
 // Sets what was observed beside what chance gave in the trials.
 
-import ./targets { BurstTotals, Totals }
+import ./targets { Totals }
 import ./tracks { WorstTrack }
 
 // How one statistic compares with chance.
@@ -92,27 +92,25 @@ pub fn summarize(
   }
 }
 
+// Adds the finding on burst hits to those on the spans.
 pub fn summarize_bursts(
+  take spans: Comparison,
   burst_count: Size,
-  observed: BurstTotals,
-  trials: [BurstTotals],
-  worst_track: WorstTrack?,
+  observed_hits: Size,
+  take trial_hits: List<Size>,
 ) -> BurstComparison {
-  require not trials.is_empty()
+  require not trial_hits.is_empty()
+  proved require spans.counts_every_trial()
+  claim identical(result.spans, old spans)
   claim result.burst_count == burst_count and result.counts_every_trial()
-  claim result.spans.observed == observed.spans
-    and result.observed_burst_hits == observed.burst_hits
-  claim result.spans.trials == trials.map(trial => trial.spans)
-  claim result.trial_burst_hits == trials.map(trial => trial.burst_hits)
-  claim identical(result.spans.worst_track, worst_track)
+  claim result.observed_burst_hits == observed_hits and result.trial_burst_hits == old trial_hits
 
-  hits = trials.map(trial => trial.burst_hits)
   BurstComparison {
-    spans: summarize(observed.spans, trials.map(trial => trial.spans), worst_track),
+    spans,
     burst_count,
-    burst_hits: Finding.of(Ratio { sum: observed.burst_hits }, hits.map(sum => Ratio { sum })),
-    observed_burst_hits: observed.burst_hits,
-    trial_burst_hits: hits,
+    burst_hits: Finding.of(Ratio { sum: observed_hits }, trial_hits.map(sum => Ratio { sum })),
+    observed_burst_hits: observed_hits,
+    trial_burst_hits: trial_hits,
   }
 }
 

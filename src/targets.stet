@@ -18,8 +18,9 @@ pub data Nearness { overlap: Int, distance: Int? }
 // is the sum over the `measured` spans, which are those whose track has a target.
 pub data Totals { overlap: i128 = 0, hits: Size = 0, distance: i128 = 0, measured: Size = 0 }
 
-// The same for a layout of bursts, with the number of bursts that have a span among the hits.
-pub data BurstTotals { spans: Totals, burst_hits: Size }
+// All that a comparison needs of one layout. `burst_hits` is the number of its bursts, if it was
+// given any, that have a span among the hits.
+pub data Measures { totals: Totals, by_track: TrackOverlaps, burst_hits: Size = 0 }
 
 // `units_before` has the running total of the cover's lengths, starting from 0, so that a span
 // takes no longer to measure if it overlaps many targets. `given` is the targets as they came.
@@ -84,10 +85,9 @@ fn Targets.overlap_from(self, first: Size, span: Span) -> Int {
 }
 
 // Returns the sums for the whole layout, and the overlap on each track.
-pub fn Targets.totals(self, layout: [Span]) -> (Totals, TrackOverlaps) {
+pub fn Targets.totals(self, layout: [Span]) -> Measures {
   proved require none_overlap(layout)
-  claim result.0.are_for(layout, @given)
-  claim result.1.are_for(layout, @given)
+  claim result.are_for(layout, @given)
 
   var totals = Totals {}, by_track = TrackOverlaps()
   for done, span in layout {
@@ -100,28 +100,14 @@ pub fn Targets.totals(self, layout: [Span]) -> (Totals, TrackOverlaps) {
     by_track.add(span.track, nearness.overlap)
   }
 
-  (totals, by_track)
+  Measures { totals, by_track }
 }
 
 // Each burst is a list of indexes into the layout. The targets are only searched once for a span.
-pub fn Targets.burst_totals(
-  self,
-  layout: [Span],
-  bursts: [List<Size>],
-) -> (BurstTotals, TrackOverlaps) {
-  proved require every burst in bursts {
-    every i in burst { i < layout.size }
-  }
-
-  proved require none_overlap(layout)
-    and has_each_once(bursts.flat_map(burst => burst), layout.size)
-  proved require every burst in bursts {
-    every i in burst { layout[i].track == layout[burst[0]].track }
-  }
-
-  claim result.0.spans.are_for(layout, @given)
-  claim result.0.burst_hits == burst_hits_of(layout, bursts, @given)
-  claim result.1.are_for(layout, @given)
+pub fn Targets.burst_totals(self, layout: [Span], bursts: [List<Size>]) -> Measures {
+  proved require none_overlap(layout) and can_add_by_bursts(layout, bursts)
+  claim result.are_for(layout, @given)
+  claim result.burst_hits == burst_hits_of(layout, bursts, @given)
 
   var totals = Totals {}, overlaps = List.filled(layout.size, 0)
   for done, span in layout {
@@ -151,7 +137,7 @@ pub fn Targets.burst_totals(
     }
   }
 
-  (BurstTotals { spans: totals, burst_hits }, by_track)
+  Measures { totals, by_track, burst_hits }
 }
 
 inline fn Totals.add(edit self, nearness: Nearness) {
@@ -160,6 +146,14 @@ inline fn Totals.add(edit self, nearness: Nearness) {
   if nearness.distance is some(distance) {
     @distance += distance
     @measured += 1
+  }
+}
+
+// Each span is in just one burst, and each burst is on one track.
+pub spec fn can_add_by_bursts(layout: [Span], bursts: [List<Size>]) -> Bool {
+  has_each_once(bursts.flat_map(burst => burst), layout.size) and every burst in bursts {
+    (every i in burst { i < layout.size })
+      and every i in burst { layout[i].track == layout[burst[0]].track }
   }
 }
 
@@ -198,4 +192,8 @@ pub spec fn Totals.are_for(self, layout: [Span], targets: [Span]) -> Bool {
     and @hits == layout.count(span => overlap_of(span, targets) > 0)
     and @distance == layout.sum(span => distance_of(span, targets) else 0)
     and @measured == layout.count(span => distance_of(span, targets) is not none)
+}
+
+pub spec fn Measures.are_for(self, layout: [Span], targets: [Span]) -> Bool {
+  @totals.are_for(layout, targets) and @by_track.are_for(layout, targets)
 }
