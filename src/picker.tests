@@ -1,15 +1,6 @@
 import random
+import ../tests/sources { Scripted }
 import ./span { Span }
-
-// Gives one chosen answer, and notes how many there were to choose from.
-type Fixed { answer: Int, choices: Int = 0 }
-
-Fixed is Source {
-  fn below(edit self, n: Int) -> Int {
-    @choices = n
-    @answer
-  }
-}
 
 type Small = Int where 1 <= it <= 12
 type Sizes = List<Small> where 1 <= it.size <= 9
@@ -27,11 +18,11 @@ test "a stretch gets one draw for each start in its room" (
     starts = free.map(room => max(0, room - length + 1))
     var picks = List.filled(sizes.size, 0)
     for answer in 0..starts.sum() {
-      var trial = copy picker, source = Fixed { answer }
+      var trial = copy picker, source = Scripted { script: [answer] }
       picks[
         ranking.homes[trial.reserve(length, edit source, spacing) else panic("there is room")]
       ] += 1
-      expect source.choices == starts.sum()
+      expect source.limits == [starts.sum()]
     }
 
     expect picks == starts

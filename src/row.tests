@@ -1,4 +1,4 @@
-import ../tests/model { Scripted }
+import ../tests/sources { Scripted }
 
 test "each rank that's left comes from one number" (picks: List<u8>) {
   var row = Row(), left = List<Size>()

@@ -1,4 +1,4 @@
-import ../tests/model { Scripted }
+import ../tests/sources { Scripted }
 
 test "a generator gives the same numbers as a source that it gives by itself" (seed: Int) {
   var source = random.new(seed), alone = random.new(seed)

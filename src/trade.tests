@@ -1,5 +1,6 @@
 import random
-import ../tests/model { Scripted, spaced_layouts }
+import ../tests/model { spaced_layouts }
+import ../tests/sources { Scripted }
 import ./checks { own_homes }
 import ./span { Span }
 

@@ -1,21 +1,14 @@
 import random
-import scatter {
-  Ground, NoRoom, OffGround, RetriesExhausted, Source, Span, TooLong, place, shuffle_across,
-}
+import scatter { Ground, NoRoom, OffGround, RetriesExhausted, Span, TooLong, place, shuffle_across }
 import ../src/samples { Sample, spans_of, units_of }
-import ./model { Odometer, all_layouts }
+import ./model { all_layouts }
+import ./sources { Scripted, chances_of }
 
 // Returns the exact chance of each layout that one attempt can give.
 fn chances(ground: Ground, lengths: [scatter.Length]) -> Map<List<Span>, F64> {
-  var source = Odometer.new(), found = Map<List<Span>, F64>()
-  loop {
-    layout = some(place(ground, lengths, edit source, retries: 0)) catch RetriesExhausted(_) {
-      none
-    }
-
-    if layout is some(spans) { found.get_or_insert(spans, 0.0) += 1.0 / F64(source.odds()) }
-    if not source.advance() { return found }
-  }
+  chances_of((edit source) => {
+    some(place(ground, lengths, edit source, retries: 0)) catch RetriesExhausted(_) { none }
+  })
 }
 
 const uneven = [
@@ -106,17 +99,8 @@ test "each failure says what went wrong" {
   ) fails problem and "{problem}" == message
 }
 
-type Zeros { calls: Int = 0 }
-
-Zeros is Source {
-  fn below(edit self, _n: Int) -> Int {
-    @calls += 1
-    0
-  }
-}
-
 test "there is one attempt, and then exactly as many retries as were asked for" {
-  var source = Zeros {}
+  var source = Scripted {}
   retries = each(0, 1, 7)
   expect shuffle_across(
     Ground(two_tens),
@@ -126,7 +110,7 @@ test "there is one attempt, and then exactly as many retries as were asked for" 
   ) fails RetriesExhausted { .. }
 
   // Each attempt finds a stretch for two of the three spans.
-  expect source.calls == 2 * (retries + 1)
+  expect source.limits.size == 2 * (retries + 1)
 }
 
 test "retries find a tight packing that one attempt misses" {

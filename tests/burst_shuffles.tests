@@ -3,10 +3,8 @@ import scatter {
   Gap, Ground, Mode, RetriesExhausted, Source, Span, shuffle_bursts_across, shuffle_bursts_within,
 }
 import ../src/samples { Sample, SmallGap, spans_of }
-import ./model {
-  Odometer, Scripted, all_burst_layouts, all_layouts, plain_bursts, plain_homes, shapes_of,
-  valid_among,
-}
+import ./model { all_burst_layouts, all_layouts, plain_bursts, plain_homes, shapes_of, valid_among }
+import ./sources { Scripted, chances_of, every_outcome }
 
 const far = (1 << 62) - 1
 
@@ -23,17 +21,8 @@ fn shuffle(
   }
 }
 
-// Returns the layout for every possible sequence of random numbers, which must be equally likely.
-fn every_outcome(mode: Mode, ground: Ground, spans: [Span], gap: Gap) -> List<List<Span>> {
-  var source = Odometer.new(), layouts = List<List<Span>>(), odds = Set<Int>()
-  loop {
-    layouts.push(shuffle(mode, ground, spans, gap, edit source))
-    odds.add(source.odds())
-    if not source.advance() { break }
-  }
-
-  expect odds.keys() == [layouts.size]
-  layouts
+fn every_shuffle(mode: Mode, ground: Ground, spans: [Span], gap: Gap) -> List<List<Span>> {
+  every_outcome((edit source) => shuffle(mode, ground, spans, gap, edit source))
 }
 
 test "two bursts in a short stretch have twelve layouts, with equal chances" {
@@ -57,7 +46,7 @@ test "two bursts in a short stretch have twelve layouts, with equal chances" {
 
   // Across stretches, there are also 7 × 3 ways for the bursts to pick the only one.
   (mode, ways) = each((Mode.within_stretch, 1), (Mode.across_stretches, 21))
-  outcomes = every_outcome(mode, Ground([Span(0, 0, 10)]), spans, 1)
+  outcomes = every_shuffle(mode, Ground([Span(0, 0, 10)]), spans, 1)
   expect outcomes.size == 12 * ways
   for layout in valid { expect outcomes.count(outcome => outcome == layout) == ways }
 }
@@ -75,7 +64,7 @@ test "within stretches, every placement that keeps the bursts is exactly as like
   layouts = all_layouts(stretches, lengths.map(length => Int(length)))
   spans = layouts[rng.below(layouts.size)]
   valid = all_burst_layouts(stretches, spans, gap, :within_stretch)
-  outcomes = every_outcome(:within_stretch, Ground(stretches), spans, gap)
+  outcomes = every_shuffle(:within_stretch, Ground(stretches), spans, gap)
   expect outcomes.size == valid.size and Set.of(outcomes) == Set.of(valid)
 }
 
@@ -104,10 +93,10 @@ test "a burst needs no margin from a stretch's end, or from a burst in a stretch
   ground = Ground([Span(0, 0, 4), Span(0, 4, 8)])
   spans = [Span(0, 0, 1), Span(0, 3, 4), Span(0, 4, 8)].list()
   swapped = [Span(0, 4, 5), Span(0, 7, 8), Span(0, 0, 4)].list()
-  expect every_outcome(:within_stretch, ground, spans, 2) == [spans]
+  expect every_shuffle(:within_stretch, ground, spans, 2) == [spans]
 
   // The extents are equal, so there are two ways to deal out each pick of stretches.
-  expect every_outcome(:across_stretches, ground, spans, 2) == [swapped, spans, spans, swapped]
+  expect every_shuffle(:across_stretches, ground, spans, 2) == [swapped, spans, spans, swapped]
 }
 
 test "with the largest gap, a burst that fills the longest stretch stays where it is" {
@@ -119,22 +108,11 @@ test "with the largest gap, a burst that fills the longest stretch stays where i
 test "two bursts that need the whole of the longest stretch between them can only swap ends" {
   (ground, ends) =
     (Ground([Span(0, -far, far)]), [Span(0, -far, 1 - far), Span(0, far - 1, far)].list())
-  expect every_outcome(:within_stretch, ground, ends, 2 * far - 3) == [ends.reversed(), ends]
+  expect every_shuffle(:within_stretch, ground, ends, 2 * far - 3) == [ends.reversed(), ends]
 
   var rng = random.new(1)
   across = List.filled_by(40, _ => shuffle(:across_stretches, ground, ends, 2 * far - 3, edit rng))
   expect Set.of(across) == Set.of([ends.reversed(), ends])
-}
-
-// Goes through every sequence of numbers, but always breaks ties between extents as its seed
-// says. Those draws come after one for each burst's pick.
-type FixedTies { odometer: Odometer, picks: Size, ties: Size, seed: Size, calls: Size = 0 }
-
-FixedTies is Source {
-  fn below(edit self, n: Int) -> Int {
-    @calls += 1
-    if @picks < @calls <= @picks + @ties { (@seed >> (4 * @calls)) % n } else { @odometer.below(n) }
-  }
 }
 
 test "across stretches, every layout can come up, and those that use them alike are equally likely" (
@@ -142,33 +120,20 @@ test "across stretches, every layout can come up, and those that use them alike 
   gap: SmallGap,
   seed: Int,
 ) {
-  var rng = random.new(seed), chances = Map<List<Span>, F64>()
+  var rng = random.new(seed)
   stretches = [Span(0, 0, 6), Span(0, 6, 8), Span(1, 0, 3)]
   layouts = all_layouts(stretches, lengths.map(length => Int(length)))
   (ground, spans) = (Ground(stretches), layouts[rng.below(layouts.size)])
   extents = shapes_of(plain_bursts(stretches, spans, gap), spans).map(own => own[own.size - 1].1)
-  ties = extents.size - Set.of(extents).size
-  var source = FixedTies {
-    odometer: Odometer.new(),
-    picks: extents.size,
-    ties,
-    seed: rng.below(1 << 40),
-  }
 
-  loop {
-    source.calls = 0
-    found = some(
-      shuffle(:across_stretches, ground, spans, gap, edit source)
-    ) catch RetriesExhausted(_) {
+  // Ties between extents are only broken in one way. Those draws come after each burst's pick.
+  ties = extents.size - Set.of(extents).size
+  held = Map.of_pairs(List.filled_by(ties, i => (Size(extents.size + i), rng.below(1 << 40))))
+  chances = chances_of((edit source) => {
+    some(shuffle(:across_stretches, ground, spans, gap, edit source)) catch RetriesExhausted(_) {
       none
     }
-
-    if found is some(layout) {
-      chances.get_or_insert(layout, 0.0) += 1.0 / F64(source.odometer.odds())
-    }
-
-    if not source.odometer.advance() { break }
-  }
+  }, held)
 
   expect Set.of(chances.keys())
     == Set.of(all_burst_layouts(stretches, spans, gap, :across_stretches))

@@ -2,7 +2,7 @@
 
 import random
 import scatter { Ground, Mode, Span }
-import ./model { Scripted }
+import ./sources { Scripted }
 
 const far = (1 << 62) - 1
 

@@ -2,7 +2,8 @@
 
 import random
 import scatter { Ground, RetriesExhausted, Source, Span }
-import ./model { Odometer, all_layouts, plain_bursts }
+import ./model { all_layouts, plain_bursts }
+import ./sources { chances_of }
 
 type Call = place | shuffle_across | shuffle_bursts
 
@@ -38,7 +39,7 @@ test "a layout is exactly as likely as one in which two equally long pieces have
   layouts = all_layouts(stretches, lengths.map(length => Int(length)))
   if layouts.is_empty() { return }
 
-  var rng = random.new(seed), source = Odometer.new(), chances = Map<List<Span>, F64>()
+  var rng = random.new(seed)
   (ground, spans) = (Ground(stretches), layouts[rng.below(layouts.size)])
   pieces = if call is :shuffle_bursts {
     plain_bursts(stretches, spans, 0)
@@ -46,15 +47,10 @@ test "a layout is exactly as likely as one in which two equally long pieces have
     List.filled_by(spans.size, i => [Size(i)].list())
   }
 
-  loop {
-    found = some(run(call, ground, spans, edit source)) catch RetriesExhausted(_) { none }
-    if found is some(layout) {
-      extents = pieces.map(own => Span { ..layout[own[0]], end: layout[own[own.size - 1]].end })
-      chances.get_or_insert(extents, 0.0) += 1.0 / F64(source.odds())
-    }
-
-    if not source.advance() { break }
-  }
+  chances = chances_of((edit source) => {
+    layout = run(call, ground, spans, edit source) catch RetriesExhausted(_) { return none }
+    some(pieces.map(own => Span { ..layout[own[0]], end: layout[own[own.size - 1]].end }))
+  })
 
   for extents, chance in chances {
     for j in 0..extents.size {

@@ -1,6 +1,6 @@
 // Slow, plain answers to check the package against. They use nothing of it but its types.
 
-import scatter { Mode, Nearness, Source, Span, Totals }
+import scatter { Mode, Nearness, Span, Totals }
 
 // Lists every way to put spans of these lengths in the stretches, by trying each start for each.
 pub fn all_layouts(stretches: [Span], lengths: [Int]) -> List<List<Span>> {
@@ -144,47 +144,4 @@ pub fn plain_worst_track(spans: [Span], targets: [Span]) -> Int? {
 
 pub fn plain_burst_hits(bursts: [List<Size>], spans: [Span], targets: [Span]) -> Size {
   bursts.count(burst => plain_totals(burst.map(i => spans[i]), targets).hits > 0)
-}
-
-// A source that goes through every possible sequence of answers, one sequence for each run.
-pub type Odometer { answers: List<Int> = [], limits: List<Int> = [] }
-
-pub Odometer is Source {
-  fn below(edit self, n: Int) -> Int {
-    if @limits.size == @answers.size { @answers.push(0) }
-    @limits.push(n)
-    @answers[@limits.size - 1]
-  }
-}
-
-pub fn Odometer.new() -> Odometer { Odometer {} }
-
-// Fair numbers would give this run's answers once in this many runs.
-pub fn Odometer.odds(self) -> Int {
-  var odds = 1
-  for limit in @limits { odds *= limit }
-  odds
-}
-
-// Moves on to the next sequence, or returns false if that was the last.
-pub fn Odometer.advance(edit self) -> Bool {
-  while @answers.pop() is some(answer) {
-    if answer + 1 < @limits[@answers.size] {
-      @answers.push(answer + 1)
-      @limits.clear()
-      return true
-    }
-  }
-
-  false
-}
-
-// A source that notes what it's asked for. It answers from `script`, and then with 0.
-pub data Scripted { script: List<Int> = [], limits: List<Int> = [] }
-
-pub Scripted is Source {
-  fn below(edit self, n: Int) -> Int {
-    @limits.push(n)
-    @script.get(@limits.size - 1) else 0
-  }
 }

@@ -3,19 +3,11 @@ import scatter { Ground, OffGround, Overfull, Source, Span, TooLong, shuffle_wit
 import sim
 import tasks
 import ../src/samples { Sample, spans_of, units_of }
-import ./model { Odometer, all_layouts }
+import ./model { all_layouts }
+import ./sources { every_outcome }
 
-// Returns the layout for every possible sequence of random numbers, which must be equally likely.
-fn every_outcome(ground: Ground, spans: [Span]) -> List<List<Span>> {
-  var source = Odometer.new(), layouts = List<List<Span>>(), odds = Set<Int>()
-  loop {
-    layouts.push(shuffle_within(ground, spans, edit source))
-    odds.add(source.odds())
-    if not source.advance() { break }
-  }
-
-  expect odds.keys() == [layouts.size]
-  layouts
+fn every_shuffle(ground: Ground, spans: [Span]) -> List<List<Span>> {
+  every_outcome((edit source) => shuffle_within(ground, spans, edit source))
 }
 
 test "every valid placement in a stretch is exactly as likely as any other" {
@@ -24,17 +16,17 @@ test "every valid placement in a stretch is exactly as likely as any other" {
   spans = lengths.map(length => Span(3, 0, length))
   valid = all_layouts([stretch], lengths)
   if valid.is_empty() {
-    expect every_outcome(Ground([stretch]), spans) fails Overfull { .. }
+    expect every_shuffle(Ground([stretch]), spans) fails Overfull { .. }
     return
   }
 
-  outcomes = every_outcome(Ground([stretch]), spans)
+  outcomes = every_shuffle(Ground([stretch]), spans)
   expect outcomes.size == valid.size and Set.of(outcomes) == Set.of(valid)
 }
 
 test "stretches are shuffled independently, and keep their own spans" {
   ground = Ground([Span(0, 0, 9)], forbidden: [Span(0, 4, 6)])
-  outcomes = every_outcome(ground, [Span(0, 0, 2), Span(0, 7, 8), Span(0, 3, 4)])
+  outcomes = every_shuffle(ground, [Span(0, 0, 2), Span(0, 7, 8), Span(0, 3, 4)])
   valid = all_layouts([Span(0, 0, 4), Span(0, 6, 9)], [2, 1, 1])
     .filter(layout => layout[0].start < 4 and layout[1].start >= 6 and layout[2].start < 4)
 
