@@ -1,6 +1,5 @@
 import random
-import ../tests/model { spaced_layouts }
-import ./checks { own_homes }
+import ./balance { count_moves, expect_balance }
 import ./span { Span }
 
 type Small = Int where 1 <= it <= 3
@@ -13,24 +12,17 @@ test "a round keeps each stretch's spans together, and is as frequent as its rev
   small: Lengths,
   seed: Int,
 ) {
-  var rng = random.new(seed), counts = Map<(List<Size>, List<Size>), Int>()
+  var rng = random.new(seed)
   ground = Ground(List.filled_by(sizes.size, track => Span(track, 0, sizes[track])))
   (lengths, spacing) = (small.map(length => Length(length)), rng.below(2))
-  layouts = spaced_layouts(ground.stretches(), small.map(length => Int(length)), spacing)
-  if layouts.is_empty() { return }
-
-  for _ in 0..5000 {
-    homes = own_homes(ground, layouts[rng.below(layouts.size)])
+  counts = count_moves(ground, lengths, spacing, 5000, edit rng, (homes, edit source) => {
     var occupancy = Occupancy(lengths, lengths.map(_ => Size(0)), homes, spacing)
-    exchange_stretches(ground, edit occupancy, edit rng)
-    counts.increment((homes, occupancy.homes))
-  }
+    exchange_stretches(ground, edit occupancy, edit source)
+    occupancy.homes
+  })
 
-  for (before, after), count in counts {
+  expect_balance(counts)
+  for (before, after), _ in counts {
     expect after.map(home => after.find(home)) == before.map(home => before.find(home))
-
-    // The limit is five standard deviations.
-    reverse_count = counts.get((after, before)) else 0
-    expect F64(count - reverse_count) <= 5.0 * F64(count + reverse_count).sqrt()
   }
 }

@@ -1,7 +1,6 @@
 import random
-import ../tests/model { spaced_layouts }
 import ../tests/sources { Scripted }
-import ./checks { own_homes }
+import ./balance { Moves, count_moves, expect_balance }
 import ./span { Span }
 
 type Small = Int where 1 <= it <= 5
@@ -14,7 +13,7 @@ fn ground_of(sizes: [Int]) -> Ground {
   Ground(List.filled_by(sizes.size, track => Span(track, 0, sizes[track])))
 }
 
-// Counts how often each choice of stretches leads to each other, from equally likely layouts.
+// Counts where the first span's trades lead.
 fn count_trades(
   ground: Ground,
   lengths: [Length],
@@ -22,28 +21,13 @@ fn count_trades(
   spacing: Size,
   most_drawn: Size,
   edit rng: random.Rng,
-) -> Map<(List<Size>, List<Size>), Int> {
-  var counts = Map<(List<Size>, List<Size>), Int>()
-  layouts = spaced_layouts(ground.stretches(), lengths.map(length => Int(length)), spacing)
-  if layouts.is_empty() { return counts }
-
-  trader = Trader(ground.ranked(), 0, lengths[0], lengths.sum(), most_drawn)
-  for _ in 0..5000 {
-    homes = own_homes(ground, layouts[rng.below(layouts.size)])
+) -> Moves {
+  count_moves(ground, lengths, spacing, 5000, edit rng, (homes, edit source) => {
     var occupancy = Occupancy(lengths, tiers, homes, spacing)
-    trader.try_trade(ground, edit occupancy, edit rng)
-    counts.increment((homes, occupancy.homes))
-  }
-
-  counts
-}
-
-fn expect_balance(counts: Map<(List<Size>, List<Size>), Int>) {
-  for (before, after), count in counts {
-    // The limit is five standard deviations.
-    reverse_count = counts.get((after, before)) else 0
-    expect F64(count - reverse_count) <= 5.0 * F64(count + reverse_count).sqrt()
-  }
+    trader = Trader(ground.ranked(), 0, lengths[0], lengths.sum(), most_drawn)
+    trader.try_trade(ground, edit occupancy, edit source)
+    occupancy.homes
+  })
 }
 
 test "each trade is as frequent as its reverse" (

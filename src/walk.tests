@@ -1,24 +1,18 @@
 import random
-import ../tests/model { spaced_layouts }
-import ./checks { own_homes }
+import ./balance { count_moves, expect_balance }
 import ./span { Span }
 
 test "a step is as frequent as its reverse" {
-  var rng = random.new(1), counts = Map<(List<Size>, List<Size>), Int>()
+  var rng = random.new(1)
   ground = Ground([Span(0, 0, 4), Span(1, 0, 3), Span(2, 0, 2)])
   spacing = each(0, 1)
-  layouts = spaced_layouts(ground.stretches(), [3, 2, 1, 1], spacing)
-  for _ in 0..20_000 {
-    homes = own_homes(ground, layouts[rng.below(layouts.size)])
-    var walk = Walk(ground, [3, 2, 1, 1], homes, 1, edit rng, spacing)
-    counts.increment((homes, walk.step(ground, edit rng)))
-  }
+  counts = count_moves(ground, [3, 2, 1, 1], spacing, 20_000, edit rng, (homes, edit source) => {
+    var walk = Walk(ground, [3, 2, 1, 1], homes, 1, edit source, spacing)
+    walk.step(ground, edit source)
+  })
 
-  for (before, after), count in counts {
-    // The limit is five standard deviations.
-    reverse_count = counts.get((after, before)) else 0
-    expect F64(count - reverse_count) <= 5.0 * F64(count + reverse_count).sqrt()
-  }
+  expect not counts.is_empty()
+  expect_balance(counts)
 }
 
 fn togetherness(homes: [Size], weights: [Int]) -> Int {
