@@ -1,5 +1,6 @@
 import random
 import ../tests/sources { Scripted }
+import ./samples { far }
 import ./span { Span }
 
 type Small = Int where 1 <= it <= 12
@@ -33,7 +34,6 @@ test "a stretch gets one draw for each start in its room" (
 }
 
 test "stretches with more room in all than an Int holds get their shares" {
-  far = (1 << 62) - 1
   ranking = Frozen.of(Ranking([Span(0, -far, far), Span(1, 0, far), Span(2, -far, far)]))
   var picker = Picker(ranking, 5000, 1), rng = random.new(1), picks = [0; 3]
   for _ in 0..5000 {

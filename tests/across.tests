@@ -1,6 +1,6 @@
 import random
 import scatter { Ground, NoRoom, OffGround, RetriesExhausted, Span, TooLong, place, shuffle_across }
-import ../src/samples { Sample, spans_of, units_of }
+import ../src/samples { Sample, spans_of, two_tens, units_of }
 import ./model { all_layouts }
 import ./sources { Scripted, chances_of }
 
@@ -71,8 +71,6 @@ test "only a shuffle across stretches with no gap takes spans that are off the g
   expect scatter.shuffle_bursts_within(ground, spans, 0, edit rng) fails OffGround { index: 0 }
   expect scatter.shuffle_bursts_across(ground, spans, 0, edit rng, 0) fails OffGround { index: 0 }
 }
-
-const two_tens = [Span { track: 0, start: 0, end: 10 }, Span { track: 1, start: 0, end: 10 }]
 
 test "too long, no room and out of retries are three different failures" {
   var rng = random.new(1)

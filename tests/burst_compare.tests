@@ -1,6 +1,6 @@
 import random
 import scatter { Ground, Mode, Span, compare_bursts }
-import ../src/samples { Sample, SmallGap, spans_of }
+import ../src/samples { Sample, SmallGap, far, spans_of }
 import ./model { all_burst_layouts, plain_burst_hits, plain_bursts, plain_totals, valid_among }
 
 test "the same random numbers give the same trials, which within stretches are the shuffles" (
@@ -68,7 +68,6 @@ test "bursts that have no other layout tie in every trial" {
 
 test "a burst that fills the longest stretch is compared with the largest gap" {
   var rng = random.new(1)
-  far = (1 << 62) - 1
   (ground, ends) = (Ground([Span(0, -far, far)]), [Span(0, -far, 1 - far), Span(0, far - 1, far)])
   found = compare_bursts(ground, ends, Int.max_value(), ends, each(Mode.all), edit rng)
   expect found.burst_count == 1 and found.burst_hits.expected == 1.0

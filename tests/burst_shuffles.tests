@@ -2,11 +2,9 @@ import random
 import scatter {
   Gap, Ground, Mode, RetriesExhausted, Source, Span, shuffle_bursts_across, shuffle_bursts_within,
 }
-import ../src/samples { Sample, SmallGap, spans_of }
+import ../src/samples { Sample, SmallGap, far, spans_of }
 import ./model { all_burst_layouts, all_layouts, plain_bursts, plain_homes, shapes_of, valid_among }
 import ./sources { Scripted, chances_of, every_outcome }
-
-const far = (1 << 62) - 1
 
 fn shuffle(
   mode: Mode,

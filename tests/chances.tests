@@ -2,9 +2,8 @@
 
 import random
 import scatter { Ground, Mode, Span }
+import ../src/samples { far }
 import ./sources { Scripted }
-
-const far = (1 << 62) - 1
 
 fn shuffle(
   mode: Mode,

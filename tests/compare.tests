@@ -1,6 +1,6 @@
 import random
 import scatter { Finding, Ground, Mode, OffGround, Overlapping, Span, TooLong, compare, merge }
-import ../src/samples { Sample, spans_of, units_of }
+import ../src/samples { Sample, spans_of, tight, two_tens, units_of }
 import ./model { all_layouts, plain_totals }
 
 fn two_tracks() -> Ground { Ground([Span(0, -8, 30), Span(1, -8, 30)], [Span(0, 3, 5)]) }
@@ -107,9 +107,9 @@ test "trials that all give the same overlap expect just that, with no deviation"
 
 test "the deviation of the distance doesn't depend on how far off the target is" {
   (ground, spans) = (Ground([Span(0, 0, 10)]), [Span(0, 3, 4)])
-  far = each(1_800_000_000_000_000, 1_800_000_000_000_000_000)
+  distant = each(1_800_000_000_000_000, 1_800_000_000_000_000_000)
   var deviations = List<F64>()
-  for start in [10, far] {
+  for start in [10, distant] {
     var rng = random.new(1)
     found = compare(ground, spans, [Span(0, start, start + 1)], :within_stretch, edit rng)
     deviations.push(found.distance?.deviation else panic("the track has a target"))
@@ -121,7 +121,7 @@ test "the deviation of the distance doesn't depend on how far off the target is"
 // There are 76 layouts, and 2 of them overlap by 10, so the exact p-value is 0.026.
 test "two spans that fill one of two stretches are as rare as they are among all layouts" {
   var rng = random.new(1)
-  (ground, spans) = (Ground([Span(0, 0, 10), Span(1, 0, 10)]), [Span(0, 0, 5), Span(0, 5, 10)])
+  (ground, spans) = (Ground(two_tens), [Span(0, 0, 5), Span(0, 5, 10)])
   found = compare(ground, spans, [Span(0, 0, 10)], :across_stretches, edit rng, trials: 9999)
   expect 0.018 <= found.overlap.p_high() <= 0.036
 }
@@ -150,9 +150,8 @@ test "the only layout that there is can be compared" {
 // Over all layouts, the first stretch has two spans or three, with 2.5 expected.
 test "full stretches exchange spans that can't trade one at a time" {
   var rng = random.new(1)
-  ground = Ground([Span(0, 0, 10), Span(1, 0, 10)])
-  full = [Span(0, 0, 5), Span(0, 5, 10), Span(1, 0, 4), Span(1, 4, 7), Span(1, 7, 10)]
-  hits = compare(ground, full, [Span(0, 0, 10)], :across_stretches, edit rng).hits
+  ground = Ground(two_tens)
+  hits = compare(ground, tight, [Span(0, 0, 10)], :across_stretches, edit rng).hits
   expect hits.expected.is_near(2.5, 0.08) and hits.deviation.is_near(0.5, 0.01)
   expect hits.p_high() == 1.0 and hits.p_low().is_near(0.5, 0.08)
 }

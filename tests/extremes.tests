@@ -1,5 +1,6 @@
 import random
 import scatter { Gap, Ground, Mode, Span }
+import ../src/samples { far, tight, two_tens }
 
 // Generated spans lean toward the ends of their ranges, where a sum could overflow and panic.
 test "spans of any size are shuffled and compared" (
@@ -39,7 +40,6 @@ test "bursts of any size are compared, with any gap" (
 
 test "totals can be more than an Int holds" {
   var rng = random.new(1)
-  far = (1 << 62) - 1
   tracks = List.filled_by(3, track => Span { track, start: -far, end: far })
   spans = tracks.map(track => Span { ..track, start: 0 })
   found = scatter.compare(Ground(tracks), spans, tracks, each(Mode.all), edit rng, trials: 9)
@@ -50,7 +50,7 @@ test "totals can be more than an Int holds" {
 // for 3 × 3 either way apart. So both are on the target in 1 layout of 20.
 test "the p-values across stretches are right for the longest stretches too" {
   var rng = random.new(1)
-  (fifth, start) = (each(1_000_000, Int.max_value() / 5 - 1), 1 - (1 << 62))
+  (fifth, start) = (each(1_000_000, Int.max_value() / 5 - 1), -far)
   stretches = List.filled_by(2, track => Span(track, start, start + 5 * fifth))
   spans = List.filled_by(2, i => Span(0, start + 2 * fifth * i, start + 2 * fifth * (i + 1)))
   found =
@@ -62,7 +62,7 @@ test "the p-values across stretches are right for the longest stretches too" {
 // have layouts as 8, 4 and 2, and the shortest has a burst in 6 of 14.
 test "the p-values across stretches are right with the largest gap too" {
   var rng = random.new(1)
-  (unit, start) = (each(1, 1000, Int.max_value() / 4), 1 - (1 << 62))
+  (unit, start) = (each(1, 1000, Int.max_value() / 4), -far)
   stretches = List.filled_by(3, track => Span(track, start, start + (unit << track)))
   spans = List.filled_by(2, track => Span(track, start, start + 1))
   (ground, gap) = (Ground(stretches), Int.max_value())
@@ -82,8 +82,7 @@ Stuck is scatter.Source {
 
 test "a comparison succeeds whatever numbers the source gives" {
   var source = Stuck { is_high: each(false, true) }
-  ground = Ground([Span(0, 0, 10), Span(1, 0, 10)])
-  full = [Span(0, 0, 5), Span(0, 5, 10), Span(1, 0, 4), Span(1, 4, 7), Span(1, 7, 10)]
-  found = scatter.compare(ground, full, [Span(0, 0, 10)], each(Mode.all), edit source, trials: 9)
+  ground = Ground(two_tens)
+  found = scatter.compare(ground, tight, [Span(0, 0, 10)], each(Mode.all), edit source, trials: 9)
   expect found.overlap.tied == 9
 }

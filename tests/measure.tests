@@ -1,5 +1,5 @@
 import scatter { Nearness, Span, measure }
-import ../src/samples { Sample, spans_of }
+import ../src/samples { Sample, far, spans_of }
 import ./model { plain_nearness }
 
 fn near_windows(track: Int, start: Int, end: Int) -> (Int, Int?) {
@@ -25,7 +25,6 @@ test "it agrees with counting units one by one" (spans: List<Sample>, targets: L
 }
 
 test "the greatest distance and overlap fit in an Int" {
-  far = (1 << 62) - 1
   targets = [Span(0, -far, far), Span(1, -far, far), Span(2, far - 1, far)]
   expect measure([Span(1, -far, far), Span(2, -far, 1 - far)], targets)
     == [Nearness { overlap: 2 * far, distance: 0 }, Nearness { overlap: 0, distance: 2 * far - 2 }]

@@ -4,17 +4,7 @@ import random
 import scatter { Ground, RetriesExhausted, Source, Span }
 import sim
 import tasks
-
-// These only fit if the two longest share a stretch.
-const two_tens = [Span { track: 0, start: 0, end: 10 }, Span { track: 1, start: 0, end: 10 }]
-
-const tight = [
-  Span { track: 0, start: 0, end: 5 },
-  Span { track: 0, start: 5, end: 10 },
-  Span { track: 1, start: 0, end: 4 },
-  Span { track: 1, start: 4, end: 7 },
-  Span { track: 1, start: 7, end: 10 },
-]
+import ../src/samples { tight, two_tens }
 
 // Spoils the first `misses` attempts at each layout of `tight`, and lets the next one succeed.
 type Unlucky { misses: Int, attempts: Int = 0 }

@@ -2,7 +2,7 @@ import random
 import scatter { Ground, OffGround, Overfull, Source, Span, TooLong, shuffle_within }
 import sim
 import tasks
-import ../src/samples { Sample, spans_of, units_of }
+import ../src/samples { Sample, far, spans_of, units_of }
 import ./model { all_layouts }
 import ./sources { every_outcome }
 
@@ -57,7 +57,7 @@ test "a span with no stretch of its own is named" {
 
 test "a stretch is named if its spans can't be pulled apart, however long they are in all" {
   var rng = random.new(1)
-  whole = Span(0, 1 - (1 << 62), (1 << 62) - 1)
+  whole = Span(0, -far, far)
   expect shuffle_within(Ground([whole]), [whole], edit rng) == [whole]
   expect shuffle_within(Ground([whole]), [whole, whole, whole], edit rng) fails problem
     and problem is Overfull { stretch }

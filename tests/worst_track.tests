@@ -1,6 +1,6 @@
 import random
 import scatter { Comparison, Gap, Ground, Mode, Span, Trials, WorstTrack }
-import ../src/samples { Sample, SmallGap, spans_of }
+import ../src/samples { Sample, SmallGap, far, spans_of }
 import ./model {
   all_burst_layouts, all_layouts, plain_track_overlap, plain_worst_track, valid_among,
 }
@@ -51,7 +51,6 @@ test "there is no worst track unless an observed span overlaps a target" {
 }
 
 test "the greatest overlaps are told apart by one unit" {
-  far = (1 << 62) - 1
   stretches = [Span(0, -far, far), Span(1, -far, far)].list()
   fleet = Fleet { stretches, spans: stretches, targets: [Span(0, -far, far - 1), stretches[1]] }
   worst = worst_of(fleet.compare(each(Mode.all), each(gaps)))
