@@ -2,8 +2,9 @@
 // bias in the trials only shows with many spans, so these are too large to list their layouts.
 
 import random
-import scatter { Finding, Ground, Length, Mode, Span, Trials, compare, compare_bursts }
-import ./luck { lucky_bursts, lucky_layout }
+import scatter { Finding, Gap, Ground, Length, Mode, Span, Trials }
+import ./any_gap { compare_pieces }
+import ./luck { lucky_pieces }
 
 const runs = 200
 
@@ -21,7 +22,7 @@ fn draw_ground(edit rng: random.Rng) -> (Ground, List<Span>) {
   (Ground(targets + others), targets)
 }
 
-type Kind = spans | bursts(Mode)
+data Kind { gap: Gap?, mode: Mode }
 
 // Each extent is at most 8, so with this gap the units at its ends are one burst.
 const gap = 6
@@ -34,36 +35,24 @@ fn lucky_findings(
   trials: Trials,
   edit rng: random.Rng,
 ) -> List<Finding> {
-  match kind {
-    :spans => {
-      lucky = lucky_layout(ground, lengths, edit rng)
-      found = compare(ground, lucky, targets, :across_stretches, edit rng, trials)
-      [found.overlap, found.hits, found.distance else found.hits]
-    }
-    :bursts(mode) => {
-      lucky = lucky_bursts(ground, lengths, gap, edit rng)
-      found = compare_bursts(ground, lucky, gap, targets, mode, edit rng, trials)
-      if found.burst_count != lengths.size { panic("the bursts aren't those that were laid out") }
-      [
-        found.spans.overlap,
-        found.spans.hits,
-        found.spans.distance else found.spans.hits,
-        found.burst_hits,
-      ]
-    }
-  }
+  lucky = lucky_pieces(ground, lengths, kind.gap, edit rng)
+  found = compare_pieces(ground, lucky, kind.gap, targets, kind.mode, edit rng, trials)
+  if found.piece_count != lengths.size { panic("the pieces aren't those that were laid out") }
+
+  spans = found.spans
+  [spans.overlap, spans.hits, spans.distance else spans.hits, found.piece_hits]
 }
 
 fn main() -> u8 {
   var rng = random.new(1), is_wrong = false
-  kinds = List.filled(12, Kind.spans)
-    + List.filled(8, Kind.bursts(:across_stretches))
-    + List.filled(4, Kind.bursts(:within_stretch))
+  kinds = List.filled(12, Kind { gap: none, mode: :across_stretches })
+    + List.filled(8, Kind { gap, mode: :across_stretches })
+    + List.filled(4, Kind { gap, mode: :within_stretch })
   for shape, kind in kinds {
     (ground, targets) = draw_ground(edit rng)
     lengths = List.filled_by(rng.between(20, 80), _ => Length(rng.between(2, 8)))
     trials = [1, 3, 19, 59][shape % 4]
-    var p_values = List.filled(if kind is :spans { 6 } else { 8 }, List<F64>())
+    var p_values = List.filled(8, List<F64>())
     for _ in 0..runs {
       for i, finding in lucky_findings(kind, ground, lengths, targets, trials, edit rng) {
         p_values[2 * i].push(finding.p_high())

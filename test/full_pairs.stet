@@ -2,7 +2,8 @@
 // them. This draws pairs that are so full that there are just two ways to share the spans.
 
 import random
-import scatter { Ground, Span, compare, compare_bursts }
+import scatter { Ground, Span }
+import ./any_gap { compare_pieces, gap_for }
 import ./ranges { check }
 
 // The other stretches are too short, or are filled by a longer span, or hold so many spans that
@@ -44,12 +45,8 @@ fn check_pair(others: Others, spacing: Int, edit rng: random.Rng) -> Bool {
     }
   }
 
-  (ground, target) = (Ground(stretches), stretches[..1])
-  found = if spacing == 0 {
-    compare(ground, spans, target, :across_stretches, edit rng, 2999).hits
-  } else {
-    compare_bursts(ground, spans, spacing - 1, target, :across_stretches, edit rng, 2999).burst_hits
-  }
+  (ground, target, gap) = (Ground(stretches), stretches[..1], gap_for(spacing))
+  found = compare_pieces(ground, spans, gap, target, :across_stretches, edit rng, 2999).piece_hits
 
   kept = placements(free[0], count) * placements(free[1], count + 1)
   exchanged = placements(free[0], count + 1) * placements(free[1], count)

@@ -1,7 +1,7 @@
 // Layouts that come by pure luck, for the scripts to compare.
 
 import random
-import scatter { Ground, Length, Span }
+import scatter { Gap, Ground, Length, Span }
 
 // Returns a layout that's about as likely as any other valid one, if the ground is at most half
 // full. It gets there by a great many plain moves, each of one span to any place that's free.
@@ -39,12 +39,7 @@ pub fn lucky_layout(ground: Ground, lengths: [Length], edit rng: random.Rng) -> 
 
 // The same for bursts, each of which has a unit at either end of its extent. It lays out lengths
 // that include the room after each burst, on stretches that are as much longer.
-pub fn lucky_bursts(
-  ground: Ground,
-  extents: [Length],
-  gap: Int,
-  edit rng: random.Rng,
-) -> List<Span> {
+fn lucky_bursts(ground: Ground, extents: [Length], gap: Int, edit rng: random.Rng) -> List<Span> {
   stretches = ground.stretches()
   longer =
     List.filled_by(stretches.size, i => Span(i, stretches[i].start, stretches[i].end + gap + 1))
@@ -53,4 +48,15 @@ pub fn lucky_bursts(
     (track, end) = (stretches[placed.track].track, placed.end - gap - 1)
     [Span(track, placed.start, placed.start + 1), Span(track, end - 1, end)]
   })
+}
+
+// Returns bursts with these extents if there's a gap, and otherwise spans with these lengths.
+pub fn lucky_pieces(
+  ground: Ground,
+  lengths: [Length],
+  gap: Gap?,
+  edit rng: random.Rng,
+) -> List<Span> {
+  units = gap else return lucky_layout(ground, lengths, edit rng)
+  lucky_bursts(ground, lengths, units, edit rng)
 }

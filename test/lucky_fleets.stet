@@ -2,8 +2,9 @@
 // are, and whether or not they're alike, it mustn't be flagged more often than the level says.
 
 import random
-import scatter { Ground, Length, Mode, Span, WorstTrack, compare, compare_bursts }
-import ./luck { lucky_bursts, lucky_layout }
+import scatter { Gap, Ground, Length, Mode, Span }
+import ./any_gap { compare_pieces }
+import ./luck { lucky_pieces }
 
 const runs = 400
 const trials = 39
@@ -11,25 +12,8 @@ const trials = 39
 // Each level is given with the most runs that may reach it, which is four standard deviations up.
 const limits = [(0.05, 37), (0.25, 134), (0.5, 240)]
 
-// Each extent is at most 8, so with this gap the units at its ends are one burst.
-const gap = 6
-
-fn lucky_worst(
-  ground: Ground,
-  lengths: [Length],
-  windows: [Span],
-  mode: Mode,
-  has_bursts: Bool,
-  edit rng: random.Rng,
-) -> WorstTrack? {
-  if has_bursts {
-    outages = lucky_bursts(ground, lengths, gap, edit rng)
-    compare_bursts(ground, outages, gap, windows, mode, edit rng, trials).spans.worst_track
-  } else {
-    outages = lucky_layout(ground, lengths, edit rng)
-    compare(ground, outages, windows, mode, edit rng, trials).worst_track
-  }
-}
+// Each extent is at most 8, so with a gap of 6 the units at its ends are one burst.
+const gaps: List<Gap?> = [none, 6]
 
 fn main() -> u8 {
   var rng = random.new(1), is_wrong = false
@@ -38,14 +22,15 @@ fn main() -> u8 {
     windows = List.filled_by(servers, i => Span(i, 10, 30 + rng.below(spread + 1)))
     lengths = List.filled_by(3 * servers, _ => Length(rng.between(2, 8)))
     for mode in Mode.all {
-      for has_bursts in [false, true] {
+      for gap in gaps {
         var p_values = List<F64>()
         for _ in 0..runs {
-          worst = lucky_worst(ground, lengths, windows, mode, has_bursts, edit rng) else continue
-          p_values.push(worst.p_high())
+          outages = lucky_pieces(ground, lengths, gap, edit rng)
+          found = compare_pieces(ground, outages, gap, windows, mode, edit rng, trials)
+          if found.spans.worst_track is some(worst) { p_values.push(worst.p_high()) }
         }
 
-        Console.print("{servers} servers, spread {spread}, {mode}, bursts {has_bursts}:")
+        Console.print("{servers} servers, spread {spread}, {mode}, bursts {gap is not none}:")
         for (level, limit) in limits {
           count = p_values.count(p => p <= level)
           Console.print("  p <= {level} in {count} of {runs} runs")

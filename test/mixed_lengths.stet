@@ -2,7 +2,8 @@
 // their lengths are mixed. This draws mixes for two stretches, whose layouts can still be counted.
 
 import random
-import scatter { Finding, Ground, Length, Span, compare, compare_bursts }
+import scatter { Finding, Ground, Length, Span }
+import ./any_gap { compare_pieces, gap_for }
 import ./ranges { check }
 
 data Kind { length: Length, count: Size }
@@ -90,17 +91,10 @@ fn main() -> u8 {
 
     // With its own generator, a comparison can't change the mixes that come after it.
     var source = random.new(mix)
-    found = if spacing == 0 {
-      compare(ground, spans, target, :across_stretches, edit source)
-    } else {
-      compare_bursts(ground, spans, spacing - 1, target, :across_stretches, edit source).spans
-    }
-
-    verdicts += check_finding(
-      "mix {mix}",
-      found.overlap,
-      exact_chances(ground.stretches(), kinds, spacing),
-    )
+    gap = gap_for(spacing)
+    found = compare_pieces(ground, spans, gap, target, :across_stretches, edit source, 999).spans
+    exact = exact_chances(ground.stretches(), kinds, spacing)
+    verdicts += check_finding("mix {mix}", found.overlap, exact)
   }
 
   if verdicts.has(false) { 1 } else { 0 }

@@ -6,6 +6,7 @@ import scatter {
   Comparison, Gap, Ground, Mode, NoRoom, OffGround, Overfull, RetriesExhausted, Span, TooLong,
   Totals,
 }
+import ../test/any_gap { compare_pieces }
 
 const stretches = [Span { track: 0, start: 0, end: 30 }, Span { track: 0, start: 40, end: 52 }]
 
@@ -51,12 +52,7 @@ fn fleet_trace(mode: Mode, gap: Gap?) -> List<i128> {
   ground = Ground(List.filled_by(3, track => Span(track, 0, 60)))
   outages = spans.list() + [Span(1, 2, 9), Span(2, 30, 34), Span(2, 35, 40)]
   windows = [Span(0, 0, 20), Span(1, 5, 25), Span(2, 30, 50)]
-  found = if gap is some(units) {
-    scatter.compare_bursts(ground, outages, units, windows, mode, edit rng, 4).spans
-  } else {
-    scatter.compare(ground, outages, windows, mode, edit rng, 4)
-  }
-
+  found = compare_pieces(ground, outages, gap, windows, mode, edit rng, 4).spans
   found.trials.flat_map(trial => [trial.overlap, trial.distance]) + [i128(rng.below(1_000_000))]
 }
 
@@ -90,12 +86,7 @@ fn mixed_trace(gap: Gap?) -> (i128, Size, Size, i128) {
     + List.filled_by(20, i => Span(2, 10 * i, 10 * i + 2))
 
   targets = ground.stretches()[..1]
-  found = if gap is some(units) {
-    scatter.compare_bursts(ground, mixed, units, targets, :across_stretches, edit rng, 100).spans
-  } else {
-    scatter.compare(ground, mixed, targets, :across_stretches, edit rng, 100)
-  }
-
+  found = compare_pieces(ground, mixed, gap, targets, :across_stretches, edit rng, 100).spans
   total = found.trials.sum(trial => trial.overlap)
   (found.observed.overlap, found.overlap.below, found.overlap.above, total)
 }

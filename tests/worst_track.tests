@@ -1,6 +1,7 @@
 import random
 import scatter { Comparison, Gap, Ground, Mode, Span, Trials, WorstTrack }
 import ../src/samples { Sample, SmallGap, far, spans_of }
+import ../test/any_gap { compare_pieces }
 import ./model {
   all_burst_layouts, all_layouts, plain_track_overlap, plain_worst_track, valid_among,
 }
@@ -9,12 +10,7 @@ data Fleet { stretches: List<Span>, spans: List<Span>, targets: List<Span> }
 
 fn Fleet.compare(self, mode: Mode, gap: Gap?, trials: Trials = 99, seed: Int = 1) -> Comparison {
   var rng = random.new(seed)
-  ground = Ground(@stretches)
-  if gap is some(units) {
-    scatter.compare_bursts(ground, @spans, units, @targets, mode, edit rng, trials).spans
-  } else {
-    scatter.compare(ground, @spans, @targets, mode, edit rng, trials)
-  }
+  compare_pieces(Ground(@stretches), @spans, gap, @targets, mode, edit rng, trials).spans
 }
 
 fn worst_of(found: Comparison) -> WorstTrack {
