@@ -123,3 +123,13 @@ test "retries find a tight packing that one attempt misses" {
 
   expect misses > 25
 }
+
+// This is README.md's example. The spans of 240 only fit if ten stretches of 480 are left for them.
+test "with awkward lengths, retries run out on ground that's 60% full" {
+  var rng = random.new(1)
+  ground = Ground(List.filled_by(100, track => Span(track, 0, if track < 10 { 480 } else { 450 })))
+  spans = List.filled_by(20, i => Span(i / 2, 240 * (i % 2), 240 * (i % 2) + 240))
+    + List.filled_by(90, i => Span(10 + i, 0, 250))
+
+  expect shuffle_across(ground, spans, edit rng) fails RetriesExhausted { retries: 100 }
+}

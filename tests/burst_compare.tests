@@ -74,7 +74,8 @@ test "a burst that fills the longest stretch is compared with the largest gap" {
   expect found.spans.overlap.expected == 2.0
 }
 
-// The exact p-values are 111/911 for the overlap, and 289/911 for the burst hits.
+// This is README.md's example. The exact p-values are 111/911 for the overlap, and 289/911 for the
+// burst hits.
 test "one burst that meets a target is one coincidence" {
   var rng = random.new(1)
   (ground, targets) = (Ground([Span(0, 0, 1000)]), [Span(0, 100, 300)])

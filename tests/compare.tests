@@ -5,6 +5,16 @@ import ./model { all_layouts, plain_totals }
 
 fn two_tracks() -> Ground { Ground([Span(0, -8, 30), Span(1, -8, 30)], [Span(0, 3, 5)]) }
 
+test "README.md's first example gives what it shows" {
+  var rng = random.new(1)
+  ground = Ground([Span(0, 0, 1000)], forbidden: [Span(0, 400, 500)])
+  outages = [Span(0, 105, 120), Span(0, 610, 640), Span(0, 905, 920)]
+  windows = [Span(0, 100, 130), Span(0, 600, 630), Span(0, 900, 930)]
+  overlap = compare(ground, outages, windows, :within_stretch, edit rng).overlap
+  expect overlap.observed == 50.0 and overlap.expected.to_fixed(1) == "7.1"
+  expect overlap.p_high() == 0.001
+}
+
 test "the same random numbers give the same trials, which within stretches are the shuffles" (
   samples: List<Sample>,
   fixed: List<Sample>,
