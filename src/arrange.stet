@@ -142,8 +142,9 @@ proof fn growth_in_order(slots: [Int], lengths: [Padded], order: [Int], done: In
   require every k in 0..order.size { (slots[order[k]] < slots[order[done]]) == (k < done) }
   claim growth_below(slots, lengths, slots[order[done]]) == order[..done].sum(i => lengths[i] - 1)
 
-  // The sum can be taken in sorted order, where only the spans before this one count.
   limit = slots[order[done]]
+
+  // The sum can be taken in sorted order, where only the spans before this one count.
   permutation_sum(order, range_list(0, slots.size), i => growth_of(slots, lengths, limit, i))
   prove order[done..].sum(i => growth_of(slots, lengths, limit, i)) == 0
   prove order[..done].sum(i => growth_of(slots, lengths, limit, i))
@@ -178,9 +179,11 @@ proof fn grown_is_placement(slots: [Int], lengths: [Padded], slack: Int) {
   prove every i in 0..slots.size {
     0 <= offsets[i] and offsets[i] + lengths[i] <= slack + lengths.sum()
   } by {
+    // Its own growth is part of the whole row's.
     growth_passes(slots, lengths, i, slack + slots.size)
   }
 
+  // Each span pushes the later ones along by as much as it grows.
   prove every i in 0..slots.size {
     every j in 0..slots.size {
       if slots[i] < slots[j] { offsets[i] + lengths[i] <= offsets[j] }

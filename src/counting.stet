@@ -83,6 +83,8 @@ proof fn overlap_by_running_totals(
   // The last of them covers one run of the span's units, with none covered after it.
   from = max(span.start, targets[end - 1].start)
   to = min(span.end, targets[end - 1].end)
+
+  // So the span is counted in three parts: before that run, in it and after it.
   covered_adds_up(targets, span.track, span.start, from, span.end)
   covered_adds_up(targets, span.track, from, to, span.end)
   all_covered(targets, end - 1, from, to)

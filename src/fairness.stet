@@ -94,13 +94,15 @@ proof fn shrunk_undoes_grown(slots: [Int], lengths: [Padded], slack: Int) {
   claim shrunk(grown(slots, lengths), lengths) == slots
 
   offsets = grown(slots, lengths)
+
+  // Growing keeps the order.
   prove every i in 0..slots.size {
     every j in 0..slots.size {
       if slots[i] < slots[j] { offsets[i] < offsets[j] }
     }
   }
 
-  // Growing keeps the order, so shrinking takes off just what growing added.
+  // So shrinking takes off just what growing added.
   same_order_same_growth(slots, offsets, lengths)
 }
 
@@ -112,6 +114,8 @@ proof fn shrunk_are_slots(offsets: [Int], lengths: [Padded], size: Padded) {
 
   n = offsets.size
   slots = shrunk(offsets, lengths)
+
+  // Shrinking all the spans leaves one slot for each, beside the free units.
   growth_in_all(offsets, lengths, size)
   prove every i in 0..n { 0 <= slots[i] } by {
     growth_fits(offsets, lengths, size, n, 0, offsets[i])

@@ -209,8 +209,10 @@ pub proof fn stuck_is_not_roomy(
   claim if every room in free { room < length } { not is_roomy(stretches, lengths, spacing) }
 
   if every room in free { room < length } {
-    // Every start has been lost to a unit of an earlier span, and those are among the others.
+    // Every start has been lost to a unit of an earlier span.
     prove starts_for(stretches, length) <= order[..done].sum(k => needs.get(k) else 0)
+
+    // Those are among the others.
     prove order[..done + 1].sum(k => needs.get(k) else 0) <= needs.sum()
   }
 }

@@ -7,7 +7,7 @@ import ./checks {
 import ./failures { OffGround, Overlapping, TooLong }
 import ./ground { Ground }
 import ./layout { is_layout, keeps_stretches }
-import ./loads { apart_spans_fit, are_at_home, have_room, loads_are_lengths_within }
+import ./loads { apart_spans_fit, are_at_home, have_room }
 import ./spacing { Spacing, are_spaced }
 import ./span { Length, Span, lengths_of, none_overlap }
 import ./targets { Measures, Targets, burst_hits_of, can_add_by_bursts }
@@ -34,7 +34,6 @@ pub fn Pieces.of_spans(ground: Ground, spans: [Span]) -> Pieces
   check_lengths(ground, lengths)
   homes = own_homes(ground, spans)
   _ = check_apart(spans)
-  proof loads_are_lengths_within(spans, ground.stretches(), lengths, homes)
   proof apart_spans_fit(spans, ground.stretches())
   Pieces { lengths, homes, spacing: 0, bursts: none }
 }

@@ -148,8 +148,6 @@ fn Trader.draw_offer(self, ranking: Ranking, edit source: any Source) -> Size {
   ticket = draw_wide(edit source, @tickets_before(ranking, @fitting))
   var rank = Size(0), count = @fitting
   while count > 1 {
-    invariant count >= 1 and rank + count <= @fitting
-
     half = count / 2
     if @tickets_before(ranking, rank + half) <= ticket { rank += half }
     count -= half
