@@ -180,6 +180,11 @@ proof fn fit_between(spans: [Span], stretch: Span, spacing: Spacing, from: Int, 
     if length_between(last, stretch, spacing, from, to) > 0 {
       fit_between(rest, stretch, spacing, from, last.start)
       fit_between(rest, stretch, spacing, last.end + spacing, to)
+
+      // Each of the rest lies on one side or the other. A caller's proof can't find this unaided.
+      prove rest.sum(span => length_between(span, stretch, spacing, from, to))
+        == rest.sum(span => length_between(span, stretch, spacing, from, last.start))
+          + rest.sum(span => length_between(span, stretch, spacing, last.end + spacing, to))
     } else {
       fit_between(rest, stretch, spacing, from, to)
     }
